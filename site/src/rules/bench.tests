@@ -1,0 +1,42 @@
+import ./helpers { bench_of }
+
+fn names(bench: Bench) -> List<Text> { bench.in_order().map(part => part.name()) }
+
+test "parts keep their names when one is moved past another" {
+  var bench = bench_of([(300, :lens(100, 50)), (500, :lens(-100, 50)), (400, :opening(20))])
+  expect names(bench) == ["Lens A", "Opening 1", "Lens B"]
+  expect bench.set_part(Part { ..bench.parts[0], position: 600 })
+  expect names(bench) == ["Opening 1", "Lens B", "Lens A"]
+}
+
+test "a removed lens's letter is used again" {
+  var bench = bench_of([(300, :lens(100, 50)), (500, :lens(100, 50))])
+  bench.remove(Id { kind: :lens, number: 1 })
+  expect bench.add(:lens(50, 50), 700)?.name() == "Lens A"
+}
+
+test "there's only one screen, and it shades what's beyond it" {
+  var bench = bench_of([(300, :screen)])
+  expect bench.add(:screen, 400) is none
+  expect bench.is_lit(300) and not bench.is_lit(301)
+}
+
+test "nothing shares a place, stands behind the object or falls off the rail" {
+  var bench = bench_of([(300, :opening(20)), (1200, :screen)], object: Object { position: 100 })
+  expect bench.add(:opening(20), 300) is none
+  expect not bench.set_part(Part { ..bench.parts[0], position: each(100, 1200) })
+  expect not bench.set_object(Object { position: 300 })
+  expect not bench.set_rail(:short)
+  expect bench.set_rail(:medium)
+}
+
+test "a bench is read back from JSON" (placed: List<(Position, Shape)>, object: Object) {
+  bench = bench_of(placed, object: object)
+  expect json.try_decode<Bench>(json.encode(bench)) == bench
+}
+
+test "JSON that breaks a rule of the bench isn't read" {
+  text = json.encode(bench_of([(300, :lens(150, 50)), (400, :opening(20))]))
+  expect json.try_decode<Bench>(text.replace("400", "300")) is none
+  expect json.try_decode<Bench>(text.replace("150", "0")) is none
+}
