@@ -34,6 +34,11 @@ pub fn Object.start(self) -> Position {
   if @is_distant { 0 } else { @position }
 }
 
+// A near object's height, or the slope of the line to a distant one's tip.
+pub fn Object.extent(self) -> F64 {
+  if @is_distant { (F64(@angle) / 10.0).to_radians().tan() } else { F64(@height) }
+}
+
 // `stock` is how many of the kind there are to put on the bench.
 pub table Kind | stock: Int {
   lens         | 6

@@ -1,0 +1,112 @@
+// Where each lens forms its image, how large that is, and whether a screen could catch it.
+import ./axial { AxialRay, Crossing }
+import ./bench { Bench }
+import ./parts { Part }
+
+// An image that's more than 20 m from its lens is, for a classroom, at infinity.
+pub const horizon = 20_000
+
+// How far an image is beyond its lens. A virtual image's distance is negative.
+pub type Distance = Int where -horizon <= it <= horizon
+
+pub type Place = at(Distance) | almost_infinity | infinity
+
+// What someone who tried to catch an image on a screen would find.
+pub type Catch =
+  | on_rail
+  | beyond_rail
+  | virtual
+  | parallel
+  | inside(lens: Part)
+  | intercepted(lens: Part)
+
+pub fn Catch.is_possible(self) -> Bool { self is :on_rail | :beyond_rail }
+
+// An image at infinity has no height, only the slope of the line from its lens to its tip. Either
+// number is negative if the image is inverted.
+pub type Extent = height(F64) | slope(F64)
+
+pub data Image { lens: Part, place: Place, extent: Extent, catching: Catch }
+
+// Where the image is on the rail's scale, or none if it's at infinity.
+pub fn Image.position(self) -> Int? {
+  if @place is :at(distance) { @lens.position + distance } else { none }
+}
+
+pub fn Image.is_inverted(self) -> Bool {
+  match @extent {
+    :height(size) | :slope(size) => size < 0.0
+  }
+}
+
+// The image that each lens forms, in the order that light meets the lenses.
+pub fn formed_by(bench: Bench) -> List<Image> {
+  claim is_permutation(result.map(image => image.lens), bench.parts.filter(part => part.is_lens()))
+  claim every later in 0..result.size {
+    every earlier in 0..later { result[earlier].lens.position < result[later].lens.position }
+  }
+
+  crossings = axial.crossings(bench)
+  var images = List<Image>()
+  for done, crossing in crossings {
+    invariant images.map(image => image.lens)
+      == crossings[..done].map(it => it.part).filter(part => part.is_lens())
+
+    if crossing.part.is_lens() { images.push(image_at(crossing, bench)) }
+  }
+
+  images
+}
+
+fn image_at(crossing: Crossing, bench: Bench) -> Image {
+  claim result.lens == crossing.part
+
+  place = locate(crossing.ray)
+
+  // Both of these follow from Lagrange's invariant, given how the axial ray starts out.
+  extent: Extent = match place {
+    :at(_) => :height(bench.object.extent() / crossing.ray.float_slope())
+    else => :slope(bench.object.extent() / crossing.ray.float_height())
+  }
+
+  Image { lens: crossing.part, place, extent, catching: try_to_catch(crossing.part, place, bench) }
+}
+
+// Finds where a ray that's leaving a lens crosses the axis.
+fn locate(ray: AxialRay) -> Place {
+  spec height = ray.height.value()
+  spec slope = ray.slope.value()
+  spec steepness = max(slope, -slope)
+  claim (result is :infinity) == (slope == 0)
+  claim (result is :at(_)) == (max(height, -height) <= horizon * steepness)
+
+  // A distance is right to the nearest millimeter.
+  claim if result is :at(distance) { -steepness <= 2 * (height + distance * slope) <= steepness }
+
+  if ray.slope.is_zero() { return :infinity }
+  if ray.height.abs().compare(ray.slope.abs().mul_int(horizon)) > 0 { return :almost_infinity }
+  rounded = ray.height.neg().div_rounded(ray.slope, :half_up)?.to_int()
+  :at(rounded else panic("the ray crosses the axis within the horizon"))
+}
+
+// Openings dim an image but never close, and the screen can be moved, so only a lens can be in the
+// way.
+fn try_to_catch(lens: Part, place: Place, bench: Bench) -> Catch {
+  claim result.is_possible()
+    == (place is :at(beyond) and beyond > 0 and every part in bench.parts {
+      not (part.is_lens() and lens.position < part.position <= lens.position + beyond)
+    })
+
+  :at(distance) = place else return :parallel
+  if distance < 0 { return :virtual }
+  if distance == 0 { return :inside(lens) }
+
+  position = lens.position + distance
+  in_the_way = bench.parts.filter(it => it.is_lens() and lens.position < it.position <= position)
+  match in_the_way.min_by(it => it.position) {
+    some(next) if next.position == position => :inside(next)
+    some(next) => :intercepted(next)
+    none if position > bench.rail.length => :beyond_rail
+    none => :on_rail
+  }
+}
