@@ -1,0 +1,88 @@
+// The rays that are drawn, each of which ends at the first thing that blocks it.
+import ./bench { Bench }
+import ./parts { Object, Part }
+
+pub data Ray { position: Int, height: F64, slope: F64 }
+
+pub fn Ray.moved_to(self, position: Int) -> Ray {
+  Ray { position, height: @height + @slope * F64(position - @position), slope: @slope }
+}
+
+// The ray as it would leave the part, if that let it through.
+pub fn Ray.through(self, part: Part) -> Ray {
+  arriving = @moved_to(part.position)
+  focal = part.focal() else return arriving
+  Ray { ..arriving, slope: arriving.slope - arriving.height / F64(focal) }
+}
+
+// The ray as it would reach a position if nothing blocked it. The parts have to be in order.
+pub fn Ray.carried_to(self, position: Int, parts: [Part]) -> Ray {
+  var ray = self
+  for part in parts {
+    if part.position < position { ray = ray.through(part) }
+  }
+
+  ray.moved_to(position)
+}
+
+// A point of the object is given by how far up it is.
+pub const foot = 0.0
+pub const tip = 1.0
+
+// One of the rays from a point of the object. They fan out from a near object, and `aim` is the
+// slope. They're parallel from a distant one, and `aim` is the height at the start of the rail.
+pub fn launch(object: Object, point: F64, aim: F64) -> Ray {
+  if object.is_distant {
+    Ray { position: object.start(), height: aim, slope: -point * object.extent() }
+  } else {
+    Ray { position: object.start(), height: point * object.extent(), slope: aim }
+  }
+}
+
+// A lens is mounted in an opaque plate, so no ray gets round one.
+fn blocks(part: Part, height: F64) -> Bool {
+  diameter = part.diameter() else return true
+  height.abs() > F64(diameter) / 2.0
+}
+
+spec fn hits_something_solid(ray: Ray, part: Part) -> Bool {
+  match part.shape {
+    :lens(_, diameter) | :opening(diameter) => ray.height.abs() > F64(diameter) / 2.0
+    :screen => true
+  }
+}
+
+// `passes` has the ray as it leaves each part that lets it through.
+pub data Path { start: Ray, passes: List<Ray>, end: Ray, stopped_by: Part? }
+
+// A ray that nothing stops is followed as far as `until`.
+pub fn follow(start: Ray, bench: Bench, until: Int) -> Path {
+  spec met = bench.in_order()
+  spec passed = result.passes.size
+
+  // The ray goes through the parts in order, skipping none, and only by their holes.
+  claim passed <= met.size
+  claim every i in 0..passed {
+    result.passes[i].position == met[i].position
+      and not hits_something_solid(result.passes[i], met[i])
+  }
+
+  // If there's another part, the ray ends there, on something solid.
+  claim result.stopped_by == met.get(passed)
+  claim if result.stopped_by is some(blocker) {
+    result.end.position == blocker.position and hits_something_solid(result.end, blocker)
+  }
+
+  var ray = start, passes = List<Ray>()
+  for part in bench.in_order() {
+    arriving = ray.moved_to(part.position)
+    if blocks(part, arriving.height) {
+      return Path { start, passes, end: arriving, stopped_by: part }
+    }
+
+    ray = ray.through(part)
+    passes.push(ray)
+  }
+
+  Path { start, passes, end: ray.moved_to(until), stopped_by: none }
+}
