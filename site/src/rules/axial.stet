@@ -51,7 +51,7 @@ fn AxialRay.bent_by(self, focal: Focal) -> AxialRay {
 pub fn AxialRay.float_height(self) -> F64 { quotient(@height, @scale) }
 pub fn AxialRay.float_slope(self) -> F64 { quotient(@slope, @scale) }
 
-fn quotient(above: Integer, below: Integer) -> F64 {
+pub fn quotient(above: Integer, below: Integer) -> F64 {
   above.divide_to_float(below) else panic("six lenses can't bend a ray beyond a float's range")
 }
 

@@ -1,0 +1,42 @@
+import ./helpers { bench_of, is_near }
+import ./parts { Object, Position, Shape }
+import ./rays
+
+fn limit_of(placed: [(Position, Shape)]) -> Limit {
+  limit(bench_of(placed)) else panic("the bench has a rim")
+}
+
+// The lens at 200 brings the light to a point at 400, so at 350 the beam is a quarter as wide.
+const lens: (Position, Shape) = (200, :lens(100, 40))
+
+test "the smallest hole isn't the stop if the beam is narrower still" {
+  found = limit_of([lens, (350, :opening(20))])
+  expect (found.stop.name(), found.runner_up?.name()) == ("Lens A", some("Opening 1"))
+  expect found.tied.is_empty() and is_near(found.widest_aim, 0.1)
+  expect found.fills.map(fill => fill.share) == [1.0, 0.5]
+  expect limit_of([lens, (350, :opening(9))]).stop.name() == "Opening 1"
+}
+
+test "rims that are equally tight are both found" {
+  found = limit_of([lens, (350, :opening(10))])
+  expect found.stop.name() == "Lens A" and found.tied.map(part => part.name()) == ["Opening 1"]
+  expect found.runner_up is none
+}
+
+test "a pinhole doesn't limit the brightness at an image, or beyond the screen" {
+  expect limit_of([lens, (400, :opening(1))]).stop.name() == "Lens A"
+  expect limit_of([lens, (400, :screen), (900, :opening(1))]).stop.name() == "Lens A"
+  expect limit(bench_of([lens, (100, :screen)])) is none
+}
+
+test "traced rays get through up to the widest aim, and then hit the stop" (
+  placed: List<(Position, Shape)>,
+  object: Object,
+) {
+  bench = bench_of(placed, object: object)
+  found = limit(bench) else return
+  inside = rays.launch(bench.object, rays.foot, found.widest_aim * 0.999_999_9)
+  expect rays.follow(inside, bench, 2000).stopped_by == bench.screen()
+  outside = rays.launch(bench.object, rays.foot, found.widest_aim * 1.000_000_1)
+  expect rays.follow(outside, bench, 2000).stopped_by == found.stop
+}
