@@ -1,0 +1,62 @@
+// Where things go in the drawing. Heights are stretched, as in any ray diagram.
+import ./bench { Rail }
+
+pub const width = 1200.0
+pub const height = 432.0
+pub const axis_y = 190.0
+
+// Light is drawn between these two lines, and the plates reach from one to the other.
+pub const top = 46.0
+pub const bottom = 334.0
+
+pub const rail_y = 348.0
+pub const units_per_mm_up = 2.6
+
+const margin = 60.0
+
+pub fn y(millimeters: F64) -> F64 { axis_y - millimeters * units_per_mm_up }
+
+pub data Frame { rail: Rail }
+
+pub fn Frame.units_per_mm(self) -> F64 { (width - 2.0 * margin) / F64(@rail.length) }
+
+pub fn Frame.x(self, position: Int) -> F64 { margin + F64(position) * @units_per_mm() }
+
+// The positions at the drawing's two edges.
+pub fn Frame.first(self) -> Int { -(margin / @units_per_mm()).ceil().to_int_clamped(0, 1000) }
+pub fn Frame.last(self) -> Int { @rail.length - @first() }
+
+// Whether there's room to draw something at this position.
+pub fn Frame.shows(self, position: Int) -> Bool { 12.0 <= @x(position) <= width - 12.0 }
+
+// Moves labels sideways until their centers are `gap` apart and they're all in the drawing. The
+// centers have to be in order. Averaging a push each way keeps a crowd centered where it was.
+pub fn spread(centers: [F64], gap: F64) -> List<F64> {
+  rightward = pushed_left(pushed_right(centers, gap), gap)
+  leftward = pushed_right(pushed_left(centers, gap), gap)
+  List.filled_by(centers.size, i => (rightward[i] + leftward[i]) / 2.0)
+}
+
+fn pushed_right(centers: [F64], gap: F64) -> List<F64> {
+  var pushed = List<F64>()
+  for center in centers {
+    pushed.push(max(center, (pushed.last() else (-gap / 2.0)) + gap))
+  }
+
+  pushed
+}
+
+fn pushed_left(centers: [F64], gap: F64) -> List<F64> {
+  mirrored(pushed_right(mirrored(centers), gap))
+}
+
+fn mirrored(centers: [F64]) -> List<F64> { centers.reversed().map(center => width - center) }
+
+expect spread([0.0, 500.0, 520.0, 900.0], 100.0) == [50.0, 460.0, 560.0, 900.0]
+
+test "a dozen labels never overlap or leave the drawing" (places: List<u8>) {
+  centers = places[..min(places.size, 12)].sorted().map(place => F64(place) * 5.0)
+  found = spread(centers, 100.0)
+  expect found.all(center => 50.0 <= center <= 1150.0)
+  for i in 1..found.size { expect found[i] - found[i - 1] >= 100.0 }
+}
