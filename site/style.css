@@ -15,6 +15,13 @@
   --limit: light-dark(#c62f4d, #ff7089);
 }
 
+.tint-1 { --tint: light-dark(#0b7f68, #5fe3c0); }
+.tint-2 { --tint: light-dark(#7345d1, #c5a8ff); }
+.tint-3 { --tint: light-dark(#647a00, #cde86a); }
+.tint-4 { --tint: light-dark(#b3309a, #ff9de6); }
+.tint-5 { --tint: light-dark(#2a5fd0, #8fb8ff); }
+.tint-6 { --tint: light-dark(#a85420, #ffc09a); }
+
 main {
   display: grid;
   grid-template-columns: minmax(0, 1fr);
@@ -28,6 +35,17 @@ main {
 .masthead h1 { margin: 0; font-size: 1.5rem; }
 
 .stage { background: var(--stage); color: var(--ink); border-radius: 0.9rem; overflow: hidden; }
+
+.toolbar {
+  display: flex;
+  flex-wrap: wrap;
+  align-items: center;
+  justify-content: space-between;
+  gap: 0.5rem 1.5rem;
+  padding: 0.5rem 0.9rem;
+  border-bottom: 1px solid var(--rail);
+}
+
 .scroller { overflow-x: auto; }
 
 @media screen {

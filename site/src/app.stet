@@ -1,4 +1,5 @@
 import ./drawing/diagram { Diagram }
+import ./drawing/light { LightSwitches }
 
 view Page() {
   <main>
@@ -6,6 +7,7 @@ view Page() {
       <h1>"Thin Lens Bench"</h1>
     </header>
     <section class="stage" aria-label="Ray diagram">
+      <div class="toolbar"><LightSwitches/></div>
       <div class="scroller"><Diagram/></div>
     </section>
   </main>

@@ -2,14 +2,22 @@
 import ../rules/frame
 import ../session
 import ./hardware { ObjectBody, PartBody, Ruler }
+import ./image_marks { ImageFigures, ImageLabels }
 import ./labels { RailLabels }
+import ./light { Light }
 
 pub view Diagram() {
   <svg id="bench" viewBox="0 0 {frame.width} {frame.height}" role="group" aria-label="The bench">
     <path class="axis" d="M0 {frame.axis_y}H{frame.width}"/>
+    <clipPath id="field">
+      <rect y={frame.top} width={frame.width} height={frame.bottom - frame.top}/>
+    </clipPath>
+    <g clip-path="url(#field)"><Light/></g>
     <Ruler/>
     <RailLabels/>
+    <ImageLabels/>
     <ObjectBody object={session.bench.object}/>
     for part in session.bench.parts key part.name() { <PartBody part={part}/> }
+    <g clip-path="url(#field)" pointer-events="none"><ImageFigures/></g>
   </svg>
 }

@@ -11,3 +11,36 @@ test "everything on the rail is labeled with its position" {
   // The opening is at 60 + 360 × 1.08 across, and its edges are 15 × 2.6 from the axis.
   expect tab.attribute(css(".limiting .plate"), "d") == "M448.8 46V151M448.8 229V334"
 }
+
+test "rays bend at each lens, and end at the rim, the plate or the screen that they hit" {
+  tab = open_tab("/")
+
+  // The first ray misses Lens A. The second gets through it, but is 18 mm low at Opening 1.
+  expect tab.attribute(css("g.foot .ray:nth-of-type(1)"), "points") == "168.0,190.0 384.0,281.0"
+  expect tab.attribute(css("g.foot .ray:nth-of-type(2)"), "points")
+    == "168.0,190.0 384.0,258.3 448.8,237.8"
+
+  // The final image is 40 mm tall, at 86 cm.
+  expect tab.count(css("g.tip .ray:not(.blocked)")) == 5
+  expect tab.count(css("g.tip .ray[points$=' 988.8,86.0']")) == 5
+}
+
+test "each set of rays has a switch" {
+  tab = open_tab("/")
+  for label in ["From the tip", "From the foot", "Principal rays"] { tab.click(label) }
+  expect tab.count(css(".ray")) == 3 and tab.count(css("g.principal .ray")) == 3
+}
+
+test "each image is drawn where it forms, at its size and the right way up" {
+  tab = open_tab("/")
+  expect tab.attribute(css(".image.tint-1 .figure"), "transform")
+    == "translate(600 190) scale(0.52 -0.52)"
+  expect tab.attribute(css(".image.tint-2 .figure"), "transform")
+    == "translate(988.8 190) scale(0.8 1.04)"
+  expect tab.texts(css(".image-labels text")) == [
+    "Image A at 50.0 cm",
+    "real, inverted, 2.0 cm tall",
+    "Image B at 86.0 cm",
+    "real, upright, 4.0 cm tall",
+  ]
+}

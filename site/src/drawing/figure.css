@@ -4,3 +4,10 @@
 .core { fill: #fff6d6; }
 .trunk { fill: #b98a5a; }
 .leaves { fill: #62cf8b; }
+
+:global(.unreached) path {
+  fill-opacity: 0.16;
+  stroke: var(--tint);
+  stroke-dasharray: 4 3;
+  vector-effect: non-scaling-stroke;
+}

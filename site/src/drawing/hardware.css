@@ -13,5 +13,5 @@
   stroke-width: 1.3;
 }
 
-.carrier path { fill: var(--carrier, var(--metal)); }
+.carrier path { fill: var(--tint, var(--metal)); }
 .carrier text { fill: var(--stage); font-size: 13px; font-weight: 700; }

@@ -2,6 +2,7 @@
 import ../rules/frame { axis_y, bottom, rail_y, top }
 import ../rules/parts { Object, Part }
 import ../session
+import ./colors { tint }
 import ./figure { Figure }
 
 pub view Ruler() {
@@ -31,7 +32,7 @@ pub view ObjectBody(object: Object) {
 pub view PartBody(part: Part) {
   live x = session.scale.x(part.position)
 
-  <g class.limiting={session.limit?.is_set_by(part) else false}>
+  <g class="tint-{tint(part)}" class.limiting={session.limit?.is_set_by(part) else false}>
     match part.shape {
       :lens(focal, diameter) => {
         <path class="glass" d={glass_outline(@x, focal, radius_of(diameter))}/>

@@ -4,18 +4,18 @@ import ../rules/parts { Object, Part }
 import ../rules/units { cm }
 import ../session
 
-// A line leads from the caption to the point (x, y).
-pub data Label { title: Text, detail: Text, warning: Text = "", x: F64, y: F64 }
+// A line leads from the caption to the point (x, y), if there is one.
+pub data Label { title: Text, detail: Text, warning: Text = "", tint: Int = 0, x: F64, y: F64? }
 
 // The titles are written at `y`, and the lines set out from `leader_y`.
 pub view LabelRow(labels: [Label], gap: F64, y: F64, leader_y: F64) {
   live ordered = labels.sorted_by(label => label.x.to_int_clamped(0, 10_000))
   live centers = frame.spread(@ordered.map(label => label.x), gap)
 
-  for i, label in @ordered key label.title {
+  for i, label in @ordered key i {
     x = @centers[i]
-    <path d="M{x} {leader_y}L{label.x} {label.y}"/>
-    <g class="label">
+    if label.y is some(end) { <path d="M{x} {leader_y}L{label.x} {end}"/> }
+    <g class="tint-{label.tint}">
       <text class="title" x={x} y={y}>{label.title}</text>
       <text class="detail" x={x} y={y + 15.0}>{label.detail}</text>
       if label.warning != "" {

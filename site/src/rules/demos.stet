@@ -36,7 +36,7 @@ table object_of(demo: Demo) -> Object {
 
 fn parts_of(demo: Demo) -> List<(Position, Shape)> {
   match demo {
-    :relay => [(300, :lens(100, 60)), (360, :opening(30)), (620, :lens(80, 90)), (860, :screen)]
+    :relay => [(300, :lens(100, 60)), (360, :opening(30)), (620, :lens(80, 100)), (860, :screen)]
     :projector => [(350, :lens(160, 60)), (900, :screen)]
     :camera => [(550, :opening(30)), (600, :lens(150, 80)), (850, :screen)]
     :magnifier => [(550, :lens(150, 60))]

@@ -14,13 +14,16 @@ pub const units_per_mm_up = 2.6
 
 const margin = 60.0
 
-pub fn y(millimeters: F64) -> F64 { axis_y - millimeters * units_per_mm_up }
+pub fn y(millimeters: F64) -> F64 { rounded(axis_y - millimeters * units_per_mm_up) }
+
+// A hundredth of a unit is too fine to see, and keeps the markup short.
+fn rounded(units: F64) -> F64 { (units * 100.0).round() / 100.0 }
 
 pub data Frame { rail: Rail }
 
 pub fn Frame.units_per_mm(self) -> F64 { (width - 2.0 * margin) / F64(@rail.length) }
 
-pub fn Frame.x(self, position: Int) -> F64 { margin + F64(position) * @units_per_mm() }
+pub fn Frame.x(self, position: Int) -> F64 { rounded(margin + F64(position) * @units_per_mm()) }
 
 // The positions at the drawing's two edges.
 pub fn Frame.first(self) -> Int { -(margin / @units_per_mm()).ceil().to_int_clamped(0, 1000) }

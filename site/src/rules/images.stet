@@ -39,6 +39,15 @@ pub fn Image.is_inverted(self) -> Bool {
   }
 }
 
+// If the rays never really get to the image, this is where they part from the lines that do.
+pub fn Image.unreached_from(self) -> Int? {
+  match @catching {
+    :virtual => @lens.position
+    :intercepted(next) => next.position
+    else => none
+  }
+}
+
 // The image that each lens forms, in the order that light meets the lenses.
 pub fn formed_by(bench: Bench) -> List<Image> {
   claim is_permutation(result.map(image => image.lens), bench.parts.filter(part => part.is_lens()))

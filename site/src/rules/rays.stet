@@ -39,15 +39,19 @@ pub fn launch(object: Object, point: F64, aim: F64) -> Ray {
   }
 }
 
+// A hole is taken to be a picometer larger than it is. Otherwise, when an image's tip just touches
+// a rim, rounding would stop some of its rays and not others.
+pub fn clear_radius(diameter: Int) -> F64 { F64(diameter) / 2.0 + 1e-9 }
+
 // A lens is mounted in an opaque plate, so no ray gets round one.
 fn blocks(part: Part, height: F64) -> Bool {
   diameter = part.diameter() else return true
-  height.abs() > F64(diameter) / 2.0
+  height.abs() > clear_radius(diameter)
 }
 
 spec fn hits_something_solid(ray: Ray, part: Part) -> Bool {
   match part.shape {
-    :lens(_, diameter) | :opening(diameter) => ray.height.abs() > F64(diameter) / 2.0
+    :lens(_, diameter) | :opening(diameter) => ray.height.abs() > F64(diameter) / 2.0 + 1e-9
     :screen => true
   }
 }

@@ -1,0 +1,54 @@
+// How an image is described. The drawing, the summary and the report all take their words from
+// here, so they can't disagree.
+import ./images { Image }
+import ./parts { Object }
+import ./units { cm }
+
+pub fn name(image: Image) -> Text { "Image {image.lens.id().mark()}" }
+
+pub fn place(image: Image) -> Text {
+  match image.place {
+    :at(distance) => "at {cm(image.lens.position + distance)}"
+    :almost_infinity => "almost at infinity"
+    :infinity => "at infinity"
+  }
+}
+
+// An image that's at infinity, or in its own lens, is neither real nor virtual.
+pub fn nature(image: Image) -> Text {
+  way_up = if image.is_inverted() { "inverted" } else { "upright" }
+  match image.place {
+    :at(distance) if distance > 0 => "real, {way_up}"
+    :at(distance) if distance < 0 => "virtual, {way_up}"
+    else => way_up
+  }
+}
+
+pub fn size(image: Image) -> Text {
+  match image.extent {
+    :height(height) => "{units.size(height)} tall"
+    :slope(slope) => "{units.degrees(slope)} tall"
+  }
+}
+
+// Heights are compared with heights, and angles with angles. For one of each, this is none.
+pub fn magnification(image: Image, object: Object) -> Text? {
+  match image.extent {
+    :height(height) if not object.is_distant => units.times(height / object.extent())
+    :slope(slope) if object.is_distant => "{units.times(slope / object.extent())} in angle"
+    else => none
+  }
+}
+
+// The answer to "Could a screen catch it?"
+pub fn catching(image: Image) -> Text {
+  match image.catching {
+    :on_rail => "Yes"
+    :beyond_rail => "Yes, past the end of the rail"
+    :virtual => "No, the rays only seem to come from it"
+    :parallel if image.place is :infinity => "No, the rays leave parallel"
+    :parallel => "No, the rays leave almost parallel"
+    :inside(lens) => "No, it's inside {lens.name()}"
+    :intercepted(lens) => "No, {lens.name()} gets the light first"
+  }
+}
