@@ -21,6 +21,7 @@
 .tint-4 { --tint: light-dark(#b3309a, #ff9de6); }
 .tint-5 { --tint: light-dark(#2a5fd0, #8fb8ff); }
 .tint-6 { --tint: light-dark(#a85420, #ffc09a); }
+.tinted { color: var(--tint, inherit); }
 
 main {
   display: grid;
@@ -47,6 +48,21 @@ main {
 }
 
 .scroller { overflow-x: auto; }
+
+.panel {
+  display: flex;
+  flex-direction: column;
+  gap: 0.55rem;
+  min-width: 0;
+  padding: 0.85rem 1rem;
+  border: 1px solid var(--border);
+  border-radius: 0.9rem;
+  background: var(--card);
+}
+
+.panel h2 { margin: 0; font-size: 1.15rem; }
+.panel p { margin: 0; }
+.note { color: var(--muted-foreground); font-size: 0.85rem; }
 
 @media screen {
   .stage { color-scheme: dark; }

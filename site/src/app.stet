@@ -1,5 +1,6 @@
 import ./drawing/diagram { Diagram }
 import ./drawing/light { LightSwitches }
+import ./panels/tables { LensTable, PositionTable }
 
 view Page() {
   <main>
@@ -10,5 +11,7 @@ view Page() {
       <div class="toolbar"><LightSwitches/></div>
       <div class="scroller"><Diagram/></div>
     </section>
+    <LensTable/>
+    <PositionTable/>
   </main>
 }

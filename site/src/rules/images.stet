@@ -50,6 +50,7 @@ pub fn Image.unreached_from(self) -> Int? {
 
 // The image that each lens forms, in the order that light meets the lenses.
 pub fn formed_by(bench: Bench) -> List<Image> {
+  claim result.map(image => image.lens) == bench.in_order().filter(part => part.is_lens())
   claim is_permutation(result.map(image => image.lens), bench.parts.filter(part => part.is_lens()))
   claim every later in 0..result.size {
     every earlier in 0..later { result[earlier].lens.position < result[later].lens.position }

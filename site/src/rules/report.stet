@@ -1,0 +1,118 @@
+// The rows of the report's two tables.
+import fields { Fields }
+import ./bench { Bench }
+import ./brightness { Limit }
+import ./images { Image }
+import ./parts { Object, Part }
+import ./units { cm }
+import ./wording
+
+pub data LensRow {
+  lens: Text,
+  number: Int,
+  focal: Text,
+  object_distance: Text,
+  image_distance: Text,
+  place: Text,
+  nature: Text,
+  size: Text,
+  magnification: Text,
+  catching: Text,
+}
+
+pub LensRow is Fields
+
+// `Bench.in_order` has each part once and in order, so the report has each lens once and in order.
+pub fn lens_rows(bench: Bench) -> List<LensRow> {
+  spec lenses = bench.in_order().filter(part => part.is_lens())
+  claim result.size == lenses.size
+  claim every i in 0..lenses.size { result[i].lens == lenses[i].name() }
+
+  formed = images.formed_by(bench)
+  List.filled_by(formed.size, i => lens_row(formed[i], formed[..i].last(), bench))
+}
+
+fn lens_row(image: Image, previous: Image?, bench: Bench) -> LensRow {
+  claim result.lens == image.lens.name()
+
+  lens = image.lens
+  LensRow {
+    lens: lens.name(),
+    number: lens.number,
+    focal: cm(lens.focal() else panic("a lens has a focal length")),
+    object_distance: object_distance(lens, previous, bench.object),
+    image_distance: if image.place is :at(distance) { cm(distance) } else { endless(image) },
+    place: wording.place(image),
+    nature: wording.nature(image),
+    size: wording.size(image),
+    magnification: wording.magnification(image, bench.object) else "–",
+    catching: wording.catching(image),
+  }
+}
+
+// Each lens's object is the image that the one before it forms.
+fn object_distance(lens: Part, previous: Image?, object: Object) -> Text {
+  match previous {
+    some(image) => cm(lens.position - (image.position() else return endless(image)))
+    none if object.is_distant => "infinite"
+    none => cm(lens.position - object.position)
+  }
+}
+
+fn endless(image: Image) -> Text {
+  if image.place is :infinity { "infinite" } else { "almost infinite" }
+}
+
+pub data PositionRow { name: Text, position: Text, gap: Text, details: Text, beam: Text }
+
+pub PositionRow is Fields
+
+pub fn position_rows(bench: Bench) -> List<PositionRow> {
+  limit = brightness.limit(bench)
+  var rows: List<PositionRow> = [object_row(bench.object)]
+  var previous: Int? = if bench.object.is_distant { none } else { bench.object.position }
+  for part in bench.in_order() {
+    rows.push(PositionRow {
+      name: part.name(),
+      position: cm(part.position),
+      gap: previous.map(position => cm(part.position - position)) else "–",
+      details: details(part),
+      beam: beam_at(part, limit),
+    })
+
+    previous = part.position
+  }
+
+  rows
+}
+
+fn object_row(object: Object) -> PositionRow {
+  height = if object.is_distant { "{units.tenths(object.angle)}°" } else { cm(object.height) }
+  PositionRow {
+    name: "Object",
+    position: if object.is_distant { "far away" } else { cm(object.position) },
+    gap: "–",
+    details: "{height} tall",
+    beam: "starts here",
+  }
+}
+
+fn details(part: Part) -> Text {
+  match part.shape {
+    :lens(focal, diameter) if focal > 0 => "converging, f = {cm(focal)}, {cm(diameter)} across"
+    :lens(focal, diameter) => "diverging, f = {cm(focal)}, {cm(diameter)} across"
+    :opening(diameter) => "{cm(diameter)} across"
+    :screen => "white card"
+  }
+}
+
+fn beam_at(part: Part, found: Limit?) -> Text {
+  if part.shape is :screen { return "ends here" }
+  shaded = "stopped earlier by the screen"
+  limit = found else return shaded
+  share = limit.share_of(part) else return shaded
+  if limit.is_set_by(part) { return "fills it, and is limited by it" }
+
+  // Only a rim that limits the light is said to be filled.
+  "fills {(share * 100.0).round().to_int_clamped(0, 99)}% of its width"
+}
