@@ -1,9 +1,10 @@
 import ./drawing/diagram { Diagram }
 import ./drawing/light { LightSwitches }
 import ./panels/tables { LensTable, PositionTable }
+import ./session
 
 view Page() {
-  <main>
+  <main on.keydown.escape={session.drop_draft()}>
     <header class="masthead">
       <h1>"Thin Lens Bench"</h1>
     </header>

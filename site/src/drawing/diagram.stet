@@ -1,13 +1,23 @@
 // The whole drawing, from back to front.
+import ../dragging
 import ../rules/frame
 import ../session
+import ./handles { Handles }
 import ./hardware { ObjectBody, PartBody, Ruler }
 import ./image_marks { ImageFigures, ImageLabels }
 import ./labels { RailLabels }
 import ./light { Light }
 
 pub view Diagram() {
-  <svg id="bench" viewBox="0 0 {frame.width} {frame.height}" role="group" aria-label="The bench">
+  <svg
+    id="bench"
+    viewBox="0 0 {frame.width} {frame.height}"
+    role="group"
+    aria-label="The bench"
+    on.pointermove={dragging.move(event)}
+    on.pointerup={dragging.release(event)}
+    on.pointercancel={dragging.cancel(event)}
+  >
     <path class="axis" d="M0 {frame.axis_y}H{frame.width}"/>
     <clipPath id="field">
       <rect y={frame.top} width={frame.width} height={frame.bottom - frame.top}/>
@@ -19,5 +29,6 @@ pub view Diagram() {
     <ObjectBody object={session.bench.object}/>
     for part in session.bench.parts key part.name() { <PartBody part={part}/> }
     <g clip-path="url(#field)" pointer-events="none"><ImageFigures/></g>
+    <Handles/>
   </svg>
 }

@@ -1,0 +1,100 @@
+// Turns the pointer's moves and the arrow keys into changes of a dial.
+import ./rules/dials { Dial }
+import ./rules/frame
+import ./session
+
+// The way that a handle is pulled to make its dial's value larger.
+pub type Pull = right | left | up | down
+
+type Grip {
+  dial: Dial,
+  pull: Pull,
+  pointer: Int,
+  x: F64,
+  y: F64,
+  value: Int,
+  has_moved: Bool = false,
+}
+
+// A press that wanders by fewer pixels than this is a click, and moves nothing.
+const click_slack = 3.0
+
+// In millimeters. Round numbers make it easy to put an object exactly on a focal point.
+const coarse_step = 5
+
+var grip: Grip? = none
+
+// Anything that ends the session's draft ends the drag too.
+pub live held: Dial? = if session.has_draft { @grip?.dial } else { none }
+
+pub fn grab(dial: Dial, pull: Pull, event: PointerEvent) {
+  is_second_finger = @held is not none and @grip?.pointer != event.id
+  if event.button != 0 or is_second_finger { return }
+
+  value = dial.reading(session.bench) else return
+  @grip = Grip { dial, pull, pointer: event.id, x: event.client_x, y: event.client_y, value }
+  session.select(dial.owner())
+  session.preview(session.bench)
+}
+
+// The event has to be the whole drawing's, whose width gives the scale.
+pub fn move(event: PointerEvent) {
+  start = grip_of(event) else return
+  (right, up) = (event.client_x - start.x, start.y - event.client_y)
+  if not start.has_moved and right.hypot(up) < click_slack { return }
+  @grip = Grip { ..start, has_moved: true }
+
+  units_per_pixel = frame.width / event.width
+  moved = pulled(start.pull, right * units_per_pixel, up * units_per_pixel)
+
+  // Both rims move, so a diameter changes by twice as much as the one that's held.
+  wanted = F64(start.value) + if start.dial is :diameter(_) { 2.0 * moved } else { moved }
+  value = nearest(wanted, step_for(start.pull, event.shift))
+
+  // A focal point stays on the pointer's side of its lens, and a part stops short of another.
+  goes_up = if start.dial is :focal(_) { wanted >= 0.0 } else { value < start.value }
+  session.preview(start.dial.eased_to(value, goes_up, session.bench))
+}
+
+pub fn release(event: PointerEvent) {
+  if grip_of(event) is not none { session.commit(session.bench) }
+}
+
+pub fn cancel(event: PointerEvent) {
+  if grip_of(event) is not none { session.drop_draft() }
+}
+
+pub fn press_key(dial: Dial, pull: Pull, event: KeyEvent) {
+  if event.alt or event.ctrl or event.meta { return }
+  direction = match event.key {
+    "ArrowRight" | "ArrowUp" => 1
+    "ArrowLeft" | "ArrowDown" => -1
+    else => return
+  }
+
+  event.prevent_default()
+  wanted = (dial.reading(session.bench) else return) + direction * step_for(pull, event.shift)
+  session.commit(dial.eased_to(wanted, direction > 0, session.bench))
+}
+
+fn grip_of(event: PointerEvent) -> Grip? {
+  if session.has_draft and @grip?.pointer == event.id { @grip } else { none }
+}
+
+// Converts a move in the drawing's units to millimeters on the dial.
+fn pulled(pull: Pull, right: F64, up: F64) -> F64 {
+  match pull {
+    :right => right / session.scale.units_per_mm()
+    :left => -right / session.scale.units_per_mm()
+    :up => up / frame.units_per_mm_up
+    :down => -up / frame.units_per_mm_up
+  }
+}
+
+fn step_for(pull: Pull, is_fine: Bool) -> Int {
+  if is_fine or pull is :up | :down { 1 } else { coarse_step }
+}
+
+fn nearest(value: F64, step: Int) -> Int {
+  (value / F64(step)).round().to_int_clamped(-100_000, 100_000) * step
+}

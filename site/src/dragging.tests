@@ -1,0 +1,92 @@
+import test_tabs { css, open_tab }
+import ./steps { carrier, drag, hold, lens_rows, point, reading, slide }
+
+with test_tabs
+
+test "a lens that's dragged past another changes places with it in the report" {
+  tab = open_tab("/")
+  slide(tab, 620.0, 221.0)
+  expect reading(tab, "Lens B position") == "22.0 cm"
+
+  // For Lens A, 1/v = 1/10 + 1/16, so v = 6.15 and the image is 6.15/16 of 4 cm tall.
+  expect lens_rows(tab) == [
+    "Lens B 8.0 cm 12.0 cm 24.0 cm at 46.0 cm real, inverted 4.0 cm tall 2.00× "
+      + "No, Lens A gets the light first",
+    "Lens A 10.0 cm −16.0 cm 6.2 cm at 36.2 cm real, inverted 1.5 cm tall 0.77× Yes",
+  ]
+  expect tab.count(css(".image.unreached")) == 1 and tab.count(css(".image.unreached.tint-2")) == 1
+}
+
+test "a focal point that's dragged onto the object sends the image to infinity" {
+  tab = open_tab("/")
+  drag(tab, (200.0, 0.0), (101.0, 3.0))
+  expect lens_rows(tab)[0]
+    == "Lens A 20.0 cm 20.0 cm infinite at infinity upright 5.7° tall – No, the rays leave parallel"
+  expect tab.is_visible("Image A at infinity →") and tab.count(css(".image")) == 1
+}
+
+test "a focal point that's dragged through its lens makes it diverge" {
+  tab = open_tab("/")
+  drag(tab, (400.0, 0.0), (100.0, 0.0))
+  expect reading(tab, "Lens A focal point F′") == "−20.0 cm"
+
+  // Dashed lines lead back to the tip of a virtual image, which is 1 cm tall at 20 cm.
+  expect tab.count(css("g.tip .extension[points$=' 276.0,164.0']")) == 5
+}
+
+test "a focal point can be dragged out of the drawing and back" {
+  tab = open_tab("/")
+  hold(tab, (200.0, 0.0), (-70.0, 0.0))
+  expect reading(tab, "Lens A focal point F") == "37.0 cm"
+  point(tab, 150.0, 0.0)
+  tab.pointer_up()
+  expect reading(tab, "Lens A focal point F") == "15.0 cm"
+}
+
+test "a rim and the object's tip stay under the pointer" {
+  tab = open_tab("/")
+  side = each(1.0, -1.0)
+  drag(tab, (360.0, 18.0 * side), (360.0, 28.0 * side))
+  expect reading(tab, "Opening 1 upper rim") == "5.0 cm"
+  drag(tab, (100.0, 25.0), (100.0, 35.0))
+  expect reading(tab, "Object height") == "3.0 cm"
+}
+
+test "the object and a part can't pass each other" {
+  tab = open_tab("/")
+  slide(tab, 100.0, 500.0)
+  expect reading(tab, "Object position") == "29.9 cm"
+  slide(tab, 620.0, -20.0)
+  expect reading(tab, "Lens B position") == "30.1 cm"
+}
+
+test "Escape gives up a drag" {
+  tab = open_tab("/")
+  hold(tab, (620.0, carrier), (700.0, carrier))
+  expect reading(tab, "Lens B position") == "70.0 cm"
+  tab.press("escape")
+  point(tab, 750.0, carrier)
+  tab.pointer_up()
+  expect reading(tab, "Lens B position") == "62.0 cm"
+}
+
+test "a second finger is ignored, and an interrupted touch changes nothing" {
+  tab = open_tab("/")
+  tab.finger_down(css("#bench"), 730.0, 336.0)
+  tab.finger_move(css("#bench"), 838.0, 336.0)
+  tab.finger_down(css("#bench"), 384.0, 336.0, finger: 2)
+  tab.finger_move(css("#bench"), 300.0, 336.0, finger: 2)
+  tab.finger_up(finger: 2)
+  expect reading(tab, "Lens B position") == "72.0 cm"
+    and reading(tab, "Lens A position") == "30.0 cm"
+  tab.cancel_touch()
+  expect reading(tab, "Lens B position") == "62.0 cm"
+}
+
+test "the arrow keys move a handle, and a click doesn't" {
+  tab = open_tab("/")
+  tab.press_in("Lens B position", "right")
+  tab.press("shift+left")
+  slide(tab, 624.0, 625.0)
+  expect reading(tab, "Lens B position") == "62.4 cm"
+}

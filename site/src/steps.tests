@@ -1,0 +1,27 @@
+// Steps and questions that the page tests share.
+import test_tabs { BrowserTab, css }
+
+// Points at a place on the 1 m rail, given in millimeters along it and above the axis.
+pub fn point(tab: BrowserTab, along: F64, above: F64) {
+  tab.point_at(css("#bench"), 60.0 + along * 1.08, 190.0 - above * 2.6)
+}
+
+pub fn hold(tab: BrowserTab, from: (F64, F64), to: (F64, F64)) {
+  point(tab, from.0, from.1)
+  tab.pointer_down()
+  point(tab, to.0, to.1)
+}
+
+pub fn drag(tab: BrowserTab, from: (F64, F64), to: (F64, F64)) {
+  hold(tab, from, to)
+  tab.pointer_up()
+}
+
+// The carriers are this far above the axis.
+pub const carrier = -56.0
+
+pub fn slide(tab: BrowserTab, from: F64, to: F64) { drag(tab, (from, carrier), (to, carrier)) }
+
+pub fn reading(tab: BrowserTab, handle: Str) -> Text? { tab.attribute(handle, "aria-valuetext") }
+
+pub fn lens_rows(tab: BrowserTab) -> List<Text> { tab.texts(css("#lenses tbody tr")) }
