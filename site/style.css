@@ -49,6 +49,12 @@ main {
 
 .scroller { overflow-x: auto; }
 
+.panels {
+  display: grid;
+  grid-template-columns: repeat(auto-fit, minmax(min(100%, 21rem), 1fr));
+  gap: 0.75rem;
+}
+
 .panel {
   display: flex;
   flex-direction: column;
@@ -58,6 +64,14 @@ main {
   border: 1px solid var(--border);
   border-radius: 0.9rem;
   background: var(--card);
+}
+
+.panel > header {
+  display: flex;
+  flex-wrap: wrap;
+  align-items: center;
+  justify-content: space-between;
+  gap: 0.5rem;
 }
 
 .panel h2 { margin: 0; font-size: 1.15rem; }

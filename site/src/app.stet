@@ -1,5 +1,7 @@
+import widgets/toasts
 import ./drawing/diagram { Diagram }
 import ./drawing/light { LightSwitches }
+import ./panels/inspector { Inspector }
 import ./panels/tables { LensTable, PositionTable }
 import ./session
 
@@ -12,7 +14,9 @@ view Page() {
       <div class="toolbar"><LightSwitches/></div>
       <div class="scroller"><Diagram/></div>
     </section>
+    <div class="panels"><Inspector/></div>
     <LensTable/>
     <PositionTable/>
+    <toasts.ToastList/>
   </main>
 }

@@ -6,15 +6,8 @@ import ./session
 // The way that a handle is pulled to make its dial's value larger.
 pub type Pull = right | left | up | down
 
-type Grip {
-  dial: Dial,
-  pull: Pull,
-  pointer: Int,
-  x: F64,
-  y: F64,
-  value: Int,
-  has_moved: Bool = false,
-}
+// `x` and `y` are where the press was. Once it has become a drag, `from` is the dial's first value.
+type Grip { dial: Dial, pull: Pull, pointer: Int, x: F64, y: F64, from: Int? = none }
 
 // A press that wanders by fewer pixels than this is a click, and moves nothing.
 const click_slack = 3.0
@@ -31,37 +24,48 @@ pub fn grab(dial: Dial, pull: Pull, event: PointerEvent) {
   is_second_finger = @held is not none and @grip?.pointer != event.id
   if event.button != 0 or is_second_finger { return }
 
-  value = dial.reading(session.bench) else return
-  @grip = Grip { dial, pull, pointer: event.id, x: event.client_x, y: event.client_y, value }
-  session.select(dial.owner())
-  session.preview(session.bench)
+  @grip = Grip { dial, pull, pointer: event.id, x: event.client_x, y: event.client_y }
+
+  // A finger doesn't take the focus as a mouse does, so what's typed in a field would be lost.
+  if event.touch { Window.focus("bench") }
 }
 
 // The event has to be the whole drawing's, whose width gives the scale.
 pub fn move(event: PointerEvent) {
-  start = grip_of(event) else return
-  (right, up) = (event.client_x - start.x, start.y - event.client_y)
-  if not start.has_moved and right.hypot(up) < click_slack { return }
-  @grip = Grip { ..start, has_moved: true }
+  press = grip_of(event) else return
+  (right, up) = (event.client_x - press.x, press.y - event.client_y)
+  if press.from is none and right.hypot(up) < click_slack { return }
+
+  from = press.from else (press.dial.reading(session.bench) else return)
+  @grip = Grip { ..press, from }
+  session.select(press.dial.owner())
 
   units_per_pixel = frame.width / event.width
-  moved = pulled(start.pull, right * units_per_pixel, up * units_per_pixel)
+  moved = pulled(press.pull, right * units_per_pixel, up * units_per_pixel)
+  turn(press.dial, from, moved, step_for(press.pull, event.shift))
+}
 
+fn turn(dial: Dial, from: Int, moved: F64, step: Int) {
   // Both rims move, so a diameter changes by twice as much as the one that's held.
-  wanted = F64(start.value) + if start.dial is :diameter(_) { 2.0 * moved } else { moved }
-  value = nearest(wanted, step_for(start.pull, event.shift))
+  wanted = F64(from) + if dial is :diameter(_) { 2.0 * moved } else { moved }
+  value = nearest(wanted, step)
 
   // A focal point stays on the pointer's side of its lens, and a part stops short of another.
-  goes_up = if start.dial is :focal(_) { wanted >= 0.0 } else { value < start.value }
-  session.preview(start.dial.eased_to(value, goes_up, session.bench))
+  goes_up = if dial is :focal(_) { wanted >= 0.0 } else { value < from }
+  session.preview(dial.eased_to(value, goes_up, session.bench))
 }
 
 pub fn release(event: PointerEvent) {
-  if grip_of(event) is not none { session.commit(session.bench) }
+  press = grip_of(event) else return
+  session.select(press.dial.owner())
+  session.commit(session.bench)
+  @grip = none
 }
 
 pub fn cancel(event: PointerEvent) {
-  if grip_of(event) is not none { session.drop_draft() }
+  if grip_of(event) is none { return }
+  session.drop_draft()
+  @grip = none
 }
 
 pub fn press_key(dial: Dial, pull: Pull, event: KeyEvent) {
@@ -78,7 +82,9 @@ pub fn press_key(dial: Dial, pull: Pull, event: KeyEvent) {
 }
 
 fn grip_of(event: PointerEvent) -> Grip? {
-  if session.has_draft and @grip?.pointer == event.id { @grip } else { none }
+  press = try @grip
+  was_given_up = press.from is not none and not session.has_draft
+  if press.pointer == event.id and not was_given_up { press } else { none }
 }
 
 // Converts a move in the drawing's units to millimeters on the dial.

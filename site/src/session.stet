@@ -23,11 +23,18 @@ pub live selected: Part? = if @chosen is some(id) { @bench.part(id) } else { non
 
 pub fn select(id: Id?) { @chosen = id }
 
-pub fn preview(changed: Bench) { @draft = changed }
+pub fn preview(take changed: Bench) { @draft = changed }
 
 pub fn drop_draft() { @draft = none }
 
-pub fn commit(changed: Bench) {
+pub fn commit(take changed: Bench) {
   @saved = changed
   @draft = none
+}
+
+pub fn remove_selected() {
+  part = @selected else return
+  var changed = @bench
+  changed.remove(part.id())
+  commit(changed)
 }

@@ -25,3 +25,8 @@ pub fn slide(tab: BrowserTab, from: F64, to: F64) { drag(tab, (from, carrier), (
 pub fn reading(tab: BrowserTab, handle: Str) -> Text? { tab.attribute(handle, "aria-valuetext") }
 
 pub fn lens_rows(tab: BrowserTab) -> List<Text> { tab.texts(css("#lenses tbody tr")) }
+
+pub fn fill_in(tab: BrowserTab, field: Str, text: Str) {
+  tab.type(field, text)
+  tab.press("enter")
+}

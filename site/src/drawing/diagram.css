@@ -4,6 +4,7 @@ svg {
   max-width: none;
   text-anchor: middle;
   font-variant-numeric: tabular-nums;
+  outline: none;
   user-select: none;
 }
 

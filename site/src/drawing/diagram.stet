@@ -12,6 +12,7 @@ pub view Diagram() {
   <svg
     id="bench"
     viewBox="0 0 {frame.width} {frame.height}"
+    tabindex="-1"
     role="group"
     aria-label="The bench"
     on.pointermove={dragging.move(event)}

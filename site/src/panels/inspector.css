@@ -1,0 +1,19 @@
+section { outline: none; }
+
+.picker { display: flex; flex-wrap: wrap; gap: 0.25rem; }
+
+.picker button {
+  width: 1.9rem;
+  height: 1.9rem;
+  min-height: 0;
+  padding: 0;
+  color: var(--tint, var(--foreground));
+  font-weight: 700;
+}
+
+.picker [aria-pressed="true"] { background: var(--tint, var(--foreground)); color: var(--card); }
+
+.fields { display: grid; grid-template-columns: repeat(auto-fit, minmax(6rem, 1fr)); gap: 0.5rem; }
+.fields input { width: 100%; min-width: 0; }
+
+.remove { align-self: start; margin-top: auto; }

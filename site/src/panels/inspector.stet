@@ -1,0 +1,125 @@
+// Exact settings for whatever is selected.
+import icons { Icon }
+import widgets/toasts
+import ../drawing/colors { tint }
+import ../rules/dials { Dial, Refusal }
+import ../rules/editing
+import ../rules/parts { Part }
+import ../rules/units { cm, tenths }
+import ../session
+
+// A field shows centimeters or degrees, and its dial counts tenths of those.
+type Entry = Decimal(1)
+
+pub view Inspector() {
+  <section id="inspector" class="panel" tabindex="-1">
+    <header>
+      <h2>{session.selected?.name() else "Object"}</h2>
+      <Picker/>
+    </header>
+    if session.selected is some(part) {
+      <PartSettings key={part.name()} part={part}/>
+    } else {
+      <ObjectSettings/>
+    }
+  </section>
+}
+
+view Picker() {
+  <div class="picker" role="group" aria-label="What to adjust">
+    <button
+      aria-label="Adjust the object"
+      aria-pressed={session.selected is none}
+      on.click={session.select(none)}
+    >
+      <Icon name={icons.flame}/>
+    </button>
+    for part in session.bench.in_order() key part.name() {
+      <button
+        class="tint-{tint(part)}"
+        aria-label="Adjust {part.name()}"
+        aria-pressed={session.selected == part}
+        on.click={session.select(part.id())}
+      >
+        {part.id().mark()}
+      </button>
+    }
+  </div>
+}
+
+view ObjectSettings() {
+  live is_distant = session.bench.object.is_distant
+
+  <div class="fields">
+    if @is_distant {
+      <Field dial={:object_angle}/>
+    } else {
+      <Field dial={:object_position}/>
+      <Field dial={:object_height}/>
+    }
+  </div>
+  <label>
+    <input
+      type="checkbox"
+      role="switch"
+      checked={@is_distant}
+      on.change={session.commit(editing.with_distant_object(checked, session.bench))}
+    />
+    "Far away, like a tree outside the window"
+  </label>
+}
+
+view PartSettings(part: Part) {
+  <div class="fields">
+    <Field dial={:position(part.id())}/>
+    <Field dial={:focal(part.id())}/>
+    <Field dial={:diameter(part.id())}/>
+  </div>
+  <button class="small ghost remove" on.click={session.remove_selected()}>
+    <Icon name={icons.trash_2}/>
+    "Remove {part.name()}"
+  </button>
+}
+
+// This draws nothing if the part has no such dial.
+view Field(dial: Dial) {
+  reading = dial.reading(session.bench) else return
+
+  <label>
+    {dials.title(dial)}
+    <span class="input">
+      <input
+        type="number"
+        step="0.1"
+        aria-label={dials.title(dial)}
+        value={Entry.units(reading)}
+        on.change={enter(dial, value)}
+      />
+      <span>{unit(dial)}</span>
+    </span>
+  </label>
+}
+
+fn unit(dial: Dial) -> Str {
+  if dial is :object_angle { "degrees" } else { "cm" }
+}
+
+fn enter(dial: Dial, entry: Entry) {
+  changed = dial.set_to(entry.units, session.bench) catch refusal {
+    toasts.show(explain(refusal, dial), kind: :warning)
+    return
+  }
+
+  session.commit(changed)
+}
+
+fn explain(refusal: Refusal, dial: Dial) -> Text {
+  match refusal {
+    :outside(low, high) => {
+      "{dials.title(dial)} has to be from {tenths(low)} to {tenths(high)} {unit(dial)}."
+    }
+    :occupied => "Something else is already standing there."
+    :too_strong => "A focal point has to be at least {cm(parts.shortest_focal)} from its lens."
+    :missing => "That part is no longer on the bench."
+  }
+}

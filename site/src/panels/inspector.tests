@@ -1,0 +1,73 @@
+import test_tabs { css, open_tab }
+import ../steps { fill_in, lens_rows, reading, slide }
+
+with test_tabs
+
+test "typed numbers are used exactly" {
+  tab = open_tab("/")
+  fill_in(tab, "Position", "25.3")
+  fill_in(tab, "Focal length", "-5.1")
+  fill_in(tab, "Diameter", "7")
+  expect tab.is_visible("diverging, f = −5.1 cm, 7.0 cm across")
+  expect lens_rows(tab)[0]
+    == "Lens A −5.1 cm 15.3 cm −3.8 cm at 21.5 cm virtual, upright 0.50 cm tall 0.25× "
+      + "No, the rays only seem to come from it"
+}
+
+test "a number that won't do is explained, and the field goes back" {
+  (field, typed, kept, message) = each(
+    ("Position", "36", "30.0", "Something else is already standing there."),
+    ("Position", "5", "30.0", "Position has to be from 10.1 to 100.0 cm."),
+    ("Focal length", "0", "10.0", "A focal point has to be at least 2.0 cm from its lens."),
+    ("Diameter", "0", "6.0", "Diameter has to be from 0.1 to 10.0 cm."),
+  )
+  tab = open_tab("/")
+  fill_in(tab, field, typed)
+  expect tab.is_visible(message) and tab.value(field) == kept
+}
+
+test "a field that's left empty changes nothing" {
+  tab = open_tab("/")
+  tab.type("Position", "")
+  tab.focus("Diameter")
+  expect reading(tab, "Lens A position") == "30.0 cm" and tab.value("Position") == "30.0"
+}
+
+test "an entry goes to its own part when another is picked up" {
+  tab = open_tab("/")
+  tab.type("Focal length", "12")
+  slide(tab, 620.0, 650.0)
+  expect reading(tab, "Lens A focal point F") == "12.0 cm"
+  expect (tab.value("Position"), tab.value("Focal length")) == ("65.0", "8.0")
+}
+
+test "an entry isn't lost when a finger picks up another part" {
+  tab = open_tab("/")
+  tab.type("Focal length", "12")
+  tab.finger_down(css("#bench"), 730.0, 336.0)
+  tab.finger_move(css("#bench"), 838.0, 336.0)
+  tab.finger_up()
+  expect reading(tab, "Lens A focal point F") == "12.0 cm" and tab.value("Position") == "72.0"
+}
+
+test "a distant object is imaged at the focal point, and comes back to where it was" {
+  tab = open_tab("/")
+  tab.click("Adjust the object")
+  tab.click("Far away, like a tree outside the window")
+  fill_in(tab, "Angular height", "5")
+  expect lens_rows(tab)[0]
+    == "Lens A 10.0 cm infinite 10.0 cm at 40.0 cm real, inverted 0.87 cm tall – Yes"
+  tab.click("Far away, like a tree outside the window")
+  expect tab.value("Position") == "10.0"
+}
+
+test "every part can be removed" {
+  tab = open_tab("/")
+  for name in ["Lens A", "Screen", "Lens B", "Opening 1"] {
+    tab.click("Adjust {name}")
+    tab.click("Remove {name}")
+  }
+
+  expect tab.is_visible("Add a lens, and its image will be listed here.")
+  expect tab.count(css("#positions tbody tr")) == 1
+}
