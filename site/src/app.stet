@@ -2,6 +2,7 @@ import widgets/toasts
 import ./drawing/diagram { Diagram }
 import ./drawing/light { LightSwitches }
 import ./panels/inspector { Inspector }
+import ./panels/shelf { Shelf }
 import ./panels/tables { LensTable, PositionTable }
 import ./session
 
@@ -11,7 +12,7 @@ view Page() {
       <h1>"Thin Lens Bench"</h1>
     </header>
     <section class="stage" aria-label="Ray diagram">
-      <div class="toolbar"><LightSwitches/></div>
+      <div class="toolbar"><Shelf/><LightSwitches/></div>
       <div class="scroller"><Diagram/></div>
     </section>
     <div class="panels"><Inspector/></div>
