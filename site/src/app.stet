@@ -1,6 +1,7 @@
 import widgets/toasts
 import ./drawing/diagram { Diagram }
 import ./drawing/light { LightSwitches }
+import ./panels/findings { Findings }
 import ./panels/inspector { Inspector }
 import ./panels/shelf { Shelf }
 import ./panels/tables { LensTable, PositionTable }
@@ -15,7 +16,7 @@ view Page() {
       <div class="toolbar"><Shelf/><LightSwitches/></div>
       <div class="scroller"><Diagram/></div>
     </section>
-    <div class="panels"><Inspector/></div>
+    <div class="panels"><Inspector/><Findings/></div>
     <LensTable/>
     <PositionTable/>
     <toasts.ToastList/>

@@ -1,0 +1,67 @@
+// The two answers that the page leads with, in sentences.
+import ./beams
+import ./bench { Bench }
+import ./brightness { Limit }
+import ./images
+import ./parts
+import ./rays
+import ./units
+import ./wording
+
+pub data Finding { headline: Text, sentences: List<Text> }
+
+pub fn final_image(bench: Bench) -> Finding {
+  image = images.formed_by(bench).last() else return Finding {
+    headline: "There's no lens to form an image",
+    sentences: ["Add one to the bench."],
+  }
+
+  scale = wording.magnification(image, bench.object).map(times => " ({times})") else ""
+  var sentences: List<Text> = [
+    "It's {wording.nature(image)} and {wording.size(image)}{scale}.",
+    "Could a screen catch it? {wording.catching(image)}.",
+  ]
+  if not bench.is_lit(image.lens.position) {
+    sentences.push("For now, the screen keeps the light from {image.lens.name()}.")
+  }
+
+  Finding { headline: "The final image is {wording.place(image)}", sentences }
+}
+
+pub fn light(bench: Bench) -> Finding {
+  limit = brightness.limit(bench) else return Finding {
+    headline: "Nothing limits the light",
+    sentences: ["It meets no lens or opening."],
+  }
+
+  var sentences: List<Text> = [what_passes(limit, bench)]
+  if takeover(limit) is some(sentence) { sentences.push(sentence) }
+  if beams.from_point(rays.tip, bench, bench.rail.length).fate is :cut_off(rim) {
+    sentences.push("No light from the object's tip gets past {rim.name()}.")
+  }
+
+  Finding { headline: limit_headline(limit), sentences }
+}
+
+fn limit_headline(limit: Limit) -> Text {
+  var names = limit.tied.map(part => part.name())
+  last = names.pop() else return "{limit.stop.name()} limits the light"
+  names.insert(0, limit.stop.name())
+  "{names.join(", ")} and {last} limit the light equally"
+}
+
+fn what_passes(limit: Limit, bench: Bench) -> Text {
+  if bench.object.is_distant {
+    "A beam {units.size(2.0 * limit.widest_aim)} wide gets in from the object's foot."
+  } else {
+    "The steepest ray to get through leaves the foot at {units.degrees(limit.widest_aim)}."
+  }
+}
+
+// Says how far the stop can be opened before that stops helping, if it can be opened that far.
+fn takeover(limit: Limit) -> Text? {
+  next = try limit.runner_up
+  (diameter, share) = (F64(try limit.stop.diameter()), try limit.share_of(next))
+  if not limit.tied.is_empty() or diameter >= share * F64(parts.widest) { return none }
+  "Widen {limit.stop.name()} past {units.size(diameter / share)}, and {next.name()} takes over."
+}

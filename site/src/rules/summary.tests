@@ -1,0 +1,29 @@
+import ./helpers { bench_of }
+import ./parts { Object }
+
+test "an empty bench has both findings" {
+  expect final_image(bench_of([])).headline == "There's no lens to form an image"
+  expect light(bench_of([])).headline == "Nothing limits the light"
+}
+
+test "every rim in a tie is named" {
+  bench = bench_of(
+    [(100, :opening(30)), (200, :opening(30)), (300, :lens(100, 30))],
+    object: Object { is_distant: true },
+  )
+  expect light(bench) == Finding {
+    headline: "Opening 1, Opening 2 and Lens A limit the light equally",
+    sentences: ["A beam 3.0 cm wide gets in from the object's foot."],
+  }
+}
+
+test "a rim that crops the picture is named too" {
+  found = light(bench_of([(200, :lens(100, 40)), (400, :opening(30))]))
+  expect found.headline == "Lens A limits the light"
+  expect found.sentences[1..] == ["No light from the object's tip gets past Opening 1."]
+}
+
+test "an image that the screen prevents is said to be so" {
+  found = final_image(bench_of([(200, :lens(100, 40)), (100, :screen)]))
+  expect found.sentences.last() == "For now, the screen keeps the light from Lens A."
+}
