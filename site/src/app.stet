@@ -3,6 +3,7 @@ import ./drawing/diagram { Diagram }
 import ./drawing/light { LightSwitches }
 import ./panels/findings { Findings }
 import ./panels/inspector { Inspector }
+import ./panels/screen { ScreenPanel }
 import ./panels/shelf { Shelf }
 import ./panels/tables { LensTable, PositionTable }
 import ./session
@@ -16,7 +17,7 @@ view Page() {
       <div class="toolbar"><Shelf/><LightSwitches/></div>
       <div class="scroller"><Diagram/></div>
     </section>
-    <div class="panels"><Inspector/><Findings/></div>
+    <div class="panels"><Inspector/><Findings/><ScreenPanel/></div>
     <LensTable/>
     <PositionTable/>
     <toasts.ToastList/>

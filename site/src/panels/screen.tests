@@ -1,0 +1,25 @@
+import test_tabs { css, open_tab }
+import ../steps { fill_in }
+
+test "the picture follows the screen along the rail" with test_tabs {
+  tab = open_tab("/")
+  verdict = css("#screen :is(.badge, p)")
+  expect tab.texts(verdict) == ["Sharp", "Upright, 4.0 cm tall."]
+
+  tab.click("Adjust Screen")
+  fill_in(tab, "Position", "50")
+  expect tab.texts(verdict) == ["Sharp", "Inverted, 2.0 cm tall."]
+  expect tab.attribute(css("#screen .figure"), "transform") == "translate(0 0) scale(0.2 -0.2)"
+
+  // The cone is 3 cm wide at the opening, and this is a fifth of the way back to that.
+  fill_in(tab, "Position", "47.2")
+  expect tab.texts(verdict)
+    == ["Blurred", "Inverted, 1.6 cm tall. Each point is a patch 0.60 cm wide."]
+
+  fill_in(tab, "Position", "20")
+  expect tab.texts(verdict) == ["It's evenly lit. Put a lens or a small opening in front of it."]
+  tab.click("Remove Screen")
+  expect tab.texts(verdict) == ["Add a screen to see what it would catch."]
+  tab.click("Add screen")
+  expect tab.texts(verdict) == ["Sharp", "Upright, 4.0 cm tall."]
+}

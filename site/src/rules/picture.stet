@@ -1,0 +1,71 @@
+// What the class would see on the screen, whether or not it's in focus.
+import ./beams { Aiming }
+import ./bench { Bench }
+import ./brightness
+import ./images
+import ./rays { tip }
+
+pub table Sharpness | label: Str {
+  sharp             | "Sharp"
+  soft              | "A little soft"
+  blurred           | "Blurred"
+  glow              | "Only a glow"
+}
+
+pub data Picture {
+  // This is negative if the picture is inverted.
+  height: F64,
+  // The width of the patch that the light from the object's foot is spread over.
+  blur: F64,
+  sharpness: Sharpness,
+  // A rough measure of brightness, from 0 to 1.
+  exposure: F64,
+  // How wide the surviving beam is compared with the foot's, at even steps from the foot to the
+  // tip.
+  falloff: List<F64>,
+}
+
+const falloff_steps = 10
+
+// This is none if there's no screen, or nothing in front of it to form a picture.
+pub fn on_screen(bench: Bench) -> Picture? {
+  screen = try bench.screen()
+  limit = try brightness.limit(bench)
+
+  // The middle of the tip's patch is where its ray through the center of the stop lands.
+  chief_aim = Aiming(tip, limit.stop.position, bench).aim_for(0.0)
+  landing = Aiming(tip, screen.position, bench)
+  height = landing.offset + landing.gain * chief_aim
+  blur = 2.0 * limit.widest_aim * landing.gain.abs()
+
+  // The light that was gathered is spread over the picture. The eye compresses the result.
+  cone = limit.widest_aim * bench.object.extent() / (height.abs() + blur)
+  Picture {
+    height,
+    blur,
+    sharpness: if is_on_image(screen.position, bench) { :sharp } else { judge(blur, height.abs()) },
+    exposure: (cone / 0.06).sqrt().clamp(0.3, 1.0),
+    falloff: List.filled_by(
+      falloff_steps + 1,
+      step => beam_width(F64(step) / F64(falloff_steps), bench) / (2.0 * limit.widest_aim),
+    ),
+  }
+}
+
+fn is_on_image(position: Int, bench: Bench) -> Bool {
+  images.formed_by(bench).last_where(image => image.lens.position < position)?.position()
+    == position
+}
+
+fn judge(blur: F64, height: F64) -> Sharpness {
+  if blur <= height * 0.03 { return :sharp }
+  if blur <= height * 0.15 { return :soft }
+  if blur <= height { :blurred } else { :glow }
+}
+
+fn beam_width(point: F64, bench: Bench) -> F64 {
+  match beams.from_point(point, bench, bench.rail.length).fate {
+    :survives(span) => span.width()
+    :cut_off(_) => 0.0
+  }
+}
