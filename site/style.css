@@ -12,6 +12,7 @@
   --ink: light-dark(#16203a, #eef2fa);
   --faint-ink: light-dark(#56637a, #a3b0c9);
   --glass: light-dark(#2877b8, #9fd8ff);
+  --spot: light-dark(#16703a, #6be38f);
   --limit: light-dark(#c62f4d, #ff7089);
 }
 

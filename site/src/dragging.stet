@@ -15,6 +15,9 @@ const click_slack = 3.0
 // In millimeters. Round numbers make it easy to put an object exactly on a focal point.
 const coarse_step = 5
 
+// A drag clicks into a place that's in focus once it's this near, in the drawing's units.
+const magnet_reach = 6.0
+
 var grip: Grip? = none
 
 // Anything that ends the session's draft ends the drag too.
@@ -42,17 +45,27 @@ pub fn move(event: PointerEvent) {
 
   units_per_pixel = frame.width / event.width
   moved = pulled(press.pull, right * units_per_pixel, up * units_per_pixel)
-  turn(press.dial, from, moved, step_for(press.pull, event.shift))
+  turn(press, from, moved, event.shift)
 }
 
-fn turn(dial: Dial, from: Int, moved: F64, step: Int) {
+fn turn(press: Grip, from: Int, moved: F64, is_fine: Bool) {
+  dial = press.dial
+
   // Both rims move, so a diameter changes by twice as much as the one that's held.
   wanted = F64(from) + if dial is :diameter(_) { 2.0 * moved } else { moved }
-  value = nearest(wanted, step)
+  magnet = if is_fine { none } else { spot_near(wanted, dial) }
+  value = magnet else nearest(wanted, step_for(press.pull, is_fine))
 
   // A focal point stays on the pointer's side of its lens, and a part stops short of another.
   goes_up = if dial is :focal(_) { wanted >= 0.0 } else { value < from }
   session.preview(dial.eased_to(value, goes_up, session.bench))
+}
+
+fn spot_near(wanted: F64, dial: Dial) -> Int? {
+  advice = try session.advice
+  if advice.dial != dial { return none }
+  reach = magnet_reach / session.scale.units_per_mm()
+  advice.spots.first_where(spot => (F64(spot) - wanted).abs() <= reach)
 }
 
 pub fn release(event: PointerEvent) {

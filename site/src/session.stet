@@ -2,6 +2,7 @@
 import ./rules/bench { Bench }
 import ./rules/brightness
 import ./rules/demos { Demo }
+import ./rules/focusing
 import ./rules/frame { Frame }
 import ./rules/images
 import ./rules/parts { Id, Part }
@@ -20,6 +21,12 @@ pub live limit = brightness.limit(@bench)
 
 // While no part is selected, the object is.
 pub live selected: Part? = if @chosen is some(id) { @bench.part(id) } else { none }
+
+// Where what's selected could stand to be in focus.
+pub live advice = focusing.advise(
+  if @selected is some(part) { :position(part.id()) } else { :object_position },
+  @bench,
+)
 
 pub fn select(id: Id?) { @chosen = id }
 

@@ -1,6 +1,7 @@
 .ruler rect { fill: var(--rail); }
 .ruler path { stroke: var(--faint-ink); }
 .ruler text { fill: var(--faint-ink); font-size: 11px; }
+.spot { fill: var(--spot); }
 
 .post { stroke: var(--metal); stroke-width: 3; stroke-linecap: round; }
 .plate { stroke: var(--metal); }

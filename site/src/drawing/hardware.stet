@@ -15,6 +15,9 @@ pub view Ruler() {
       <path d="M{x} {rail_y}v{if centimeter % 5 == 0 { 8 } else { 4 }}"/>
       if centimeter % 10 == 0 { <text x={x} y={rail_y + 20.0}>"{centimeter}"</text> }
     }
+    for spot in session.advice?.spots else [] {
+      <circle class="spot" cx={session.scale.x(spot)} cy={rail_y + 6.0} r="4"/>
+    }
   </g>
 }
 

@@ -7,6 +7,7 @@ import ../rules/editing
 import ../rules/parts { Part }
 import ../rules/units { cm, tenths }
 import ../session
+import ./advice { FocusAdvice }
 
 // A field shows centimeters or degrees, and its dial counts tenths of those.
 type Entry = Decimal(1)
@@ -58,6 +59,7 @@ view ObjectSettings() {
       <Field dial={:object_height}/>
     }
   </div>
+  <FocusAdvice/>
   <label>
     <input
       type="checkbox"
@@ -75,6 +77,7 @@ view PartSettings(part: Part) {
     <Field dial={:focal(part.id())}/>
     <Field dial={:diameter(part.id())}/>
   </div>
+  <FocusAdvice/>
   <button class="small ghost remove" on.click={session.remove_selected()}>
     <Icon name={icons.trash_2}/>
     "Remove {part.name()}"

@@ -1,0 +1,69 @@
+// Where one thing could stand to bring the bench into focus, while the rest stay where they are.
+import ./bench { Bench }
+import ./dials { Dial }
+import ./images
+import ./picture
+import ./rays
+
+// A screen can catch any image. Anything else is focused on the screen, or on infinity if there's
+// none, as a telescope is for a relaxed eye.
+pub type Goal = catch_an_image | focus_on_screen | focus_at_infinity
+
+pub data Advice { goal: Goal, dial: Dial, spots: List<Int> }
+
+// This is none for a dial that moves nothing, or that moves something with no effect on focus.
+pub fn advise(dial: Dial, bench: Bench) -> Advice? {
+  aim: Goal = if bench.screen() is none { :focus_at_infinity } else { :focus_on_screen }
+  goal: Goal = match dial {
+    :position(id) if id.kind == :screen => :catch_an_image
+    :position(id) if id.kind == :lens => aim
+    :object_position if not bench.object.is_distant => aim
+    else => return none
+  }
+
+  candidates = match goal {
+    :catch_an_image =>
+      images.formed_by(bench).filter(it => it.catching is :on_rail).filter_map(it => it.position())
+    else => roots(dial, bench)
+  }
+
+  Advice { goal, dial, spots: candidates.filter(spot => achieves(goal, dial, spot, bench)) }
+}
+
+// The nearest millimeter to a perfect place may be taken, or may not be near enough.
+fn achieves(goal: Goal, dial: Dial, spot: Int, bench: Bench) -> Bool {
+  moved = dial.set_to(spot, bench) catch _ { return false }
+  match goal {
+    :focus_at_infinity => images.formed_by(moved).last()?.catching == :parallel
+    else => picture.on_screen(moved)?.sharpness is some(:sharp | :soft)
+  }
+}
+
+// Tries every millimeter in front of the screen, and finds those that are nearest to no error.
+fn roots(dial: Dial, bench: Bench) -> List<Int> {
+  (low, high) = dial.limits(bench)
+  var found = List<Int>(), previous: (Int, F64)? = none
+  for spot in low..=min(high, bench.screen()?.position else high) {
+    error = focus_error(dial.set_to(spot, bench) catch _ { continue })
+    if error == 0.0 {
+      found.push(spot)
+    } else if previous is some((last_spot, last_error)) and error * last_error < 0.0 {
+      found.push(if error.abs() < last_error.abs() { spot } else { last_spot })
+    }
+
+    previous = (spot, error)
+  }
+
+  found
+}
+
+// The height at the screen of a ray from the object's foot, or with no screen, its final slope.
+fn focus_error(bench: Bench) -> F64 {
+  screen = bench.screen()
+  end = screen?.position else (bench.rail.length + 1)
+  ray = rays.launch(bench.object, rays.foot, 1.0).carried_to(end, bench.in_order())
+  error = if screen is none { ray.slope } else { ray.height }
+
+  // Where two places merge into one, the error touches zero without changing its sign.
+  if error.abs() < 1e-10 { 0.0 } else { error }
+}
