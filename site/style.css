@@ -33,9 +33,6 @@ main {
   padding: 0.75rem clamp(0.5rem, 2vw, 1.5rem) 2rem;
 }
 
-.masthead { display: flex; flex-wrap: wrap; align-items: center; gap: 0.5rem 1rem; }
-.masthead h1 { margin: 0; font-size: 1.5rem; }
-
 .stage { background: var(--stage); color: var(--ink); border-radius: 0.9rem; overflow: hidden; }
 
 .toolbar {

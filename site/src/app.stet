@@ -1,8 +1,10 @@
 import widgets/toasts
+import widgets/tooltips
 import ./drawing/diagram { Diagram }
 import ./drawing/light { LightSwitches }
 import ./panels/findings { Findings }
 import ./panels/inspector { Inspector }
+import ./panels/masthead { Masthead }
 import ./panels/screen { ScreenPanel }
 import ./panels/shelf { Shelf }
 import ./panels/tables { LensTable, PositionTable }
@@ -10,9 +12,7 @@ import ./session
 
 view Page() {
   <main on.keydown.escape={session.drop_draft()}>
-    <header class="masthead">
-      <h1>"Thin Lens Bench"</h1>
-    </header>
+    <Masthead/>
     <section class="stage" aria-label="Ray diagram">
       <div class="toolbar"><Shelf/><LightSwitches/></div>
       <div class="scroller"><Diagram/></div>
@@ -21,5 +21,6 @@ view Page() {
     <LensTable/>
     <PositionTable/>
     <toasts.ToastList/>
+    <tooltips.Tooltips/>
   </main>
 }

@@ -1,4 +1,7 @@
 // The bench that's being worked on, and what follows from it.
+import json { Json }
+import storage
+import extra/undo
 import ./rules/bench { Bench }
 import ./rules/brightness
 import ./rules/demos { Demo }
@@ -7,17 +10,39 @@ import ./rules/frame { Frame }
 import ./rules/images
 import ./rules/parts { Id, Part }
 
-var saved = Demo.relay.bench()
+// `origin` is the demonstration that the bench began as.
+data Setup { bench: Bench, origin: Demo? }
+
+Setup is Json
+
+var history = undo.History<Setup>.new()
+
+live saved = storage.slot(
+  "bench",
+  Setup { bench: Demo.relay.bench(), origin: Demo.relay },
+  on.outside_change: forget_history(),
+)
 
 // A drag changes only this draft, so that it can be given up.
 var draft: Bench? = none
 var chosen: Id? = Id { kind: :lens, number: 1 }
 
-pub live bench: Bench = @draft else @saved
+pub live bench: Bench = @draft else @saved.value.bench
 pub live has_draft = @draft is not none
+pub live can_undo = @history.can_undo()
+pub live can_redo = @history.can_redo()
+
 pub live scale = Frame { rail: @bench.rail }
 pub live formed = images.formed_by(@bench)
 pub live limit = brightness.limit(@bench)
+
+// A bench counts as a demonstration for as long as it has the same parts.
+pub live demo: Demo? = if @saved.value.origin is some(origin)
+    and ids(origin.bench()) == ids(@bench) {
+  origin
+} else {
+  none
+}
 
 // While no part is selected, the object is.
 pub live selected: Part? = if @chosen is some(id) { @bench.part(id) } else { none }
@@ -35,8 +60,13 @@ pub fn preview(take changed: Bench) { @draft = changed }
 pub fn drop_draft() { @draft = none }
 
 pub fn commit(take changed: Bench) {
-  @saved = changed
-  @draft = none
+  record(Setup { bench: changed, origin: @saved.value.origin })
+}
+
+// Puts another bench in this one's place, as a step that can be undone.
+pub fn open(take other: Bench, origin: Demo?) {
+  @chosen = other.in_order().first()?.id()
+  record(Setup { bench: other, origin })
 }
 
 pub fn remove_selected() {
@@ -45,3 +75,31 @@ pub fn remove_selected() {
   changed.remove(part.id())
   commit(changed)
 }
+
+// In the middle of a drag, this only gives up the drag.
+pub fn step_back() {
+  var setup = copy @saved.value
+  if not @has_draft and @history.undo(edit setup) { @saved.set(setup) }
+  drop_draft()
+}
+
+pub fn step_forward() {
+  var setup = copy @saved.value
+  if @history.redo(edit setup) { @saved.set(setup) }
+  drop_draft()
+}
+
+fn record(setup: Setup) {
+  drop_draft()
+  if setup == @saved.value { return }
+  @history.record(@saved.value)
+  @saved.set(setup)
+}
+
+// Another tab has changed the bench, and undoing would erase its work.
+fn forget_history() {
+  @history.clear()
+  drop_draft()
+}
+
+fn ids(of: Bench) -> List<Id> { of.parts.map(part => part.id()) }

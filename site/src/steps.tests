@@ -30,3 +30,8 @@ pub fn fill_in(tab: BrowserTab, field: Str, text: Str) {
   tab.type(field, text)
   tab.press("enter")
 }
+
+pub fn choose_demo(tab: BrowserTab, title: Str) {
+  tab.click("Demonstrations")
+  tab.click(title)
+}

@@ -1,4 +1,5 @@
-// Ready-made benches.
+// Ready-made benches, each with a suggestion of what to try.
+import json { Json }
 import ./bench { Bench }
 import ./parts { Object, Position, Shape }
 
@@ -6,12 +7,30 @@ pub table Demo | title: Str {
   relay        | "Two-lens relay"
   projector    | "Projector"
   camera       | "Camera and its iris"
+  pinhole      | "Pinhole camera"
   magnifier    | "Magnifying glass"
   collimator   | "Collimator"
   kepler       | "Kepler's telescope"
   galileo      | "Galileo's telescope"
   microscope   | "Microscope"
   empty        | "Empty bench"
+}
+
+pub Demo is Json
+
+pub fn hint(demo: Demo) -> Str {
+  match demo {
+    :relay => "Drag a lens, a focal point or a rim. Slide the screen to catch either image."
+    :projector => "The picture is blurred. Find the two places where the lens makes it sharp."
+    :camera => "The film is too far back. Narrow Opening 1 for a sharper but dimmer picture."
+    :pinhole => "No lens, and yet a picture. Widen the hole, and watch it melt away."
+    :magnifier => "Slide the candle out to F, and its virtual image runs off to infinity."
+    :collimator => "From the focal point, light leaves parallel. Add a lens to gather it again."
+    :kepler => "The lenses share a focal point, so the view is larger and upside down."
+    :galileo => "The eyepiece takes the light before its image forms, so the view stays upright."
+    :microscope => "Lens A makes a larger, real image, and Lens B is a magnifying glass for that."
+    :empty => "Add your own lenses, and type in their focal lengths."
+  }
 }
 
 pub fn Demo.bench(self) -> Bench {
@@ -26,12 +45,13 @@ pub fn Demo.bench(self) -> Bench {
 
 table object_of(demo: Demo) -> Object {
   :relay or :projector or :empty => Object {}
-  :camera                        => Object { height: 40 }
-  :magnifier                     => Object { position: 450, height: 10 }
+  :camera                        => Object { height: 50 }
+  :pinhole                       => Object { height: 45 }
+  :magnifier                     => Object { position: 450, height: 15 }
   :collimator                    => Object { position: 200, height: 10 }
   :kepler                        => Object { is_distant: true, angle: 15 }
   :galileo                       => Object { is_distant: true, angle: 10 }
-  :microscope                    => Object { position: 340, height: 3 }
+  :microscope                    => Object { position: 340, height: 4 }
 }
 
 fn parts_of(demo: Demo) -> List<(Position, Shape)> {
@@ -39,6 +59,7 @@ fn parts_of(demo: Demo) -> List<(Position, Shape)> {
     :relay => [(300, :lens(100, 60)), (360, :opening(30)), (620, :lens(80, 100)), (860, :screen)]
     :projector => [(350, :lens(160, 60)), (900, :screen)]
     :camera => [(550, :opening(30)), (600, :lens(150, 80)), (850, :screen)]
+    :pinhole => [(500, :opening(2)), (850, :screen)]
     :magnifier => [(550, :lens(150, 60))]
     :collimator => [(400, :lens(200, 60))]
     :kepler => [(200, :lens(400, 60)), (700, :lens(100, 60))]
