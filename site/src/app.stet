@@ -1,5 +1,6 @@
 import widgets/toasts
 import widgets/tooltips
+import ./commands { Help }
 import ./drawing/diagram { Diagram }
 import ./drawing/light { LightSwitches }
 import ./panels/findings { Findings }
@@ -8,10 +9,9 @@ import ./panels/masthead { Masthead }
 import ./panels/screen { ScreenPanel }
 import ./panels/shelf { Shelf }
 import ./panels/tables { LensTable, PositionTable }
-import ./session
 
 view Page() {
-  <main on.keydown.escape={session.drop_draft()}>
+  <main on.keydown={commands.press(event)}>
     <Masthead/>
     <section class="stage" aria-label="Ray diagram">
       <div class="toolbar"><Shelf/><LightSwitches/></div>
@@ -20,6 +20,7 @@ view Page() {
     <div class="panels"><Inspector/><Findings/><ScreenPanel/></div>
     <LensTable/>
     <PositionTable/>
+    <Help/>
     <toasts.ToastList/>
     <tooltips.Tooltips/>
   </main>

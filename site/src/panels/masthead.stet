@@ -1,6 +1,7 @@
 // The title, a suggestion of what to try, and the buttons that act on the whole bench.
 import icons { Icon }
 import widgets/menus
+import ../commands
 import ../rules/demos { Demo }
 import ../session
 
@@ -27,6 +28,9 @@ pub view Masthead() {
       </Tool>
       <Tool label="Redo" disabled={not session.can_redo} on.click={session.step_forward()}>
         <Icon name={icons.redo_2}/>
+      </Tool>
+      <Tool label="Help" on.click={commands.show_help()}>
+        <Icon name={icons.circle_question_mark}/>
       </Tool>
     </div>
   </header>
