@@ -5,7 +5,7 @@
   <meta name="viewport" content="width=device-width, initial-scale=1">
   <title>Thin Lens Bench</title>
   <meta name="description" content="Slide lenses and openings along an optical bench, and find where each image forms and which rim limits the light.">
-  <link rel="icon" href="/icon.svg">
+  <link rel="icon" href="icon.svg">
   %SCRIPTS%
   %STYLES%
 </head>

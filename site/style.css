@@ -79,3 +79,12 @@ main {
 @media screen {
   .stage { color-scheme: dark; }
 }
+
+@page { size: landscape; margin: 12mm; }
+
+@media print {
+  :root { font-size: 12px; }
+  main { padding: 0; }
+  .screen-only { display: none !important; }
+  .panel { break-inside: avoid; }
+}

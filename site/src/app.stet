@@ -1,3 +1,4 @@
+import site
 import widgets/toasts
 import widgets/tooltips
 import ./commands { Help }
@@ -10,11 +11,14 @@ import ./panels/screen { ScreenPanel }
 import ./panels/shelf { Shelf }
 import ./panels/tables { LensTable, PositionTable }
 
+// The built page works from any folder, such as one on a school's site.
+const config = site.Config { base: "./" }
+
 view Page() {
   <main on.keydown={commands.press(event)}>
     <Masthead/>
     <section class="stage" aria-label="Ray diagram">
-      <div class="toolbar"><Shelf/><LightSwitches/></div>
+      <div class="toolbar screen-only"><Shelf/><LightSwitches/></div>
       <div class="scroller"><Diagram/></div>
     </section>
     <div class="panels"><Inspector/><Findings/><ScreenPanel/></div>

@@ -13,7 +13,7 @@ import ./advice { FocusAdvice }
 type Entry = Decimal(1)
 
 pub view Inspector() {
-  <section id="inspector" class="panel" tabindex="-1">
+  <section id="inspector" class="panel screen-only" tabindex="-1">
     <header>
       <h2>{session.selected?.name() else "Object"}</h2>
       <Picker/>

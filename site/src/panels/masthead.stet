@@ -4,6 +4,7 @@ import widgets/menus
 import ../commands
 import ../rules/demos { Demo }
 import ../session
+import ../sharing
 
 pub view Masthead() {
   <header>
@@ -29,6 +30,10 @@ pub view Masthead() {
       <Tool label="Redo" disabled={not session.can_redo} on.click={session.step_forward()}>
         <Icon name={icons.redo_2}/>
       </Tool>
+      <Tool label="Copy a link to this bench" on.click={sharing.copy_link()}>
+        <Icon name={icons.link}/>
+      </Tool>
+      <Tool label="Print the setup" on.click={Window.print()}><Icon name={icons.printer}/></Tool>
       <Tool label="Help" on.click={commands.show_help()}>
         <Icon name={icons.circle_question_mark}/>
       </Tool>
