@@ -33,7 +33,13 @@ main {
   padding: 0.75rem clamp(0.5rem, 2vw, 1.5rem) 2rem;
 }
 
-.stage { background: var(--stage); color: var(--ink); border-radius: 0.9rem; overflow: hidden; }
+.stage {
+  overflow: hidden;
+  border: 1px solid var(--rail);
+  border-radius: 0.9rem;
+  background: var(--stage);
+  color: var(--ink);
+}
 
 .toolbar {
   display: flex;
@@ -46,6 +52,11 @@ main {
 }
 
 .scroller { overflow-x: auto; }
+.swipe-hint { margin: 0.3rem 0.9rem 0.5rem; color: var(--faint-ink); font-size: 0.8rem; }
+
+@media (min-width: 850px) {
+  .swipe-hint { display: none; }
+}
 
 .panels {
   display: grid;
@@ -73,6 +84,8 @@ main {
 }
 
 .panel h2 { margin: 0; font-size: 1.15rem; }
+.panel tr { --row-background: var(--card); }
+.panel th { background: var(--card); }
 .panel p { margin: 0; }
 .note { color: var(--muted-foreground); font-size: 0.85rem; }
 

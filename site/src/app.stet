@@ -20,6 +20,7 @@ view Page() {
     <section class="stage" aria-label="Ray diagram">
       <div class="toolbar screen-only"><Shelf/><LightSwitches/></div>
       <div class="scroller"><Diagram/></div>
+      <p class="swipe-hint screen-only">"Swipe the drawing sideways to see the whole rail."</p>
     </section>
     <div class="panels"><Inspector/><Findings/><ScreenPanel/></div>
     <LensTable/>

@@ -33,6 +33,7 @@ pub view Help() {
   if not @shows_help { return }
   <dialog.Dialog aria-label="How to use the bench" on.close={@shows_help = false}>
     <h2>"How to use the bench"</h2>
+    <p>"Light travels from left to right."</p>
     <p>
       "Drag anything along the rail. Drag F or F′ to change a focal length, and pull it through its "
       "lens to make that diverge. The small arrows widen a rim. A green dot on the rail is a place "

@@ -1,5 +1,5 @@
 import test_tabs { css, open_tab }
-import ./steps { carrier, drag, hold, lens_rows, point, reading, slide }
+import ./steps { carrier, choose_demo, drag, hold, lens_rows, point, reading, slide }
 
 with test_tabs
 
@@ -41,6 +41,14 @@ test "a focal point can be dragged out of the drawing and back" {
   point(tab, 150.0, 0.0)
   tab.pointer_up()
   expect reading(tab, "Lens A focal point F") == "15.0 cm"
+}
+
+test "either of two coinciding focal points can be picked up by its letter" {
+  tab = open_tab("/")
+  choose_demo(tab, "Kepler's telescope")
+  drag(tab, (593.0, 8.0), (543.0, 8.0))
+  expect reading(tab, "Lens A focal point F′") == "35.0 cm"
+  expect reading(tab, "Lens B focal point F") == "10.0 cm"
 }
 
 test "a rim and the object's tip stay under the pointer" {

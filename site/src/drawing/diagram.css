@@ -11,5 +11,5 @@ svg {
 .axis { stroke: var(--faint-ink); stroke-dasharray: 10 4 2 4; opacity: 0.45; }
 
 @media screen {
-  svg { min-width: 900px; }
+  svg { min-width: 820px; }
 }

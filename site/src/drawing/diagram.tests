@@ -15,10 +15,10 @@ test "everything on the rail is labeled with its position" {
 test "rays bend at each lens, and end at the rim, the plate or the screen that they hit" {
   tab = open_tab("/")
 
-  // The first ray misses Lens A. The second gets through it, but is 18 mm low at Opening 1.
-  expect tab.attribute(css("g.foot .ray:nth-of-type(1)"), "points") == "168.0,190.0 384.0,281.0"
+  // The first ray misses Lens A. The second grazes it, but is 21 mm low at Opening 1.
+  expect tab.attribute(css("g.foot .ray:nth-of-type(1)"), "points") == "168.0,190.0 384.0,294.0"
   expect tab.attribute(css("g.foot .ray:nth-of-type(2)"), "points")
-    == "168.0,190.0 384.0,258.3 448.8,237.8"
+    == "168.0,190.0 384.0,268.0 448.8,244.6"
 
   // The final image is 40 mm tall, at 86 cm.
   expect tab.count(css("g.tip .ray:not(.blocked)")) == 5

@@ -2,6 +2,7 @@
 .pull-up, .pull-down { cursor: ns-resize; }
 
 .target { fill: var(--ink); fill-opacity: 0; transition: fill-opacity 120ms; }
+.letter-target { fill: transparent; }
 .column { cursor: grab; }
 .held .column { cursor: grabbing; }
 .selected .column { fill-opacity: 0.07; }

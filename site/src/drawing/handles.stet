@@ -88,6 +88,7 @@ view FocalPoint(part: Part, focal: Int, pull: Pull) {
   live position = part.position + if pull == :right { focal } else { -focal }
   live is_in_sight = session.scale.shows(@position)
   live x = session.scale.x(@position).clamp(12.0, frame.width - 12.0)
+  live side = if pull == :right { -1 } else { 1 }
   live symbol = if pull == :right { "F′" } else { "F" }
 
   if @is_in_sight or session.selected?.id() == part.id() {
@@ -104,8 +105,14 @@ view FocalPoint(part: Part, focal: Int, pull: Pull) {
       } else {
         <path class="focus" d={if @position < 0 { "M4-6L-6 0L4 6Z" } else { "M-4-6L6 0L-4 6Z" }}/>
       }
-      <text class="symbol" y="22">{@symbol}</text>
-      <text class="reading" y="-17">"f = {cm(focal)}"</text>
+      // In a telescope two focal points coincide, and each can still be picked up by its letter.
+      <g transform="translate({@side * 8} {@side * 19})">
+        <circle class="letter-target" r="11"/>
+        <text class="symbol" y="5">{@symbol}</text>
+      </g>
+      <text class="reading" x={@x.clamp(45.0, frame.width - 45.0) - @x} y="-34">
+        "f = {cm(focal)}"
+      </text>
     </Handle>
   }
 }

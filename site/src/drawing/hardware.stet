@@ -16,7 +16,7 @@ pub view Ruler() {
       if centimeter % 10 == 0 { <text x={x} y={rail_y + 20.0}>"{centimeter}"</text> }
     }
     for spot in session.advice?.spots else [] {
-      <circle class="spot" cx={session.scale.x(spot)} cy={rail_y + 6.0} r="4"/>
+      <circle class="spot screen-only" cx={session.scale.x(spot)} cy={rail_y + 6.0} r="4"/>
     }
   </g>
 }

@@ -30,7 +30,7 @@ pub view RailLabels() {
     [object_label(session.bench.object)] + session.bench.in_order().map(part => part_label(part))
 
   <g class="rail-labels">
-    <LabelRow labels={@labels} gap={98.0} y={rail_y + 47.0} leader_y={rail_y + 34.0}/>
+    <LabelRow labels={@labels} gap={84.0} y={rail_y + 47.0} leader_y={rail_y + 34.0}/>
   </g>
 }
 

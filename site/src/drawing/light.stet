@@ -40,7 +40,7 @@ view Rays(starts: [Ray]) {
     <polyline
       class="ray"
       class.blocked={hits_rim(path)}
-      points={points([path.start] + path.passes + [path.end])}
+      points={points([from_edge(path.start)] + path.passes + [path.end])}
     />
     if not hits_rim(path) {
       <Extensions path={path}/>
@@ -64,7 +64,13 @@ fn hits_rim(path: Path) -> Bool { path.stopped_by is some(part) and part.shape i
 
 fn corners(stretch: Stretch) -> List<Ray> {
   Stretch { one_edge, other_edge, end } = stretch
-  [one_edge, one_edge.moved_to(end), other_edge.moved_to(end), other_edge]
+  [from_edge(one_edge), one_edge.moved_to(end), other_edge.moved_to(end), from_edge(other_edge)]
+}
+
+// A distant object's light comes in from the edge of the drawing, and not from the rail's zero.
+fn from_edge(ray: Ray) -> Ray {
+  is_arriving = session.bench.object.is_distant and ray.position == 0
+  if is_arriving { ray.moved_to(session.scale.first()) } else { ray }
 }
 
 fn points(along: [Ray]) -> Text {

@@ -1,5 +1,5 @@
 import test_tabs { css, open_tab }
-import ../steps { fill_in }
+import ../steps { choose_demo, fill_in }
 
 test "the picture follows the screen along the rail" with test_tabs {
   tab = open_tab("/")
@@ -22,4 +22,20 @@ test "the picture follows the screen along the rail" with test_tabs {
   expect tab.texts(verdict) == ["Add a screen to see what it would catch."]
   tab.click("Add screen")
   expect tab.texts(verdict) == ["Sharp", "Upright, 4.0 cm tall."]
+}
+
+test "a second lens that's too small crops the picture" with test_tabs {
+  tab = open_tab("/")
+  tab.click("Adjust Lens B")
+  fill_in(tab, "Diameter", "3")
+  expect tab.is_visible("Upright, 4.0 cm tall, but its tip is cut off.")
+  expect tab.attribute(css("#falloff stop:last-child"), "stop-opacity") == "0"
+}
+
+test "narrowing the camera's iris sharpens and dims it, as its hint says" with test_tabs {
+  tab = open_tab("/")
+  choose_demo(tab, "Camera and its iris")
+  expect tab.is_visible("Blurred")
+  fill_in(tab, "Diameter", "0.2")
+  expect tab.is_visible("Sharp") and tab.attribute(css("#screen g[filter]"), "opacity") == "0.3"
 }

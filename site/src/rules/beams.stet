@@ -72,7 +72,7 @@ fn trimmed(span: Span, aiming: Aiming, diameter: Int) -> Span? {
 fn first_span(point: F64, bench: Bench) -> Span {
   first = bench.in_order().first()
   aiming = Aiming(point, first?.position else bench.rail.length, bench)
-  radius = F64(first?.diameter() else 50) / 2.0 + 5.0
+  radius = F64(first?.diameter() else 50) / 2.0 + 10.0
   Span { low: aiming.aim_for(-radius), high: aiming.aim_for(radius) }
 }
 

@@ -3,7 +3,7 @@ import ./parts { Object, Position, Shape }
 
 test "an opening trims the beam" {
   beam = from_point(rays.foot, bench_of([(100, :opening(40)), (200, :opening(20))]), 400)
-  expect beam.stretches.map(it => it.other_edge.moved_to(it.end).height) == [25.0, 40.0, 20.0]
+  expect beam.stretches.map(it => it.other_edge.moved_to(it.end).height) == [30.0, 40.0, 20.0]
   expect beam.fate == :survives(Span { low: -0.05, high: 0.05 })
 }
 

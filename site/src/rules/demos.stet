@@ -49,8 +49,8 @@ table object_of(demo: Demo) -> Object {
   :pinhole                       => Object { height: 45 }
   :magnifier                     => Object { position: 450, height: 15 }
   :collimator                    => Object { position: 200, height: 10 }
-  :kepler                        => Object { is_distant: true, angle: 15 }
-  :galileo                       => Object { is_distant: true, angle: 10 }
+  :kepler                        => Object { is_distant: true, angle: 25 }
+  :galileo                       => Object { is_distant: true, angle: 20 }
   :microscope                    => Object { position: 340, height: 4 }
 }
 
@@ -62,8 +62,8 @@ fn parts_of(demo: Demo) -> List<(Position, Shape)> {
     :pinhole => [(500, :opening(2)), (850, :screen)]
     :magnifier => [(550, :lens(150, 60))]
     :collimator => [(400, :lens(200, 60))]
-    :kepler => [(200, :lens(400, 60)), (700, :lens(100, 60))]
-    :galileo => [(300, :lens(450, 60)), (600, :lens(-150, 40))]
+    :kepler => [(200, :lens(400, 60)), (700, :lens(100, 70))]
+    :galileo => [(300, :lens(450, 60)), (600, :lens(-150, 50))]
     :microscope => [(400, :lens(48, 16)), (720, :lens(120, 70))]
     :empty => []
   }

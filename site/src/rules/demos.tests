@@ -13,8 +13,8 @@ test "each demonstration shows what it's meant to" {
     "There's no lens to form an image: Add one to the bench.",
     "at 25.0 cm: It's virtual, upright and 4.5 cm tall (3.00×).",
     "at infinity: It's upright and 2.9° tall.",
-    "at infinity: It's inverted and 6.0° tall (4.00× in angle).",
-    "at infinity: It's upright and 3.0° tall (3.00× in angle).",
+    "at infinity: It's inverted and 9.9° tall (4.00× in angle).",
+    "at infinity: It's upright and 6.0° tall (3.00× in angle).",
     "at 48.0 cm: It's virtual, inverted and 4.8 cm tall (12.0×).",
     "There's no lens to form an image: Add one to the bench.",
   ]
