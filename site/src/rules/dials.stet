@@ -90,7 +90,7 @@ pub fn Dial.eased_to(self, wanted: Int, goes_up: Bool, bench: Bench) -> Bench {
   (low, high) = @limits(bench)
   var value = wanted.clamp(low, high)
   while low <= value <= high {
-    return @set_to(value, bench) catch _ {
+    return @set_to(value, copy bench) catch _ {
       value += if goes_up { 1 } else { -1 }
       continue
     }

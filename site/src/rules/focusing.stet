@@ -44,7 +44,7 @@ fn roots(dial: Dial, bench: Bench) -> List<Int> {
   (low, high) = dial.limits(bench)
   var found = List<Int>(), previous: (Int, F64)? = none
   for spot in low..=min(high, bench.screen()?.position else high) {
-    error = focus_error(dial.set_to(spot, bench) catch _ { continue })
+    error = focus_error(dial.set_to(spot, copy bench) catch _ { continue })
     if error == 0.0 {
       found.push(spot)
     } else if previous is some((last_spot, last_error)) and error * last_error < 0.0 {

@@ -71,6 +71,11 @@ pub fn formed_by(bench: Bench) -> List<Image> {
 fn image_at(crossing: Crossing, bench: Bench) -> Image {
   claim result.lens == crossing.part
 
+  // An image at infinity has no height that could be huge, and is never said to be catchable.
+  claim if result.place is not :at(_) {
+    result.extent is :slope(_) and result.catching is :parallel
+  }
+
   place = locate(crossing.ray)
 
   // Both of these follow from Lagrange's invariant, given how the axial ray starts out.
@@ -102,6 +107,7 @@ fn locate(ray: AxialRay) -> Place {
 // Openings dim an image but never close, and the screen can be moved, so only a lens can be in the
 // way.
 fn try_to_catch(lens: Part, place: Place, bench: Bench) -> Catch {
+  claim (result is :parallel) == (place is not :at(_))
   claim result.is_possible()
     == (place is :at(beyond) and beyond > 0 and every part in bench.parts {
       not (part.is_lens() and lens.position < part.position <= lens.position + beyond)

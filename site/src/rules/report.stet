@@ -34,6 +34,13 @@ pub fn lens_rows(bench: Bench) -> List<LensRow> {
 
 fn lens_row(image: Image, previous: Image?, bench: Bench) -> LensRow {
   claim result.lens == image.lens.name()
+  claim if image.place is :infinity {
+    result.place == "at infinity" and result.image_distance == "infinite"
+  }
+
+  claim if image.place is :almost_infinity {
+    result.place == "almost at infinity" and result.image_distance == "almost infinite"
+  }
 
   lens = image.lens
   LensRow {
