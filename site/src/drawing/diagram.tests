@@ -1,4 +1,5 @@
 import test_tabs { css, open_tab }
+import ../steps { choose_demo, fill_in }
 
 with test_tabs
 
@@ -43,4 +44,45 @@ test "each image is drawn where it forms, at its size and the right way up" {
     "Image B at 86.0 cm",
     "real, upright, 4.0 cm tall",
   ]
+}
+
+test "the beam narrows to the opening, and then to a point at the image" {
+  tab = open_tab("/")
+
+  // It's 15 mm either side of the axis at the opening, and 12.86 mm the other way round at Lens B.
+  expect tab.attribute(css("g.foot polygon:nth-of-type(3)"), "points")
+    == "448.8,229.0 729.6,156.6 729.6,223.4 448.8,151.0"
+}
+
+test "an image that the screen keeps the light from is only an outline" {
+  tab = open_tab("/")
+  tab.click("Adjust Screen")
+  fill_in(tab, "Position", "50")
+  expect tab.count(css(".unreached")) == 1 and tab.count(css(".unreached.tint-2")) == 1
+}
+
+test "a longer rail is drawn to a smaller scale" {
+  tab = open_tab("/")
+  tab.type("Rail length", "2 m rail")
+  expect tab.attribute(css(".tint-1 .carrier"), "transform") == "translate(222 348)"
+  expect tab.attribute(css(".ruler text", text: "200"), "x") == "1140"
+}
+
+test "the caption of an image that's out of sight points toward it" {
+  tab = open_tab("/")
+  choose_demo(tab, "Magnifying glass")
+  fill_in(tab, "Position", "59")
+  expect tab.is_visible("← Image A at −151.0 cm")
+}
+
+test "Galileo's telescope has slanting light, a hollow eyepiece and a forestalled image" {
+  tab = open_tab("/")
+  choose_demo(tab, "Galileo's telescope")
+
+  // At 2°, the ray to the middle of Lens A falls 12.4 mm from the edge of the drawing.
+  expect tab.count(css("g.tip .ray[points^='-0.5,157.7 384.0,190.0 ']")) == 1
+  expect tab.count(css("g.foot .extension[points^='708.0,'][points$=' 870.0,190.0']")) == 5
+
+  // The lenses are at 384 and 708 across, and only the second is thick at its rim.
+  expect tab.count(css(".glass[d^='M385 ']")) == 1 and tab.count(css(".glass[d^='M716.']")) == 1
 }

@@ -17,6 +17,11 @@ test "the smallest hole isn't the stop if the beam is narrower still" {
   expect limit_of([lens, (350, :opening(9))]).stop.name() == "Opening 1"
 }
 
+test "the runner-up is the next tightest rim, and not the next in order" {
+  found = limit_of([lens, (300, :opening(15)), (350, :opening(5))])
+  expect (found.stop.name(), found.runner_up?.name()) == ("Opening 2", some("Opening 1"))
+}
+
 test "rims that are equally tight are both found" {
   found = limit_of([lens, (350, :opening(10))])
   expect found.stop.name() == "Lens A" and found.tied.map(part => part.name()) == ["Opening 1"]
