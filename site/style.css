@@ -58,11 +58,8 @@ main {
   .swipe-hint { display: none; }
 }
 
-.panels {
-  display: grid;
-  grid-template-columns: repeat(auto-fit, minmax(min(100%, 21rem), 1fr));
-  gap: 0.75rem;
-}
+.panels { display: flex; flex-wrap: wrap; gap: 0.75rem; }
+.panels > * { flex: 1 1 19rem; }
 
 .panel {
   display: flex;

@@ -9,7 +9,13 @@
 .handle:is(:hover, .held) .target { fill-opacity: 0.13; }
 .handle:focus-visible .target { stroke: var(--ink); stroke-width: 1.5; }
 
-.knob, .focus, text { stroke: var(--stage); stroke-width: 3.5; stroke-linejoin: round; paint-order: stroke; }
+.knob, .focus, text {
+  stroke: var(--stage);
+  stroke-width: 3.5;
+  stroke-linejoin: round;
+  paint-order: stroke;
+}
+
 .knob { fill: var(--ink); }
 .focus, .symbol { fill: var(--tint); }
 

@@ -12,5 +12,4 @@ circle { fill: var(--light); }
 .extension { fill: none; stroke: var(--light); stroke-dasharray: 3 5; opacity: 0.45; }
 
 .switches { display: flex; flex-wrap: wrap; gap: 0.25rem 1rem; }
-.switches label { color: var(--light); font-size: 0.85rem; --primary: var(--light); --primary-foreground: var(--stage); }
-.switches input { accent-color: var(--light); }
+.switches label { color: var(--light); font-size: 0.85rem; }

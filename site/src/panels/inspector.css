@@ -13,7 +13,12 @@ section { outline: none; }
 
 .picker [aria-pressed="true"] { background: var(--tint, var(--foreground)); color: var(--card); }
 
-.fields { display: grid; grid-template-columns: repeat(auto-fit, minmax(6rem, 1fr)); gap: 0.5rem; }
+.fields {
+  display: grid;
+  grid-template-columns: repeat(auto-fit, minmax(5.5rem, 1fr));
+  gap: 0.5rem;
+}
+
 .fields input { width: 100%; min-width: 0; }
 
 .remove { align-self: start; margin-top: auto; }

@@ -60,7 +60,7 @@ fn parts_of(demo: Demo) -> List<(Position, Shape)> {
     :projector => [(350, :lens(160, 60)), (900, :screen)]
     :camera => [(550, :opening(30)), (600, :lens(150, 80)), (850, :screen)]
     :pinhole => [(500, :opening(2)), (850, :screen)]
-    :magnifier => [(550, :lens(150, 60))]
+    :magnifier => [(550, :lens(150, 95))]
     :collimator => [(400, :lens(200, 60))]
     :kepler => [(200, :lens(400, 60)), (700, :lens(100, 70))]
     :galileo => [(300, :lens(450, 60)), (600, :lens(-150, 50))]

@@ -13,6 +13,8 @@ pub data Advice { goal: Goal, dial: Dial, spots: List<Int> }
 
 // This is none for a dial that moves nothing, or that moves something with no effect on focus.
 pub fn advise(dial: Dial, bench: Bench) -> Advice? {
+  if not bench.parts.any(part => part.is_lens()) { return none }
+
   aim: Goal = if bench.screen() is none { :focus_at_infinity } else { :focus_on_screen }
   goal: Goal = match dial {
     :position(id) if id.kind == :screen => :catch_an_image

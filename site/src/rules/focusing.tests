@@ -35,3 +35,5 @@ test "the screen is offered the images that it can catch" {
   bench = bench_of([(200, :lens(100, 50)), (350, :lens(-100, 50)), (900, :screen)])
   expect spots(:position(Id { kind: :screen, number: 1 }), bench) == [450]
 }
+
+expect advise(:object_position, bench_of([(900, :screen)])) is none
