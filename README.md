@@ -24,7 +24,8 @@ been tried only in Chromium.
 
 ## The rules, and what's proved
 
-The rules are in site/src/rules, which has no vars or views.
+The rules are in site/src/rules, which has no vars or views. The proofs are about calls that return.
+That none of them panics is only tested.
 
 | Rule | Proved | Only tested |
 |-|-|-|

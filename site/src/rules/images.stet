@@ -69,7 +69,7 @@ pub fn formed_by(bench: Bench) -> List<Image> {
 }
 
 fn image_at(crossing: Crossing, bench: Bench) -> Image {
-  claim result.lens == crossing.part
+  claim result.lens == crossing.part and result.place == locate(crossing.ray)
 
   // An image at infinity has no height that could be huge, and is never said to be catchable.
   claim if result.place is not :at(_) {

@@ -27,13 +27,14 @@ pub fn lens_rows(bench: Bench) -> List<LensRow> {
   spec lenses = bench.in_order().filter(part => part.is_lens())
   claim result.size == lenses.size
   claim every i in 0..lenses.size { result[i].lens == lenses[i].name() }
+  claim every i, image in images.formed_by(bench) { result[i].place == wording.place(image) }
 
   formed = images.formed_by(bench)
   List.filled_by(formed.size, i => lens_row(formed[i], formed[..i].last(), bench))
 }
 
 fn lens_row(image: Image, previous: Image?, bench: Bench) -> LensRow {
-  claim result.lens == image.lens.name()
+  claim result.lens == image.lens.name() and result.place == wording.place(image)
   claim if image.place is :infinity {
     result.place == "at infinity" and result.image_distance == "infinite"
   }
