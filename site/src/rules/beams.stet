@@ -23,7 +23,7 @@ pub fn from_point(point: F64, bench: Bench, until: Int) -> Beam {
   for part in bench.in_order() {
     stretches.push(stretch(span, point, bench, passed, part.position))
     diameter = part.diameter() else return Beam { stretches, fate: :survives(span) }
-    span = trimmed(span, Aiming(point, part.position, bench), diameter)
+    span = trimmed(span, Aiming(point, part.position, bench), rays.clear_radius(diameter))
       else return Beam { stretches, fate: :cut_off(part) }
     passed.push(part)
   }
@@ -56,13 +56,12 @@ pub fn Aiming.new(point: F64, position: Int, bench: Bench) -> Aiming {
 
 pub fn Aiming.aim_for(self, height: F64) -> F64 { (height - @offset) / @gain }
 
-fn trimmed(span: Span, aiming: Aiming, diameter: Int) -> Span? {
+fn trimmed(span: Span, aiming: Aiming, radius: F64) -> Span? {
   // At an image every ray has the same height, so they all pass or none does.
   if aiming.gain.abs() < 1e-9 {
-    return if aiming.offset.abs() <= rays.clear_radius(diameter) { span } else { none }
+    return if aiming.offset.abs() <= radius { span } else { none }
   }
 
-  radius = F64(diameter) / 2.0
   (one, other) = (aiming.aim_for(-radius), aiming.aim_for(radius))
   left = Span { low: max(span.low, min(one, other)), high: min(span.high, max(one, other)) }
   if left.width() > 0.0 { left } else { none }

@@ -3,8 +3,17 @@ import ./parts { Object, Position, Shape }
 
 test "an opening trims the beam" {
   beam = from_point(rays.foot, bench_of([(100, :opening(40)), (200, :opening(20))]), 400)
-  expect beam.stretches.map(it => it.other_edge.moved_to(it.end).height) == [30.0, 40.0, 20.0]
-  expect beam.fate == :survives(Span { low: -0.05, high: 0.05 })
+  edges = beam.stretches.map(it => it.other_edge.moved_to(it.end).height.to_fixed(8))
+  expect edges == ["30.00000000", "40.00000000", "20.00000000"]
+  widest = rays.clear_radius(20) / 200.0
+  expect beam.fate == :survives(Span { low: -widest, high: widest })
+}
+
+test "a beam isn't said to be cut off while one ray grazes its way through" {
+  bench =
+    bench_of([(1, :opening(20)), (2, :lens(20, 20))], object: Object { position: 0, height: 30 })
+  expect rays.follow(launch(bench.object, rays.tip, -20.0), bench, 2000).stopped_by is none
+  expect from_point(rays.tip, bench, 2000).fate is :survives(_)
 }
 
 test "a small opening at an image cuts off the tip and spares the foot" {

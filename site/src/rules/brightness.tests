@@ -43,5 +43,11 @@ test "traced rays get through up to the widest aim, and then hit the stop" (
   inside = rays.launch(bench.object, rays.foot, found.widest_aim * 0.999_999_9)
   expect rays.follow(inside, bench, 2000).stopped_by == bench.screen()
   outside = rays.launch(bench.object, rays.foot, found.widest_aim * 1.000_000_1)
-  expect rays.follow(outside, bench, 2000).stopped_by == found.stop
+  radius = F64(found.stop.diameter() else panic("a stop has a hole")) / 2.0
+  expect outside.carried_to(found.stop.position, bench.in_order()).height.abs() > radius
+
+  // Only a rim that's within this probe's margin of a tie may stop the ray sooner.
+  expect rays.follow(outside, bench, 2000).stopped_by is some(rim)
+    and found.share_of(rim) is some(share)
+    and share * 1.000_000_1 > 1.0
 }
