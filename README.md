@@ -25,7 +25,8 @@ been tried only in Chromium.
 ## The rules, and what's proved
 
 The rules are in site/src/rules, which has no vars or views. The proofs are about calls that return.
-That none of them panics is only tested.
+That none of them panics is only tested, and so are the small helpers that the claims use, such as
+`Part.is_lens` and `Part.name`.
 
 | Rule | Proved | Only tested |
 |-|-|-|
