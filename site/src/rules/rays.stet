@@ -32,6 +32,9 @@ pub const tip = 1.0
 // One of the rays from a point of the object. They fan out from a near object, and `aim` is the
 // slope. They're parallel from a distant one, and `aim` is the height at the start of the rail.
 pub fn launch(object: Object, point: F64, aim: F64) -> Ray {
+  // It sets out in front of every part, so it never has to go backward to meet one.
+  claim result.position == object.start()
+
   if object.is_distant {
     Ray { position: object.start(), height: aim, slope: -point * object.extent() }
   } else {
@@ -56,6 +59,24 @@ spec fn hits_something_solid(ray: Ray, part: Part) -> Bool {
   }
 }
 
+// Whether `to` is on the straight line that `from` sets out along.
+spec fn is_in_line(from: Ray, to: Ray) -> Bool {
+  identical(to.height, from.height + from.slope * F64(to.position - from.position))
+}
+
+// A thin lens turns a ray by its height over the focal length, and nothing else turns one.
+spec fn is_turned_by(part: Part, from: Ray, to: Ray) -> Bool {
+  match part.shape {
+    :lens(focal, _) => identical(to.slope, from.slope - to.height / F64(focal))
+    :opening(_) | :screen => identical(to.slope, from.slope)
+  }
+}
+
+// The ray once it has passed this many parts.
+spec fn after_passing(count: Int, start: Ray, passes: [Ray]) -> Ray {
+  passes.get(count - 1) else start
+}
+
 // `passes` has the ray as it leaves each part that lets it through.
 pub data Path { start: Ray, passes: List<Ray>, end: Ray, stopped_by: Part? }
 
@@ -76,6 +97,18 @@ pub fn follow(start: Ray, bench: Bench, until: Int) -> Path {
   claim if result.stopped_by is some(blocker) {
     result.end.position == blocker.position and hits_something_solid(result.end, blocker)
   }
+
+  claim if result.stopped_by is none { result.end.position == until }
+
+  // It's the ray that was launched, which goes straight from each part to the next, and to its end.
+  claim identical(result.start, start)
+  claim every i, leaving in result.passes {
+    is_in_line(after_passing(i, start, result.passes), leaving)
+      and is_turned_by(met[i], after_passing(i, start, result.passes), leaving)
+  }
+
+  spec last_leg = after_passing(passed, start, result.passes)
+  claim is_in_line(last_leg, result.end) and identical(result.end.slope, last_leg.slope)
 
   var ray = start, passes = List<Ray>()
   for part in bench.in_order() {
