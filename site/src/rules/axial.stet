@@ -16,8 +16,69 @@ pub type AxialRay {
   // It never lies along the axis, where it would say nothing about images.
   claim @height.value() != 0 or @slope.value() != 0
 
-// It leaves a near object with a slope of 1, and comes from a distant one at a height of 1.
+// It leaves a near object's foot with a slope of 1, and comes from a distant one at a height of 1.
+spec fn sets_out_from(object: Object, ray: AxialRay) -> Bool {
+  if object.is_distant {
+    ray.position == 0 and ray.height.value() == ray.scale.value() and ray.slope.value() == 0
+  } else {
+    ray.position == object.position
+      and ray.height.value() == 0
+      and ray.slope.value() == ray.scale.value()
+  }
+}
+
+// The ray goes straight to the part, where a lens turns it by its height over the focal length.
+// With their fractions multiplied out, these leave just one height and one slope for `to`.
+spec fn goes_through(part: Part, from: AxialRay, to: AxialRay) -> Bool {
+  opaque
+
+  (from_scale, to_scale) = (from.scale.value(), to.scale.value())
+  arriving = from.height.value() + from.slope.value() * (part.position - from.position)
+  turn = from.slope.value() * to_scale - to.slope.value() * from_scale
+  is_turned_rightly = match part.shape {
+    :lens(focal, _) => focal * turn == arriving * to_scale
+    :opening(_) | :screen => turn == 0
+  }
+
+  to.position == part.position
+    and to.height.value() * from_scale == arriving * to_scale
+    and is_turned_rightly
+}
+
+// That agrees with the textbook: a ray that comes from a point of the axis u before a lens goes on
+// to one v after it, where 1/u + 1/v = 1/f. Here u is `before / divisor`, and v is
+// `after / divisor`.
+pub proof fn obeys_the_lens_equation(
+  lens: Part,
+  from: AxialRay,
+  to: AxialRay,
+  before: Int,
+  after: Int,
+  divisor: Int,
+) {
+  require goes_through(lens, from, to) and to.height.value() != 0
+  require (from.height.value() + from.slope.value() * (lens.position - from.position)) * divisor
+    == from.slope.value() * before
+  require to.height.value() * divisor + to.slope.value() * after == 0
+
+  claim if lens.shape is :lens(focal, _) { focal * divisor * (before + after) == before * after }
+
+  :lens(focal, _) = lens.shape else return
+
+  // Put the height and both slopes over one denominator.
+  height = to.height.value() * from.scale.value()
+  slope_in = from.slope.value() * to.scale.value()
+  slope_out = to.slope.value() * from.scale.value()
+  prove height != 0
+  prove focal * (slope_in - slope_out) == height
+  prove height * divisor == slope_in * before
+  prove height * divisor == -slope_out * after
+  prove height * (focal * divisor * (before + after) - before * after) == 0
+}
+
 fn AxialRay.new(object: Object) -> AxialRay {
+  claim sets_out_from(object, result)
+
   (height, slope) = if object.is_distant { (1, 0) } else { (0, 1) }
   AxialRay {
     position: object.start(),
@@ -48,6 +109,13 @@ fn AxialRay.bent_by(self, focal: Focal) -> AxialRay {
   }
 }
 
+fn AxialRay.through(take self, part: Part) -> AxialRay {
+  claim goes_through(part, old self, result)
+
+  arriving = @moved_to(part.position)
+  arriving.bent_by(part.focal() else return arriving)
+}
+
 pub fn AxialRay.float_height(self) -> F64 { quotient(@height, @scale) }
 pub fn AxialRay.float_slope(self) -> F64 { quotient(@slope, @scale) }
 
@@ -62,10 +130,27 @@ pub data Crossing { part: Part, ray: AxialRay }
 pub fn crossings(bench: Bench) -> List<Crossing> {
   claim result.map(crossing => crossing.part) == bench.in_order()
 
+  // It's one ray all the way, from the object to the first part and from each to the next.
+  claim if result.first() is some(first) {
+    goes_through(first.part, AxialRay(bench.object), first.ray)
+  }
+
+  claim every i in 1..result.size {
+    goes_through(result[i].part, result[i - 1].ray, result[i].ray)
+  }
+
   var ray = AxialRay(bench.object), found = List<Crossing>()
   for part in bench.in_order() {
-    ray = ray.moved_to(part.position)
-    if part.focal() is some(focal) { ray = ray.bent_by(focal) }
+    invariant identical(ray, found.last()?.ray else AxialRay(bench.object))
+    invariant if found.first() is some(first) {
+      goes_through(first.part, AxialRay(bench.object), first.ray)
+    }
+
+    invariant every i in 1..found.size {
+      goes_through(found[i].part, found[i - 1].ray, found[i].ray)
+    }
+
+    ray = ray.through(part)
     found.push(Crossing { part, ray })
   }
 

@@ -56,11 +56,20 @@ pub fn formed_by(bench: Bench) -> List<Image> {
     every earlier in 0..later { result[earlier].lens.position < result[later].lens.position }
   }
 
+  // Each is where the ray from the object's foot crosses the axis after that lens.
+  claim result.map(image => image.place)
+    == axial.crossings(bench).filter(it => it.part.is_lens()).map(it => locate(it.ray))
+  claim every image in result {
+    image.catching == try_to_catch(image.lens, image.place, bench)
+  }
+
   crossings = axial.crossings(bench)
   var images = List<Image>()
   for done, crossing in crossings {
     invariant images.map(image => image.lens)
       == crossings[..done].map(it => it.part).filter(part => part.is_lens())
+    invariant images.map(image => image.place)
+      == crossings[..done].filter(it => it.part.is_lens()).map(it => locate(it.ray))
 
     if crossing.part.is_lens() { images.push(image_at(crossing, bench)) }
   }
@@ -70,6 +79,7 @@ pub fn formed_by(bench: Bench) -> List<Image> {
 
 fn image_at(crossing: Crossing, bench: Bench) -> Image {
   claim result.lens == crossing.part and result.place == locate(crossing.ray)
+  claim result.catching == try_to_catch(result.lens, result.place, bench)
 
   // An image at infinity has no height that could be huge, and is never said to be catchable.
   claim if result.place is not :at(_) {
