@@ -129,6 +129,7 @@ pub data Crossing { part: Part, ray: AxialRay }
 // Follows the ray through every part, as if none of them could block it.
 pub fn crossings(bench: Bench) -> List<Crossing> {
   claim result.map(crossing => crossing.part) == bench.in_order()
+  claim every crossing in result { bench.parts.has(crossing.part) }
 
   // It's one ray all the way, from the object to the first part and from each to the next.
   claim if result.first() is some(first) {
