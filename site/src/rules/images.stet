@@ -26,10 +26,23 @@ pub fn Catch.is_possible(self) -> Bool { self is :on_rail | :beyond_rail }
 // number is negative if the image is inverted.
 pub type Extent = height(F64) | slope(F64)
 
-pub data Image { lens: Part, place: Place, extent: Extent, catching: Catch }
+pub type Image {
+  pub readonly lens: Part,
+  pub readonly place: Place,
+  pub readonly extent: Extent,
+  pub readonly catching: Catch,
+}
+  // An image at infinity has no height that could be huge, and is never said to be catchable.
+  claim if @place is not :at(_) { @extent is :slope(_) and @catching is :parallel }
+  claim if @place is :at(_) { @extent is :height(_) and @catching is not :parallel }
 
 // Where the image is on the rail's scale, or none if it's at infinity.
 pub fn Image.position(self) -> Int? {
+  claim (result is none) == (@place is not :at(_))
+
+  // No position is ever more than 20 m off either end of a 2 m rail.
+  claim if result is some(position) { -20_000 <= position <= 22_000 }
+
   if @place is :at(distance) { @lens.position + distance } else { none }
 }
 
@@ -81,11 +94,6 @@ fn image_at(crossing: Crossing, bench: Bench) -> Image {
   claim result.lens == crossing.part and result.place == locate(crossing.ray)
   claim result.catching == try_to_catch(result.lens, result.place, bench)
 
-  // An image at infinity has no height that could be huge, and is never said to be catchable.
-  claim if result.place is not :at(_) {
-    result.extent is :slope(_) and result.catching is :parallel
-  }
-
   place = locate(crossing.ray)
 
   // Both of these follow from Lagrange's invariant, given how the axial ray starts out.
@@ -103,7 +111,7 @@ fn locate(ray: AxialRay) -> Place {
   spec slope = ray.slope.value()
   spec steepness = max(slope, -slope)
   claim (result is :infinity) == (slope == 0)
-  claim (result is :at(_)) == (max(height, -height) <= horizon * steepness)
+  claim (result is :at(_)) == (max(height, -height) <= 20_000 * steepness)
 
   // A distance is right to the nearest millimeter.
   claim if result is :at(distance) { -steepness <= 2 * (height + distance * slope) <= steepness }

@@ -22,26 +22,59 @@ pub data LensRow {
 
 pub LensRow is Fields
 
+spec fn tells_of(row: LensRow, image: Image, object: Object) -> Bool {
+  is_placed = match image.place {
+    :at(distance) => row.place == wording.place(image) and row.image_distance == cm(distance)
+    :almost_infinity =>
+      row.place == "almost at infinity" and row.image_distance == "almost infinite"
+    :infinity => row.place == "at infinity" and row.image_distance == "infinite"
+  }
+
+  is_placed
+    and row.nature == wording.nature(image)
+    and row.size == wording.size(image)
+    and row.magnification == (wording.magnification(image, object) else "–")
+    and row.catching == wording.catching(image)
+}
+
+spec fn is_distance_to(text: Str, image: Image, next_lens: Part) -> Bool {
+  match image.place {
+    :at(distance) => text == cm(next_lens.position - image.lens.position - distance)
+    :almost_infinity => text == "almost infinite"
+    :infinity => text == "infinite"
+  }
+}
+
 // `Bench.in_order` has each part once and in order, so the report has each lens once and in order.
 pub fn lens_rows(bench: Bench) -> List<LensRow> {
   spec lenses = bench.in_order().filter(part => part.is_lens())
   claim result.size == lenses.size
   claim every i in 0..lenses.size { result[i].lens == lenses[i].name() }
-  claim every i, image in images.formed_by(bench) { result[i].place == wording.place(image) }
+
+  // Each row tells of its own lens's image, and the next takes that as its object.
+  claim every i, image in images.formed_by(bench) { tells_of(result[i], image, bench.object) }
+  claim every i, image in images.formed_by(bench) {
+    if i + 1 < lenses.size {
+      is_distance_to(result[i + 1].object_distance, image, lenses[i + 1])
+    }
+  }
+
+  claim if result.first() is some(first) {
+    first.object_distance
+      == if bench.object.is_distant {
+        "infinite"
+      } else {
+        cm(lenses[0].position - bench.object.position)
+      }
+  }
 
   formed = images.formed_by(bench)
   List.filled_by(formed.size, i => lens_row(formed[i], formed[..i].last(), bench))
 }
 
 fn lens_row(image: Image, previous: Image?, bench: Bench) -> LensRow {
-  claim result.lens == image.lens.name() and result.place == wording.place(image)
-  claim if image.place is :infinity {
-    result.place == "at infinity" and result.image_distance == "infinite"
-  }
-
-  claim if image.place is :almost_infinity {
-    result.place == "almost at infinity" and result.image_distance == "almost infinite"
-  }
+  claim result.lens == image.lens.name() and tells_of(result, image, bench.object)
+  claim if previous is some(object) { is_distance_to(result.object_distance, object, image.lens) }
 
   lens = image.lens
   LensRow {

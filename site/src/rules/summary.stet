@@ -11,6 +11,24 @@ import ./wording
 pub data Finding { headline: Text, sentences: List<Text> }
 
 pub fn final_image(bench: Bench) -> Finding {
+  spec final = images.formed_by(bench).last()
+  claim if final is none { result.headline == "There's no lens to form an image" }
+  claim if final is some(formed) {
+    match formed.place {
+      :at(distance) =>
+        result.headline == "The final image is at {units.cm(formed.lens.position + distance)}"
+      :almost_infinity => result.headline == "The final image is almost at infinity"
+      :infinity => result.headline == "The final image is at infinity"
+    }
+  }
+
+  // Below the headline, an image at infinity is sized by its angle, and no screen could catch it.
+  claim if final is some(formed) and formed.place is not :at(_) {
+    result.sentences.size >= 2
+      and (result.sentences[0].ends_with("° tall.") or result.sentences[0].ends_with(" in angle)."))
+      and result.sentences[1].starts_with("Could a screen catch it? No, ")
+  }
+
   image = images.formed_by(bench).last() else return Finding {
     headline: "There's no lens to form an image",
     sentences: ["Add one to the bench."],

@@ -6,7 +6,14 @@ import ./units { cm }
 
 pub fn name(image: Image) -> Text { "Image {image.lens.id().mark()}" }
 
+pub spec fn has_no_number(text: Str) -> Bool {
+  every byte in text.bytes { not byte.is_digit() }
+}
+
 pub fn place(image: Image) -> Text {
+  claim if image.place is not :at(_) { has_no_number(result) }
+  claim if image.place is :at(distance) { result == "at {cm(image.lens.position + distance)}" }
+
   match image.place {
     :at(distance) => "at {cm(image.lens.position + distance)}"
     :almost_infinity => "almost at infinity"
@@ -16,6 +23,8 @@ pub fn place(image: Image) -> Text {
 
 // An image that's at infinity, or in its own lens, is neither real nor virtual.
 pub fn nature(image: Image) -> Text {
+  claim has_no_number(result)
+
   way_up = if image.is_inverted() { "inverted" } else { "upright" }
   match image.place {
     :at(distance) if distance > 0 => "real, {way_up}"
@@ -25,6 +34,8 @@ pub fn nature(image: Image) -> Text {
 }
 
 pub fn size(image: Image) -> Text {
+  claim if image.place is not :at(_) { result.ends_with("° tall") }
+
   match image.extent {
     :height(height) => "{units.size(height)} tall"
     :slope(slope) => "{units.degrees(slope)} tall"
@@ -33,6 +44,9 @@ pub fn size(image: Image) -> Text {
 
 // Heights are compared with heights, and angles with angles. For one of each, this is none.
 pub fn magnification(image: Image, object: Object) -> Text? {
+  claim (result is none) == ((image.place is :at(_)) == object.is_distant)
+  claim if image.place is not :at(_) and result is some(times) { times.ends_with(" in angle") }
+
   match image.extent {
     :height(height) if not object.is_distant => units.times(height / object.extent())
     :slope(slope) if object.is_distant => "{units.times(slope / object.extent())} in angle"
@@ -42,6 +56,9 @@ pub fn magnification(image: Image, object: Object) -> Text? {
 
 // The answer to "Could a screen catch it?"
 pub fn catching(image: Image) -> Text {
+  claim result.starts_with(if image.catching.is_possible() { "Yes" } else { "No, " })
+  claim if image.place is not :at(_) { has_no_number(result) }
+
   match image.catching {
     :on_rail => "Yes"
     :beyond_rail => "Yes, past the end of the rail"
