@@ -65,6 +65,13 @@ pub fn Bench.spare_number(self, kind: Kind) -> Int? {
 // Returns none if the place isn't free, or if there's no such part left to add.
 pub fn Bench.add(edit self, shape: Shape, position: Position) -> Id? {
   claim if result is none { identical(self, old self) } else { @parts.size == old @parts.size + 1 }
+  claim (result is none) == (not old @is_free(position) or old @spare_number(shape.kind()) is none)
+  claim @rail == old @rail and @object == old @object
+  claim if result is some(id) {
+    @parts.last() is some(added)
+      and @parts == old @parts + [added]
+      and (added.id(), added.position, added.shape) == (id, position, shape)
+  }
 
   if not @is_free(position) { return none }
   part = Part { number: try @spare_number(shape.kind()), position, shape }
@@ -75,6 +82,11 @@ pub fn Bench.add(edit self, shape: Shape, position: Position) -> Id? {
 pub fn Bench.remove(edit self, id: Id) {
   claim every part in @parts { part.id() != id }
 
+  // Nothing else is lost, and nothing is gained.
+  claim @rail == old @rail and @object == old @object
+  claim every part in old @parts { part.id() == id or @parts.has(part) }
+  claim every part in @parts { (old @parts).has(part) }
+
   index = @parts.find_where(part => part.id() == id) else return
   _ = @parts.remove(index)
 }
@@ -83,6 +95,8 @@ pub fn Bench.remove(edit self, id: Id) {
 // nothing if the result wouldn't be a proper bench.
 pub fn Bench.set_part(edit self, changed: Part) -> Bool {
   claim if result { @parts.has(changed) } else { identical(self, old self) }
+  claim @rail == old @rail and @object == old @object and @parts.size == old @parts.size
+  claim every i, part in old @parts { part.id() == changed.id() or @parts[i] == part }
 
   index = @parts.find_where(part => part.id() == changed.id()) else return false
   if changed.position != @parts[index].position and not @is_free(changed.position) { return false }
@@ -92,6 +106,7 @@ pub fn Bench.set_part(edit self, changed: Part) -> Bool {
 
 pub fn Bench.set_object(edit self, object: Object) -> Bool {
   claim if result { @object == object } else { identical(self, old self) }
+  claim @rail == old @rail and @parts == old @parts
 
   if object.start() >= @rail.length { return false }
   if @parts.any(part => part.position <= object.start()) { return false }
@@ -101,6 +116,7 @@ pub fn Bench.set_object(edit self, object: Object) -> Bool {
 
 pub fn Bench.set_rail(edit self, rail: Rail) -> Bool {
   claim if result { @rail == rail } else { identical(self, old self) }
+  claim @object == old @object and @parts == old @parts
 
   if @object.start() >= rail.length { return false }
   if @parts.any(part => part.position > rail.length) { return false }

@@ -83,6 +83,11 @@ pub fn Part.id(self) -> Id { Id { kind: @shape.kind(), number: @number } }
 pub fn Part.name(self) -> Text { @id().name() }
 pub fn Part.is_lens(self) -> Bool { @shape is :lens(_, _) }
 
+// A reader can tell any two parts of a bench apart by their names.
+pub proof fn names_differ(one: Part, other: Part) {
+  claim (one.name() == other.name()) == (one.id() == other.id())
+}
+
 pub fn Part.focal(self) -> Focal? {
   if @shape is :lens(focal, _) { focal } else { none }
 }

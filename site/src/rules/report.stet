@@ -22,6 +22,14 @@ pub data LensRow {
 
 pub LensRow is Fields
 
+spec fn stands_before(name: Str, other_name: Str, bench: Bench) -> Bool {
+  name != other_name and every part in bench.parts {
+    every other in bench.parts {
+      if part.name() == name and other.name() == other_name { part.position < other.position }
+    }
+  }
+}
+
 spec fn tells_of(row: LensRow, image: Image, object: Object) -> Bool {
   is_placed = match image.place {
     :at(distance) => row.place == wording.place(image) and row.image_distance == cm(distance)
@@ -51,6 +59,17 @@ pub fn lens_rows(bench: Bench) -> List<LensRow> {
   claim result.size == lenses.size
   claim every i in 0..lenses.size { result[i].lens == lenses[i].name() }
 
+  // Said from the bench's side: no lens is missing or repeated, and the nearer of two comes first.
+  claim every part in bench.parts {
+    (part.shape is :lens(_, _)) == any row in result { row.lens == part.name() }
+  }
+
+  claim every later in 0..result.size {
+    every earlier in 0..later {
+      stands_before(result[earlier].lens, result[later].lens, bench)
+    }
+  }
+
   // Each row tells of its own lens's image, and the next takes that as its object.
   claim every i, image in images.formed_by(bench) { tells_of(result[i], image, bench.object) }
   claim every i, image in images.formed_by(bench) {
@@ -66,6 +85,14 @@ pub fn lens_rows(bench: Bench) -> List<LensRow> {
       } else {
         cm(lenses[0].position - bench.object.position)
       }
+  }
+
+  prove every part in bench.parts {
+    every other in bench.parts {
+      if part.name() == other.name() { part == other }
+    }
+  } by {
+    parts.names_differ(part, other)
   }
 
   formed = images.formed_by(bench)
