@@ -132,6 +132,12 @@ pub fn limit(bench: Bench) -> Limit? {
     }
   }
 
+  // Each rim in the light has its share of the beam worked out.
+  claim if result is some(found) {
+    found.fills.map(fill => fill.part) == met.map(crossing => crossing.part)
+      and every part in [found.stop] + found.tied { found.share_of(part) is not none }
+  }
+
   rims = rims_in_light(axial.crossings(bench), bench)
   prove every rim in rims {
     bench.parts.has(rim.part) and is_rim_in_light(rim.part, bench)
@@ -191,6 +197,10 @@ fn limit_among(rims: [Rim]) -> Limit? {
           and every other in rims { found.is_set_by(other.part) or not passes_less(other, rim) }
       }
     }
+  }
+
+  claim if result is some(found) {
+    found.fills.map(fill => fill.part) == rims.map(rim => rim.part)
   }
 
   stop = try tightest(rims)

@@ -122,6 +122,15 @@ fn locate(ray: AxialRay) -> Place {
   :at(rounded else panic("the ray crosses the axis within the horizon"))
 }
 
+spec fn is_next_lens(next: Part, lens: Part, bench: Bench) -> Bool {
+  bench.parts.has(next)
+    and next.shape is :lens(_, _)
+    and lens.position < next.position
+    and every part in bench.parts {
+      not (part.shape is :lens(_, _) and lens.position < part.position < next.position)
+    }
+}
+
 // Openings dim an image but never close, and the screen can be moved, so only a lens can be in the
 // way.
 fn try_to_catch(lens: Part, place: Place, bench: Bench) -> Catch {
@@ -130,6 +139,21 @@ fn try_to_catch(lens: Part, place: Place, bench: Bench) -> Catch {
     == (place is :at(beyond) and beyond > 0 and every part in bench.parts {
       not (part.is_lens() and lens.position < part.position <= lens.position + beyond)
     })
+
+  // The reason that's given is the true one.
+  claim if place is :at(beyond) {
+    match result {
+      :on_rail => lens.position + beyond <= bench.rail.length
+      :beyond_rail => lens.position + beyond > bench.rail.length
+      :virtual => beyond < 0
+      :parallel => false
+      :inside(other) if beyond == 0 => other == lens
+      :inside(other) =>
+        is_next_lens(other, lens, bench) and other.position == lens.position + beyond
+      :intercepted(other) =>
+        is_next_lens(other, lens, bench) and other.position < lens.position + beyond
+    }
+  }
 
   :at(distance) = place else return :parallel
   if distance < 0 { return :virtual }

@@ -135,11 +135,26 @@ pub data PositionRow { name: Text, position: Text, gap: Text, details: Text, bea
 
 pub PositionRow is Fields
 
+spec fn lists(row: PositionRow, part: Part, found: Limit?) -> Bool {
+  row.name == part.name()
+    and row.position == cm(part.position)
+    and (row.beam == "fills it, and is limited by it")
+      == (found is some(limit) and limit.is_set_by(part))
+}
+
 pub fn position_rows(bench: Bench) -> List<PositionRow> {
+  // After the object's row, each part has one with its own position, in the light's order.
+  claim result.size == bench.parts.size + 1
+  claim every i, part in bench.in_order() { lists(result[i + 1], part, brightness.limit(bench)) }
+
   limit = brightness.limit(bench)
   var rows: List<PositionRow> = [object_row(bench.object)]
   var previous: Int? = if bench.object.is_distant { none } else { bench.object.position }
-  for part in bench.in_order() {
+  ordered = bench.in_order()
+  for done, part in ordered {
+    invariant rows.size == done + 1
+    invariant every i in 0..done { lists(rows[i + 1], ordered[i], limit) }
+
     rows.push(PositionRow {
       name: part.name(),
       position: cm(part.position),
@@ -175,6 +190,12 @@ fn details(part: Part) -> Text {
 }
 
 fn beam_at(part: Part, found: Limit?) -> Text {
+  claim (result == "fills it, and is limited by it")
+    == (part.shape is not :screen
+      and found is some(it)
+      and it.share_of(part) is not none
+      and it.is_set_by(part))
+
   if part.shape is :screen { return "ends here" }
   shaded = "stopped earlier by the screen"
   limit = found else return shaded

@@ -46,7 +46,18 @@ pub fn final_image(bench: Bench) -> Finding {
   Finding { headline: "The final image is {wording.place(image)}", sentences }
 }
 
+spec fn names_just(headline: Str, limit: Limit) -> Bool {
+  last = limit.tied.last() else return headline == "{limit.stop.name()} limits the light"
+  others = [limit.stop.name()] + limit.tied.map(part => part.name())[..limit.tied.size - 1]
+  headline == "{others.join(", ")} and {last.name()} limit the light equally"
+}
+
 pub fn light(bench: Bench) -> Finding {
+  claim match brightness.limit(bench) {
+    none => result.headline == "Nothing limits the light"
+    some(found) => names_just(result.headline, found)
+  }
+
   limit = brightness.limit(bench) else return Finding {
     headline: "Nothing limits the light",
     sentences: ["It meets no lens or opening."],
@@ -62,6 +73,8 @@ pub fn light(bench: Bench) -> Finding {
 }
 
 fn limit_headline(limit: Limit) -> Text {
+  claim names_just(result, limit)
+
   var names = limit.tied.map(part => part.name())
   last = names.pop() else return "{limit.stop.name()} limits the light"
   names.insert(0, limit.stop.name())
