@@ -1,5 +1,11 @@
 // Steps and questions that the page tests share.
-import test_tabs { BrowserTab, css }
+import json
+import test_tabs { BrowserTab, css, open_tab }
+import ./rules/bench { Bench }
+
+pub fn open_bench(bench: Bench) -> BrowserTab {
+  open_tab("/#bench={json.encode(bench).percent_encode()}")
+}
 
 // Points at a place on the 1 m rail, given in millimeters along it and above the axis.
 pub fn point(tab: BrowserTab, along: F64, above: F64) {

@@ -1,5 +1,6 @@
 import test_tabs { css, open_tab }
-import ../steps { choose_demo, fill_in }
+import ../rules/helpers { full_bench }
+import ../steps { choose_demo, fill_in, open_bench }
 
 with test_tabs
 
@@ -85,4 +86,23 @@ test "Galileo's telescope has slanting light, a hollow eyepiece and a forestalle
 
   // The lenses are at 384 and 708 across, and only the second is thick at its rim.
   expect tab.count(css(".glass[d^='M385 ']")) == 1 and tab.count(css(".glass[d^='M716.']")) == 1
+}
+
+test "all six images have captions, and the two at infinity have no position and no figure" {
+  tab = open_bench(full_bench())
+  expect tab.texts(css(".image-labels text")) == [
+    "Image A at 35.0 cm",
+    "real, inverted, 3.0 cm tall",
+    "Image F at 65.0 cm",
+    "real, upright, 3.0 cm tall",
+    "Image B at 70.0 cm",
+    "real, upright, 6.0 cm tall",
+    "Image C at 160.2 cm",
+    "real, inverted, 8.0 cm tall",
+    "Image D at infinity →",
+    "upright, 11.3° tall",
+    "Image E almost at infinity →",
+    "upright, 11.3° tall",
+  ]
+  expect [1, 2, 3, 4, 5, 6].map(lens => tab.count(css(".image.tint-{lens}"))) == [1, 1, 1, 0, 0, 1]
 }

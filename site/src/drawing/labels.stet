@@ -1,11 +1,9 @@
 // Rows of captions that make room for each other.
+import ../rules/captions { Label }
 import ../rules/frame { rail_y }
 import ../rules/parts { Object, Part }
 import ../rules/units { cm }
 import ../session
-
-// A line leads from the caption to the point (x, y), if there is one.
-pub data Label { title: Text, detail: Text, warning: Text = "", tint: Int = 0, x: F64, y: F64? }
 
 // The titles are written at `y`, and the lines set out from `leader_y`.
 pub view LabelRow(labels: [Label], gap: F64, y: F64, leader_y: F64) {

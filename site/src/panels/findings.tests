@@ -1,5 +1,6 @@
 import test_tabs { css, open_tab }
-import ../steps { fill_in }
+import ../rules/helpers { bench_of }
+import ../steps { fill_in, open_bench }
 
 test "the limit passes to another rim just where the page says that it will" with test_tabs {
   tab = open_tab("/")
@@ -17,4 +18,28 @@ test "the limit passes to another rim just where the page says that it will" wit
   expect tab.texts(css(".limiting")) == ["A", "1"]
   fill_in(tab, "Diameter", "4.3")
   expect tab.is_visible("Lens A limits the light") and tab.texts(css(".limiting")) == ["A"]
+}
+
+test "the final image loses its position once it's over 20 m away, on either side" with test_tabs {
+  // With u = 300, v = 300 f / (300 - f).
+  (focal, place, description, catching) = each(
+    (
+      295,
+      "at 1800.0 cm",
+      "real, inverted and 118.0 cm tall (59.0×)",
+      "Yes, past the end of the rail",
+    ),
+    (296, "almost at infinity", "upright and 3.8° tall", "No, the rays leave almost parallel"),
+    (300, "at infinity", "upright and 3.8° tall", "No, the rays leave parallel"),
+    (304, "almost at infinity", "upright and 3.8° tall", "No, the rays leave almost parallel"),
+    (
+      305,
+      "at −1800.0 cm",
+      "virtual, upright and 122.0 cm tall (61.0×)",
+      "No, the rays only seem to come from it",
+    ),
+  )
+  tab = open_bench(bench_of([(300, :lens(focal, 50))]))
+  expect tab.texts(css("#findings :is(h2, p)"))[..2]
+    == ["The final image is {place}", "It's {description}. Could a screen catch it? {catching}."]
 }

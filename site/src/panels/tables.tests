@@ -1,4 +1,6 @@
 import test_tabs { css, open_tab }
+import ../rules/helpers { full_bench }
+import ../steps { lens_rows, open_bench }
 
 test "the report gives each image and each position" with test_tabs {
   tab = open_tab("/")
@@ -16,4 +18,33 @@ test "the report gives each image and each position" with test_tabs {
     "Lens B 62.0 cm 26.0 cm converging, f = 8.0 cm, 10.0 cm across fills 26% of its width",
     "Screen 86.0 cm 24.0 cm white card ends here",
   ]
+}
+
+test "six lenses are listed as light meets them, with words for each infinity" with test_tabs {
+  tab = open_bench(full_bench())
+  expect tab.texts(css("#lenses thead th")).join(" | ")
+    == "Lens | Focal length | Object distance | Image distance | Image | Kind | Size | "
+      + "Magnification | Could a screen catch it?"
+  expect lens_rows(tab) == [
+    "Lens D 10.0 cm 10.0 cm infinite at infinity upright 11.3° tall – No, the rays leave parallel",
+    "Lens A 15.0 cm infinite 15.0 cm at 35.0 cm real, inverted 3.0 cm tall 1.50× Yes",
+    "Lens F 7.5 cm 15.0 cm 15.0 cm at 65.0 cm real, upright 3.0 cm tall 1.50× "
+      + "No, Lens B gets the light first",
+    "Lens B −10.0 cm −5.0 cm 10.0 cm at 70.0 cm real, upright 6.0 cm tall 3.00× Yes",
+    "Lens E 30.1 cm 30.0 cm almost infinite almost at infinity upright 11.3° tall – "
+      + "No, the rays leave almost parallel",
+    "Lens C 40.0 cm almost infinite 40.2 cm at 160.2 cm real, inverted 8.0 cm tall 4.01× Yes",
+  ]
+}
+
+test "no heading puts the rows in another order" with test_tabs {
+  tab = open_bench(full_bench())
+  for table in ["#lenses", "#positions"] {
+    rows = tab.texts(css("{table} tbody tr"))
+    expect tab.count(css("{table} thead button")) == 0
+    for column in 1..=tab.count(css("{table} thead th")) {
+      tab.click(css("{table} thead th:nth-child({column})"))
+      expect tab.texts(css("{table} tbody tr")) == rows
+    }
+  }
 }
