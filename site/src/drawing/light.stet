@@ -55,6 +55,10 @@ view Extensions(path: Path) {
   for image in session.formed key image.lens.number {
     from = image.unreached_from() else continue
     to = image.position() else continue
+
+    // A ray that the screen has stopped mustn't start again from a lens behind it.
+    if from > path.end.position { continue }
+
     leaving = path.passes.first_where(ray => ray.position == image.lens.position) else continue
     <polyline class="extension" points={points([leaving.moved_to(from), leaving.moved_to(to)])}/>
   }

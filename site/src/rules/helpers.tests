@@ -1,5 +1,7 @@
-import ./bench { Bench }
-import ./parts { Object, Position, Shape }
+import random { Rng }
+import ./bench { Bench, Rail }
+import ./images
+import ./parts { Diameter, Focal, Kind, Object, Position, Shape }
 
 // A bench on the long rail. Parts that don't fit on it are left out.
 pub fn bench_of(placed: [(Position, Shape)], object: Object = Object { position: 0 }) -> Bench {
@@ -29,4 +31,58 @@ pub fn full_bench() -> Bench {
     (150, :opening(100)), (400, :opening(100)), (800, :opening(100)), (1100, :opening(20)),
     (1600, :screen),
   ])
+}
+
+// A generated list of parts seldom lets light get far, or sends a later image to infinity. These
+// benches have most of the parts, added in any order, and often do both.
+pub fn crowded_bench(seed: Int) -> Bench {
+  var rng = random.new(seed)
+  rail = Rail.all[rng.below(Rail.all.size)]
+  object = Object {
+    position: rng.below(100),
+    height: 1 + rng.below(50),
+    is_distant: rng.chance(0.3),
+    angle: 1 + rng.below(100),
+  }
+
+  var kinds = Kind.all.flat_map(kind => List.filled(kind.stock - rng.below(2), kind))
+  rng.shuffle(edit kinds)
+  var placed = List<(Position, Shape)>(), position: Int = object.start()
+  for kind in kinds {
+    position += 1 + rng.below((rail.length - 100) / kinds.size)
+    shape: Shape = match kind {
+      :lens => :lens(
+        pick_focal(position, bench_of(placed, object: object), edit rng),
+        pick_diameter(edit rng),
+      )
+      :opening => :opening(pick_diameter(edit rng))
+      :screen => :screen
+    }
+
+    placed.push((position, shape))
+  }
+
+  rng.shuffle(edit placed)
+  var bench = bench_of(placed, object: object)
+  if not bench.set_rail(rail) { panic("the parts were placed on this rail") }
+  bench
+}
+
+// Half the time, this puts the focal point on the lens's object if it can.
+fn pick_focal(position: Int, so_far: Bench, edit rng: Rng) -> Focal {
+  source = images.formed_by(so_far).last()?.position() else so_far.object.position
+  if rng.chance(0.5) and Focal.of(position - source) is some(focal) { return focal }
+  (20 + rng.below(500)) * if rng.chance(0.25) { -1 } else { 1 }
+}
+
+fn pick_diameter(edit rng: Rng) -> Diameter {
+  if rng.chance(0.15) { 1 + rng.below(30) } else { 100 - rng.below(60) }
+}
+
+test "crowded benches send each lens's image to infinity, and almost there" {
+  formed = List.filled_by(1000, seed => images.formed_by(crowded_bench(seed)))
+  for lens in 0..6 {
+    expect formed.any(row => row.get(lens)?.place == :infinity)
+    expect lens == 0 or formed.any(row => row.get(lens)?.place == :almost_infinity)
+  }
 }
