@@ -1,4 +1,12 @@
 import test_tabs { css, open_tab }
+import ./rules/brightness
+import ./rules/captions
+import ./rules/frame { Frame }
+import ./rules/helpers { crowded_bench }
+import ./rules/images
+import ./rules/report
+import ./rules/summary
+import ./steps { open_bench }
 
 with test_tabs
 
@@ -19,4 +27,43 @@ test "the page fits a phone, where only the drawing scrolls sideways" {
 test "nothing that's clicked or typed makes the page panic" {
   set_time_limit(120s)
   open_tab("/").run_random_steps(80)
+}
+
+// The claims end at the rules' answers, so this checks that the views show those, and all of them.
+test "the page shows what the rules say of a crowded bench, and no huge number" (seed: Int) {
+  set_time_limit(120s)
+  bench = crowded_bench(seed)
+  tab = open_bench(bench)
+  expect tab.texts(css("#lenses tbody :is(th, td)")) == report.lens_rows(bench).flat_map(row => [
+    row.lens, row.focal, row.object_distance, row.image_distance, row.place, row.nature, row.size,
+    row.magnification, row.catching,
+  ])
+  expect tab.texts(css("#positions tbody :is(th, td)"))
+    == report.position_rows(bench)
+      .flat_map(row => [row.name, row.position, row.gap, row.details, row.beam])
+  expect tab.texts(css("#findings :is(h2, p)"))
+    == [summary.final_image(bench), summary.light(bench)].flat_map(finding => [
+      finding.headline,
+      finding.sentences.join(" "),
+    ])
+
+  formed = images.formed_by(bench)
+  labels = captions.of_images(formed, Frame { rail: bench.rail })
+  expect tab.count(css(".image-labels g")) == formed.size
+  for i, image in formed {
+    tint = "tint-{image.lens.number}"
+    expect tab.texts(css(".image-labels .{tint} text")) == [labels[i].title, labels[i].detail]
+    expect tab.count(css(".image.{tint}")) == if image.place is :at(_) { 1 } else { 0 }
+  }
+
+  limit = brightness.limit(bench)
+  stops = bench.in_order().filter(part => limit?.is_set_by(part) else false)
+  expect tab.texts(css(".limiting")).sorted() == stops.map(part => part.id().mark()).sorted()
+  expect tab.texts(css(".rail-labels g:has(.limit) .title")) == stops.map(part => part.name())
+
+  // The largest fair number is 2200.0 cm, for an image 20 m past the end of the long rail.
+  for word in tab.texts(css("main :is(text, h2, p, th, td)")).join(" ").words() {
+    expect word.bytes.count(byte => byte.is_digit()) <= 5 and not word.contains("NaN")
+    expect (word.replace("−", "").to_float() else 0.0) <= 2200.0
+  }
 }

@@ -98,3 +98,17 @@ test "the arrow keys move a handle, and a click doesn't" {
   slide(tab, 624.0, 625.0)
   expect reading(tab, "Lens B position") == "62.4 cm"
 }
+
+test "the report, the captions and the rays keep up in the middle of a drag" {
+  tab = open_tab("/")
+  hold(tab, (620.0, carrier), (180.0, carrier))
+  expect tab.texts(css("#lenses tbody strong")) == ["Lens B", "Lens A"]
+  expect tab.texts(css(".image-labels .title")) == ["Image A at 40.0 cm", "Image B at infinity →"]
+  expect tab.count(css("g.foot .ray[points*=' 254.4,']")) == tab.count(css("g.foot .ray"))
+
+  // This near to Image A, the beam is too narrow for the opening to limit it.
+  tab.press("escape")
+  tab.pointer_up()
+  hold(tab, (360.0, carrier), (480.0, carrier))
+  expect tab.texts(css(".limiting")) == ["A"] and tab.is_visible("Lens A limits the light")
+}

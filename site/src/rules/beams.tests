@@ -1,4 +1,4 @@
-import ./helpers { bench_of, is_near }
+import ./helpers { bench_of, crowded_bench, is_near }
 import ./parts { Object, Position, Shape }
 
 test "an opening trims the beam" {
@@ -26,7 +26,29 @@ test "five of a fan's rays get through if its beam does, and otherwise none" (
   placed: List<(Position, Shape)>,
   object: Object,
 ) {
-  bench = bench_of(placed, object: object)
+  expect_fans_agree_with_beams(bench_of(placed, object: object))
+}
+
+test "on a crowded bench too, and no ray gets past a rim that cuts its beam off" (seed: Int) {
+  bench = crowded_bench(seed)
+  expect_fans_agree_with_beams(bench)
+  beam = from_point(rays.tip, bench, 2000)
+  :cut_off(rim) = beam.fate else return
+
+  // Without that rim and what's beyond it, some rays get through. With it, they stop there.
+  var before = copy bench
+  for part in bench.parts {
+    if part.position >= rim.position { before.remove(part.id()) }
+  }
+
+  :survives(span) = from_point(rays.tip, before, 2000).fate else panic("an earlier rim cuts it off")
+  for fraction in [0.001, 0.5, 0.999] {
+    expect rays.follow(launch(bench.object, rays.tip, span.at(fraction)), bench, 2000).stopped_by
+      == rim
+  }
+}
+
+fn expect_fans_agree_with_beams(bench: Bench) {
   for point in [rays.foot, rays.tip] {
     fate = from_point(point, bench, 2000).fate
     through = fan(point, bench, fate)

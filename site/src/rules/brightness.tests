@@ -1,4 +1,4 @@
-import ./helpers { bench_of, is_near }
+import ./helpers { bench_of, crowded_bench, is_near }
 import ./parts { Object, Position, Shape }
 import ./rays
 
@@ -38,7 +38,21 @@ test "traced rays get through up to the widest aim, and then hit the stop" (
   placed: List<(Position, Shape)>,
   object: Object,
 ) {
-  bench = bench_of(placed, object: object)
+  expect_rays_find_the_stop(bench_of(placed, object: object))
+}
+
+test "on a crowded bench they do too, and fill each rim by its share" (seed: Int) {
+  bench = crowded_bench(seed)
+  expect_rays_find_the_stop(bench)
+  found = limit(bench) else return
+  edge = rays.launch(bench.object, rays.foot, found.widest_aim)
+  for fill in found.fills {
+    width = 2.0 * edge.carried_to(fill.part.position, bench.in_order()).height.abs()
+    expect fill.part.diameter() is some(diameter) and is_near(fill.share, width / F64(diameter))
+  }
+}
+
+fn expect_rays_find_the_stop(bench: Bench) {
   found = limit(bench) else return
   inside = rays.launch(bench.object, rays.foot, found.widest_aim * 0.999_999_9)
   expect rays.follow(inside, bench, 2000).stopped_by == bench.screen()

@@ -1,4 +1,4 @@
-import ./helpers { bench_of, is_near }
+import ./helpers { bench_of, crowded_bench, is_near }
 import ./parts { Object, Position, Shape }
 
 // The object is 20 mm tall, and at 0.
@@ -41,8 +41,16 @@ test "a real image can't be caught in a lens, or past one" {
 test "the images are those that the lens equation gives, one lens at a time" (
   placed: List<(Position, Shape)>,
 ) {
-  bench = bench_of(placed)
-  var position = 0.0, height = 20.0
+  expect_textbook_images(bench_of(placed))
+}
+
+test "so are those of a crowded bench" (seed: Int) {
+  bench = crowded_bench(seed)
+  if not bench.object.is_distant { expect_textbook_images(bench) }
+}
+
+fn expect_textbook_images(bench: Bench) {
+  var position = F64(bench.object.position), height = F64(bench.object.height)
   for image in formed_by(bench) {
     (lens, focal) = (F64(image.lens.position), F64(image.lens.focal() else panic("it's a lens")))
     before = lens - position

@@ -1,4 +1,5 @@
-import ./helpers { bench_of, is_near }
+import ./beams
+import ./helpers { bench_of, crowded_bench, is_near }
 import ./images
 import ./parts { Position, Shape }
 
@@ -26,7 +27,26 @@ test "each ray from the tip heads for the tip of each image" (
   object: Object,
   aim: i8,
 ) {
-  bench = bench_of(placed, object: object)
+  expect_ray_finds_each_tip(bench_of(placed, object: object), aim)
+}
+
+test "on a crowded bench too, and it leaves at the angle of an image at infinity" (
+  seed: Int,
+  aim: i8,
+) {
+  bench = crowded_bench(seed)
+  expect_ray_finds_each_tip(bench, aim)
+  for image in images.formed_by(bench) {
+    :slope(slope) = image.extent else continue
+
+    // The angle is that of the ray through the lens's center, which falls from an upright image.
+    centered = beams.Aiming(tip, image.lens.position, bench).aim_for(0.0)
+    arriving = launch(bench.object, tip, centered).carried_to(image.lens.position, bench.in_order())
+    expect is_near(-arriving.through(image.lens).slope, slope)
+  }
+}
+
+fn expect_ray_finds_each_tip(bench: Bench, aim: i8) {
   start = launch(bench.object, tip, F64(aim) / 100.0)
   for image in images.formed_by(bench) {
     position = image.position() else continue
