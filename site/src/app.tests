@@ -30,9 +30,9 @@ test "nothing that's clicked or typed makes the page panic" {
 }
 
 // The claims end at the rules' answers, so this checks that the views show those, and all of them.
-test "the page shows what the rules say of a crowded bench, and no huge number" (seed: Int) {
+test "the page shows what the rules say of a crowded bench, and no huge number" {
   set_time_limit(120s)
-  bench = crowded_bench(seed)
+  bench = crowded_bench(each(0..40))
   tab = open_bench(bench)
   expect tab.texts(css("#lenses tbody :is(th, td)")) == report.lens_rows(bench).flat_map(row => [
     row.lens, row.focal, row.object_distance, row.image_distance, row.place, row.nature, row.size,

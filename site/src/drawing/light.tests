@@ -180,9 +180,9 @@ test "rays are drawn as far as what blocks them, however many parts they've pass
   expect_true_light(tab, bench)
 }
 
-test "the light that's drawn on a crowded bench stops at the first solid thing" (seed: Int) {
+test "the light that's drawn on a crowded bench stops at the first solid thing" {
   set_time_limit(120s)
-  bench = crowded_bench(seed)
+  bench = crowded_bench(each(0..40))
   expect_true_light(open_bench(bench), bench)
 }
 
