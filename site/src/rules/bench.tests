@@ -40,3 +40,8 @@ test "JSON that breaks a rule of the bench isn't read" {
   expect json.try_decode<Bench>(text.replace("400", "300")) is none
   expect json.try_decode<Bench>(text.replace("150", "0")) is none
 }
+
+test "there are six lenses, four openings and one screen" {
+  (shape, stock) = each((Shape.lens(100, 50), 6), (:opening(20), 4), (:screen, 1))
+  expect bench_of(List.filled_by(9, i => (Position(100 + i), shape))).parts.size == stock
+}

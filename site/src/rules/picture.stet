@@ -29,6 +29,13 @@ const falloff_steps = 10
 
 // This is none if there's no screen, or nothing in front of it to form a picture.
 pub fn on_screen(bench: Bench) -> Picture? {
+  // It's sharp just when it's on the last lit lens's image, or is blurred by 3% of its height or
+  // less.
+  claim if result is some(seen) and bench.screen() is some(card) {
+    (seen.sharpness == :sharp)
+      == (is_on_image(card.position, bench) or seen.blur <= seen.height.abs() * 0.03)
+  }
+
   screen = try bench.screen()
   limit = try brightness.limit(bench)
 

@@ -28,3 +28,10 @@ test "any picture can be drawn" (placed: List<(Position, Shape)>, object: Object
   expect found.height.is_finite() and found.blur.is_finite() and 0.0 < found.exposure <= 1.0
   expect found.falloff.all(share => 0.0 <= share <= 1.001)
 }
+
+test "a screen on the image is sharp, even if rounding to a millimeter leaves it blurred" {
+  // The image is 20.41 mm beyond the lens and 0.41 mm tall, and at 20 mm the blur is 2 mm.
+  found = picture_of([(1000, :lens(20, 100)), (1020, :screen), (1500, :lens(100, 50))])
+  expect found.sharpness == :sharp and is_near(found.blur, 2.0)
+  expect picture_of([(1000, :lens(20, 100)), (1021, :screen)]).sharpness == :glow
+}

@@ -39,6 +39,8 @@ spec fn tells_of(row: LensRow, image: Image, object: Object) -> Bool {
   }
 
   is_placed
+    and image.lens.shape is :lens(focal, _)
+    and row.focal == cm(focal)
     and row.nature == wording.nature(image)
     and row.size == wording.size(image)
     and row.magnification == (wording.magnification(image, object) else "–")
@@ -146,6 +148,9 @@ pub fn position_rows(bench: Bench) -> List<PositionRow> {
   // After the object's row, each part has one with its own position, in the light's order.
   claim result.size == bench.parts.size + 1
   claim every i, part in bench.in_order() { lists(result[i + 1], part, brightness.limit(bench)) }
+  claim every i in 1..bench.parts.size {
+    result[i + 1].gap == cm(bench.in_order()[i].position - bench.in_order()[i - 1].position)
+  }
 
   limit = brightness.limit(bench)
   var rows: List<PositionRow> = [object_row(bench.object)]
@@ -154,6 +159,10 @@ pub fn position_rows(bench: Bench) -> List<PositionRow> {
   for done, part in ordered {
     invariant rows.size == done + 1
     invariant every i in 0..done { lists(rows[i + 1], ordered[i], limit) }
+    invariant if done > 0 { previous == ordered[done - 1].position }
+    invariant every i in 1..done {
+      rows[i + 1].gap == cm(ordered[i].position - ordered[i - 1].position)
+    }
 
     rows.push(PositionRow {
       name: part.name(),

@@ -58,6 +58,12 @@ pub fn light(bench: Bench) -> Finding {
     some(found) => names_just(result.headline, found)
   }
 
+  // A rim that cuts off the tip's beam is named too.
+  claim if brightness.limit(bench) is not none
+      and beams.from_point(rays.tip, bench, bench.rail.length).fate is :cut_off(part) {
+    result.sentences.last() == "No light from the object's tip gets past {part.name()}."
+  }
+
   limit = brightness.limit(bench) else return Finding {
     headline: "Nothing limits the light",
     sentences: ["It meets no lens or opening."],
