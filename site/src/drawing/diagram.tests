@@ -1,5 +1,6 @@
 import test_tabs { css, open_tab }
 import ../rules/helpers { full_bench }
+import ../rules/units { cm }
 import ../steps { choose_demo, fill_in, open_bench }
 
 with test_tabs
@@ -105,4 +106,33 @@ test "all six images have captions, and the two at infinity have no position and
     "upright, 11.3° tall",
   ]
   expect [1, 2, 3, 4, 5, 6].map(lens => tab.count(css(".image.tint-{lens}"))) == [1, 1, 1, 0, 0, 1]
+}
+
+test "a full bench has every plate, hole and label where the rays meet its part" {
+  tab = open_bench(full_bench())
+  parts = full_bench().in_order()
+  expect tab.texts(css(".rail-labels :is(.title, .detail)"))
+    == ["Object", "0.0 cm"] + parts.flat_map(part => [part.name(), cm(part.position)])
+
+  // A millimeter is 0.54 across and 2.6 up. All the holes are 10 cm wide, but for one of 2 cm.
+  expect tab.count(css(".plate")) == 10
+  for x in [114, 141, 168, 276, 330, 384, 492, 600, 708] {
+    expect tab.count(css(".plate[d='M{x} 46V60M{x} 320V334']")) == 1
+  }
+
+  expect tab.count(css(".plate[d='M654 46V164M654 216V334']")) == 1
+  expect tab.count(css("#bench rect.screen[x='924'][y='46'][height='288']")) == 1
+}
+
+test "a full bench's images are drawn where they form, at their sizes" {
+  tab = open_bench(full_bench())
+  expect [1, 6, 2, 3].map(
+    lens => tab.attribute(css(".image.tint-{lens} .figure"), "transform") else ""
+  )
+    == [
+      "translate(249 190) scale(0.78 -0.78)",
+      "translate(411 190) scale(0.78 0.78)",
+      "translate(438 190) scale(0.8 1.56)",
+      "translate(925.08 190) scale(0.8 -2.0846)",
+    ]
 }

@@ -2,6 +2,7 @@
 import test_tabs { BrowserTab, css }
 import ../rules/bench { Bench }
 import ../rules/helpers { bench_of, crowded_bench }
+import ../rules/images
 import ../rules/parts { Object, Part, Position, Shape }
 import ../steps { open_bench }
 
@@ -78,12 +79,15 @@ fn expect_only_lenses_turn(ray: Line, bench: Bench) {
   }
 }
 
-// A dashed line is drawn just after its ray, and has to set out from where that really goes.
-fn expect_dashes_join_rays(lines: [Line]) {
+// A dashed line is drawn just after its ray, and has to lead from where that really goes to an
+// image.
+fn expect_dashes_join_rays(lines: [Line], bench: Bench) {
+  places = images.formed_by(bench).filter_map(image => image.position())
   for i, line in lines {
     if not line.is_dashed { continue }
     ray = lines[..i].last_where(it => not it.is_dashed) else panic("a dashed line has a ray")
     expect ray.corners.any(corner => corner.is_at(line.corners[0]))
+    expect places.has(line.end().along)
   }
 }
 
@@ -138,7 +142,7 @@ fn checked_rays(group: Str, tab: BrowserTab, bench: Bench) -> List<Line> {
     expect_only_lenses_turn(ray, bench)
   }
 
-  expect_dashes_join_rays(lines)
+  expect_dashes_join_rays(lines, bench)
   expect_dots_where_blocked(group, drawn, tab, bench)
   drawn
 }
