@@ -11,7 +11,7 @@ type Rim { part: Part, room: Integer, need: Integer }
   claim @room.value() > 0 and @need.value() >= 0
 
 // Light meets every lens and opening that has no screen in front of it.
-pub spec fn is_rim_in_light(part: Part, bench: Bench) -> Bool {
+spec fn is_rim_in_light(part: Part, bench: Bench) -> Bool {
   part.shape is not :screen and every other in bench.parts {
     other.shape is not :screen or part.position <= other.position
   }
@@ -30,7 +30,7 @@ spec fn need_at(crossing: Crossing) -> Int {
 }
 
 // Whether the hole at `a` is smaller than the one at `b`, for the width of the beam at each.
-pub spec fn pinches_more(a: Crossing, b: Crossing) -> Bool {
+spec fn pinches_more(a: Crossing, b: Crossing) -> Bool {
   opaque
 
   room_at(a) * need_at(b) < room_at(b) * need_at(a)
@@ -75,7 +75,16 @@ fn tightest(rims: [Rim]) -> Rim? {
   }
 
   var best = try rims.first()
-  for rim in rims {
+  for done, rim in rims {
+    invariant rims.has(best) and every seen in rims[..done] { not passes_less(seen, best) }
+
+    // A rim that beats the best so far isn't beaten by an earlier one.
+    prove every seen in rims {
+      if passes_less(seen, rim) { passes_less(seen, best) or passes_less(best, rim) }
+    } by {
+      tightness_is_an_order(seen, best, rim)
+    }
+
     if rim.is_tighter_than(best) { best = rim }
   }
 
@@ -121,6 +130,8 @@ pub fn limit(bench: Bench) -> Limit? {
       found.is_set_by(rim.part) == every other in met { not pinches_more(other, rim) }
     }
   }
+
+  claim if result is some(found) { not found.tied.has(found.stop) }
 
   // The runner-up isn't named, and only those that are can be tighter.
   claim if result is some(found) {
@@ -202,6 +213,8 @@ fn limit_among(rims: [Rim]) -> Limit? {
   claim if result is some(found) {
     found.fills.map(fill => fill.part) == rims.map(rim => rim.part)
   }
+
+  claim if result is some(found) { not found.tied.has(found.stop) }
 
   stop = try tightest(rims)
 

@@ -6,7 +6,7 @@ import ./units { cm }
 
 pub fn name(image: Image) -> Text { "Image {image.lens.id().mark()}" }
 
-pub spec fn has_no_number(text: Str) -> Bool {
+spec fn has_no_number(text: Str) -> Bool {
   every byte in text.bytes { not byte.is_digit() }
 }
 
