@@ -69,10 +69,11 @@ pub proof fn obeys_the_lens_equation(
   height = to.height.value() * from.scale.value()
   slope_in = from.slope.value() * to.scale.value()
   slope_out = to.slope.value() * from.scale.value()
-  prove height != 0
-  prove focal * (slope_in - slope_out) == height
-  prove height * divisor == slope_in * before
-  prove height * divisor == -slope_out * after
+
+  // The slopes are h/u and -h/v, and they differ by h/f. So the equation holds when multiplied by
+  // h.
+  prove height * divisor == slope_in * before and height * divisor == -slope_out * after
+  prove focal * (slope_in - slope_out) == height and height != 0
   prove height * (focal * divisor * (before + after) - before * after) == 0
 }
 
@@ -143,13 +144,6 @@ pub fn crossings(bench: Bench) -> List<Crossing> {
   var ray = AxialRay(bench.object), found = List<Crossing>()
   for part in bench.in_order() {
     invariant identical(ray, found.last()?.ray else AxialRay(bench.object))
-    invariant if found.first() is some(first) {
-      goes_through(first.part, AxialRay(bench.object), first.ray)
-    }
-
-    invariant every i in 1..found.size {
-      goes_through(found[i].part, found[i - 1].ray, found[i].ray)
-    }
 
     ray = ray.through(part)
     found.push(Crossing { part, ray })

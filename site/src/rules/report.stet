@@ -93,8 +93,6 @@ pub fn lens_rows(bench: Bench) -> List<LensRow> {
     every other in bench.parts {
       if part.name() == other.name() { part == other }
     }
-  } by {
-    parts.names_differ(part, other)
   }
 
   formed = images.formed_by(bench)
