@@ -24,21 +24,27 @@ been tried only in Chromium.
 
 ## The rules, and what's proved
 
-The rules are in site/src/rules, which has no vars or views. The proofs are about calls that return.
-That none of them panics is only tested, and so are the small helpers that the claims use, such as
-`Part.is_lens` and `Part.name`.
+The rules are in site/src/rules, which has no vars or views. Each proof stops at what those files
+return, so that the page draws it is only tested. The page tests read back a bench of all eleven
+parts that was worked by hand, and 40 crowded ones (site/src/rules/helpers.tests).
 
 | Rule | Proved | Only tested |
 |-|-|-|
-| A ray stops at the first rim or plate that blocks it. | A traced ray meets the parts in order, passes each only by its hole, and ends on the first solid thing that it meets (`rays.follow`). | The heights at which it meets them, the shaded beams, and the drawing. |
-| An image at infinity is described that way, and never given a huge number. | An image is at infinity just when the ray that locates it leaves the lens exactly parallel to the axis. One that's over 20 m from its lens has no distance or height, and the report has words for its place and distance (`images.locate`, `images.image_at`, `report.lens_row`). | The captions, the summary and the report's other columns. |
-| The report lists each lens exactly once, in the order that light meets it. | The report's rows name exactly the bench's lenses, from left to right. No two parts share a name or a place, and all are beyond the object (`report.lens_rows`, `Bench`). | That the table draws those rows. |
-| Images are where the lens equation puts them. | Each lens bends the locating ray by 1/u + 1/v = 1/f exactly, and its crossing of the axis is found to the nearest millimeter (`AxialRay.bent_by`, `images.locate`). | Carrying that ray from the object and between lenses, and the images' sizes, against the textbook's method on generated benches. |
-| A screen could catch an image just when it's real and no lens comes first. | That, for the place that was found (`images.try_to_catch`). | The reason given for a "No". |
-| The rim that's named passes the least light. | Of the rims that are measured, none is tighter than the one that's chosen (`brightness.tightest`). | Finding and measuring the rims, against traced rays on generated benches, and naming ties. |
+| A ray stops at the first rim or plate that blocks it. | A traced ray begins as it was launched, goes straight between parts and is turned only by lenses, in floating point. It meets the parts in order, passes each only by its hole, and ends on the first solid thing (`rays.follow`). | Which rays are launched, the shaded beams, the dashed lines and the drawing. Drawn rays are read back with a rim or the screen as each of the first ten parts. |
+| An image at infinity is described that way, and never given a huge number. | An image is at infinity just when the ray that locates it leaves the lens exactly parallel to the axis, and otherwise almost there just when it's over 20 m away. Either has no position or height. Its caption, the summary, its row of the report and the next lens's object distance all say so in words, and its size is an angle (`images.locate`, `Image`, `captions.of_images`, `summary.final_image`, `report.lens_rows`). | That a size over 20 m or a magnification over 1000× is written as "over" that, and that nothing else on the page has a huge number. |
+| The report lists each lens exactly once, in the order that light meets it. | The report's rows name exactly the bench's lenses, once each, from left to right. No two parts share a name or a place, and all are beyond the object. Adding, replacing or removing a part leaves the others alone (`report.lens_rows`, `parts.names_differ`, `Bench`). | That the table draws those rows, even during a drag, and can't be sorted. |
+| The bench positions are listed. | Each part has a row, in the light's order, with its position and its gap from any part before it (`report.position_rows`). | The object's row, the first gap and the descriptions. |
+| Images are where the lens equation puts them. | One ray from the object's foot is carried exactly through every part, and each lens bends it by 1/u + 1/v = 1/f. Each image is where that ray crosses the axis after its lens, to the nearest millimeter, and that's the position in its caption, the summary and the report (`axial.crossings`, `axial.obeys_the_lens_equation`, `images.formed_by`). | The images' sizes and which way up they are, against the textbook's method and traced rays on generated benches, and the words "real" and "virtual". |
+| A screen could catch an image just when it's real and no lens comes first. | That, for the position as rounded, and that the answer begins with "Yes" just then. The reason that's chosen for a "No" is true (`images.try_to_catch`, `wording.catching`). | The words for each reason. |
+| The rim that's named passes the least light. | A rim is named just when no screen is in front of it, and no other such rim is smaller for the height of that ray there. So all of a tie are named. The headline and the table of positions name just those (`brightness.limit`, `summary.light`, `report.position_rows`). | The widest ray and each rim's share of the beam, against traced rays on generated benches. Also where the next rim takes over, finding a rim that cuts off the tip, and the marks in the drawing. |
 
 Everything else is only tested: dragging, typing, undo, saving, links, the advice on where to stand,
-and the sketch of the screen.
+and the sketch of the screen, of which just the 3% in the rule for "Sharp" is proved.
+
+The proofs are about calls that return, and that none of them panics is only tested. So is writing a
+number as text (units.stet), which the claims share with the code, as they do a few one-line helpers
+such as `Object.start` and `Limit.is_set_by`. A bench that comes from storage or a link is checked
+against `Bench`'s claims at run time, and refused if it breaks one.
 
 ## What the brief left open
 
@@ -48,11 +54,12 @@ and the sketch of the screen.
 - Each lens is set in an opaque plate, so a ray that misses the glass stops. One that grazes a rim,
   to within a picometer, gets through.
 - An image that's more than 20 m from its lens is "almost at infinity". Like one at infinity, its
-  size is given as an angle.
+  size is given as an angle, and it's upright or inverted as seen through the lens, even if it would
+  be the other way up on a wall that far away.
 - Brightness is judged for the object's foot, which is on the axis, so the rim that's named is the
   aperture stop. It may be a lens's. Rims that tie are all named, and so is one that cuts off the tip.
 - The screen stops all light. Lenses beyond it are still listed, with the images that they'd form
-  without it, but no rim beyond it is said to limit the light.
+  without it, but no rim beyond it is said to limit the light, and no dashed line sets out from there.
 - A picture is sharp if the screen is on the image, or if its blur is at most 3% of its height. The
   sketch's brightness and fading edges are rough. There's no diffraction or aberration.
 
