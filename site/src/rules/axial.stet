@@ -74,7 +74,13 @@ pub proof fn obeys_the_lens_equation(
   // h.
   prove height * divisor == slope_in * before and height * divisor == -slope_out * after
   prove focal * (slope_in - slope_out) == height and height != 0
-  prove height * (focal * divisor * (before + after) - before * after) == 0
+  factor_cancels(height, focal * divisor * (before + after) - before * after)
+}
+
+proof fn factor_cancels(factor: Int, rest: Int) {
+  require factor != 0 and factor * rest == 0
+
+  claim rest == 0
 }
 
 fn AxialRay.new(object: Object) -> AxialRay {
