@@ -23,3 +23,7 @@ test "a link that was cut short leaves the bench alone" {
   expect tab.is_visible("That link is damaged, so your own bench has been kept.")
   expect tab.is_visible("The final image is at 86.0 cm")
 }
+
+test "a link leaves the page at its own address, and not at the top of its site" {
+  expect open_tab("/optics.html#bench=%7B%22rail").address() == "/optics.html"
+}
