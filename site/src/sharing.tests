@@ -1,4 +1,6 @@
+import json
 import test_tabs { open_tab }
+import ./rules/demos { Demo }
 import ./steps { choose_demo, fill_in, lens_rows, reading }
 
 with test_tabs
@@ -26,4 +28,17 @@ test "a link that was cut short leaves the bench alone" {
 
 test "a link leaves the page at its own address, and not at the top of its site" {
   expect open_tab("/optics.html#bench=%7B%22rail").address() == "/optics.html"
+}
+
+// A test can't serve the page from a folder, so a file's name and a query stand in for one.
+test "wherever the page is served, it stays there, and so do the links that it copies" {
+  home = each("/", "/index.html", "/ray%20optics.html") + each("", "?page=7&room=a%26b")
+  linked = each(Demo.relay, Demo.kepler).bench()
+  fragment = each("", "#bench=", "#bench={json.encode(linked).percent_encode()}")
+  tab = open_tab(home + fragment)
+  expect tab.address() == home
+
+  choose_demo(tab, "Microscope")
+  tab.click("Copy a link to this bench")
+  expect tab.address() == home and (tab.copied() else "").cut('#').0.ends_with(home)
 }
