@@ -34,5 +34,13 @@ task open_link {
   }
 
   // Otherwise a reload would open the link again, over any changes since.
-  router.replace("/")
+  router.replace(page_address())
+}
+
+// The page may be in any folder. The dot keeps a path that starts with two slashes from being read
+// as another site's name.
+fn page_address() -> Href {
+  (path_and_query, _) = router.url.cut('#')
+  Href.on_this_site("/.{path_and_query.replace("\\", "%5C")}")
+    else panic("a browser's address has no control characters")
 }
