@@ -51,3 +51,11 @@ test "the page works when its storage is damaged or full" {
   fill_in(tab, "Position", "25")
   expect reading(tab, "Lens A position") == "25.0 cm"
 }
+
+test "a bench that a demonstration replaced can still be had after a reload" {
+  tab = open_tab("/")
+  fill_in(tab, "Focal length", "12.3")
+  choose_demo(tab, "Microscope")
+  tab.reload()
+  expect tab.stored_keys(:local).any(key => (tab.stored(:local, key) else "").contains("[123,60]"))
+}
