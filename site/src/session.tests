@@ -1,5 +1,6 @@
-import test_tabs { css, open_tab }
-import ./steps { carrier, choose_demo, fill_in, hold, point, reading, slide }
+import test_tabs { BrowserTab, css, open_tab, role }
+import ./rules/helpers { bench_of }
+import ./steps { carrier, choose_demo, fill_in, hold, link_to, point, reading, slide }
 
 with test_tabs
 
@@ -58,4 +59,69 @@ test "a bench that a demonstration replaced can still be had after a reload" {
   choose_demo(tab, "Microscope")
   tab.reload()
   expect tab.stored_keys(:local).any(key => (tab.stored(:local, key) else "").contains("[123,60]"))
+}
+
+type Step =
+  | adjust
+  | undo
+  | demonstrate(Demo)
+  | follow_link(seed: u8)
+  | reload
+  | change_tab
+  | go_back
+
+fn bench_in(tab: BrowserTab) -> Text { tab.texts(css("#positions tbody tr")).join(" | ") }
+
+fn earlier_benches(tab: BrowserTab) -> List<Text> {
+  if not tab.is_visible("Earlier benches") { return [] }
+  tab.click("Earlier benches")
+  labels = tab.texts(role(:menuitem))
+  tab.press("escape")
+  labels
+}
+
+fn go_back_to(tab: BrowserTab, index: Int) {
+  tab.click("Earlier benches")
+  tab.click(css(".earlier-benches > :nth-child({index + 1})"))
+}
+
+test "every bench that was replaced can be had again, whatever two tabs do next" (
+  steps: [Step; 8],
+) {
+  set_time_limit(120s)
+  var tab = open_tab("/"), other = open_tab("/"), replaced = List<Text>()
+  for step in steps {
+    if step is :demonstrate(_) | :follow_link(_) { replaced.push(bench_in(tab)) }
+    match step {
+      :adjust => if tab.is_enabled("Add opening") { tab.click("Add opening") }
+      :undo => tab.press("ctrl+z")
+      :demonstrate(shown) => choose_demo(tab, shown.title)
+      :follow_link(seed) => tab.visit(link_to(bench_of([(100 + Int(seed), :opening(20))])))
+      :reload => tab.reload()
+      :change_tab => (tab, other) = (other, tab)
+      :go_back if earlier_benches(tab).is_empty() => {}
+      :go_back => {
+        replaced.push(bench_in(tab))
+        go_back_to(tab, 0)
+      }
+    }
+  }
+
+  tab.reload()
+  replaced.retain(lost => lost != bench_in(tab))
+
+  // This puts the last bench away, so that the list stays still while it's gone through.
+  choose_demo(tab, "Empty bench")
+  for index in 0..earlier_benches(tab).size {
+    go_back_to(tab, index)
+    replaced.retain(lost => lost != bench_in(tab))
+  }
+
+  for shown in Demo.all {
+    if shown != :relay and not steps.has(:demonstrate(shown)) { continue }
+    choose_demo(tab, shown.title)
+    replaced.retain(lost => lost != bench_in(tab))
+  }
+
+  expect replaced == []
 }

@@ -3,9 +3,9 @@ import json
 import test_tabs { BrowserTab, css, open_tab }
 import ./rules/bench { Bench }
 
-pub fn open_bench(bench: Bench) -> BrowserTab {
-  open_tab("/#bench={json.encode(bench).percent_encode()}")
-}
+pub fn link_to(bench: Bench) -> Text { "/#bench={json.encode(bench).percent_encode()}" }
+
+pub fn open_bench(bench: Bench) -> BrowserTab { open_tab(link_to(bench)) }
 
 // Points at a place on the 1 m rail, given in millimeters along it and above the axis.
 pub fn point(tab: BrowserTab, along: F64, above: F64) {
