@@ -6,7 +6,7 @@ import ./rules/helpers { crowded_bench }
 import ./rules/images
 import ./rules/report
 import ./rules/summary
-import ./steps { open_bench }
+import ./steps { choose_demo, open_bench }
 
 with test_tabs
 
@@ -22,6 +22,9 @@ test "the page fits a phone, where only the drawing scrolls sideways" {
   tab = open_tab("/")
   tab.resize(360, 800)
   expect not tab.overflows_horizontally(css("html"))
+  tab.click("Add opening")
+  choose_demo(tab, "Projector")
+  expect tab.is_visible("Earlier benches") and not tab.overflows_horizontally(css("html"))
 }
 
 test "nothing that's clicked or typed makes the page panic" {

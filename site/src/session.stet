@@ -5,6 +5,7 @@ import extra/undo
 import ./rules/bench { Bench }
 import ./rules/brightness
 import ./rules/demos { Demo }
+import ./rules/earlier { Earlier }
 import ./rules/focusing
 import ./rules/frame { Frame }
 import ./rules/images
@@ -23,6 +24,8 @@ live saved = storage.slot(
   on.outside_change: forget_history(),
 )
 
+live put_away = storage.slot("earlier benches", Earlier {})
+
 // A drag changes only this draft, so that it can be given up.
 var draft: Bench? = none
 var chosen: Id? = Id { kind: :lens, number: 1 }
@@ -31,6 +34,7 @@ pub live bench: Bench = @draft else @saved.value.bench
 pub live has_draft = @draft is not none
 pub live can_undo = @history.can_undo()
 pub live can_redo = @history.can_redo()
+pub live earlier_benches = @put_away.value.benches
 
 pub live scale = Frame { rail: @bench.rail }
 pub live formed = images.formed_by(@bench)
@@ -63,8 +67,10 @@ pub fn commit(take changed: Bench) {
   record(Setup { bench: changed, origin: @saved.value.origin })
 }
 
-// Puts another bench in this one's place, as a step that can be undone.
+// Puts another bench in this one's place, as a step that can be undone, and keeps this one.
 pub fn open(take other: Bench, origin: Demo?) {
+  outgoing = @saved.value.bench
+  @put_away.change(it => it.keep(outgoing))
   @chosen = other.in_order().first()?.id()
   record(Setup { bench: other, origin })
 }

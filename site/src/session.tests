@@ -1,3 +1,4 @@
+import random
 import test_tabs { BrowserTab, css, open_tab, role }
 import ./rules/helpers { bench_of }
 import ./steps { carrier, choose_demo, fill_in, hold, link_to, point, reading, slide }
@@ -59,20 +60,43 @@ test "a bench that a demonstration replaced can still be had after a reload" {
   choose_demo(tab, "Microscope")
   tab.reload()
   expect tab.stored_keys(:local).any(key => (tab.stored(:local, key) else "").contains("[123,60]"))
+  go_back_to(tab, 0)
+  expect tab.value("Focal length") == "12.3"
+
+  // It's listed once, and the demonstrations that weren't changed aren't listed at all.
+  choose_demo(tab, "Projector")
+  expect listed_benches(tab) == ["4 parts, f = 12.3, 8.0 cm"]
 }
 
 type Step =
   | adjust
   | undo
   | demonstrate(Demo)
-  | follow_link(seed: u8)
+  | follow_link(offset: u8)
   | reload
   | change_tab
   | go_back
 
+fn session_from(seed: Int) -> List<Step> {
+  var rng = random.new(seed)
+  var steps: List<Step> = [
+    :adjust,
+    :adjust,
+    :adjust,
+    :undo,
+    :reload,
+    :change_tab,
+    :go_back,
+    :demonstrate(Demo.all[rng.below(Demo.all.size)]),
+    :follow_link(u8(rng.below(256))),
+  ]
+  rng.shuffle(edit steps)
+  steps
+}
+
 fn bench_in(tab: BrowserTab) -> Text { tab.texts(css("#positions tbody tr")).join(" | ") }
 
-fn earlier_benches(tab: BrowserTab) -> List<Text> {
+fn listed_benches(tab: BrowserTab) -> List<Text> {
   if not tab.is_visible("Earlier benches") { return [] }
   tab.click("Earlier benches")
   labels = tab.texts(role(:menuitem))
@@ -82,29 +106,27 @@ fn earlier_benches(tab: BrowserTab) -> List<Text> {
 
 fn go_back_to(tab: BrowserTab, index: Int) {
   tab.click("Earlier benches")
-  tab.click(css(".earlier-benches > :nth-child({index + 1})"))
+  tab.click(css("[role=menuitem]:nth-child({index + 1})"))
 }
 
-test "every bench that was replaced can be had again, whatever two tabs do next" (
-  steps: [Step; 8],
-) {
+test "every bench that was replaced can be had again, whatever two tabs do next" {
   set_time_limit(120s)
+  steps = session_from(each(0..10))
   var tab = open_tab("/"), other = open_tab("/"), replaced = List<Text>()
   for step in steps {
-    if step is :demonstrate(_) | :follow_link(_) { replaced.push(bench_in(tab)) }
+    before = bench_in(tab)
     match step {
       :adjust => if tab.is_enabled("Add opening") { tab.click("Add opening") }
       :undo => tab.press("ctrl+z")
       :demonstrate(shown) => choose_demo(tab, shown.title)
-      :follow_link(seed) => tab.visit(link_to(bench_of([(100 + Int(seed), :opening(20))])))
+      :follow_link(offset) => tab.visit(link_to(bench_of([(100 + Int(offset), :opening(20))])))
       :reload => tab.reload()
       :change_tab => (tab, other) = (other, tab)
-      :go_back if earlier_benches(tab).is_empty() => {}
-      :go_back => {
-        replaced.push(bench_in(tab))
-        go_back_to(tab, 0)
-      }
+      :go_back => if tab.is_visible("Earlier benches") { go_back_to(tab, 0) }
     }
+
+    opens_another = step is :demonstrate(_) | :follow_link(_) | :go_back
+    if opens_another and bench_in(tab) != before { replaced.push(before) }
   }
 
   tab.reload()
@@ -112,7 +134,7 @@ test "every bench that was replaced can be had again, whatever two tabs do next"
 
   // This puts the last bench away, so that the list stays still while it's gone through.
   choose_demo(tab, "Empty bench")
-  for index in 0..earlier_benches(tab).size {
+  for index in 0..listed_benches(tab).size {
     go_back_to(tab, index)
     replaced.retain(lost => lost != bench_in(tab))
   }

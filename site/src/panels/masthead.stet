@@ -3,6 +3,7 @@ import icons { Icon }
 import widgets/menus
 import ../commands
 import ../rules/demos { Demo }
+import ../rules/earlier
 import ../session
 import ../sharing
 
@@ -24,6 +25,7 @@ pub view Masthead() {
           <menus.MenuItem on.click={session.open(demo.bench(), demo)}>{demo.title}</menus.MenuItem>
         }
       </menus.Menu>
+      <EarlierBenches/>
       <Tool label="Undo" disabled={not session.can_undo} on.click={session.step_back()}>
         <Icon name={icons.undo_2}/>
       </Tool>
@@ -39,6 +41,17 @@ pub view Masthead() {
       </Tool>
     </div>
   </header>
+}
+
+view EarlierBenches() {
+  if session.earlier_benches.is_empty() { return }
+
+  <menus.Menu class="icon ghost" aria-label="Earlier benches" data-tip="Earlier benches">
+    view label() { <Icon name={icons.history}/> }
+    for i, bench in session.earlier_benches key i {
+      <menus.MenuItem on.click={session.open(bench, none)}>{earlier.title(bench)}</menus.MenuItem>
+    }
+  </menus.Menu>
 }
 
 view Tool(label: Str, children: view(), ...button) {
