@@ -1,5 +1,5 @@
 import test_tabs { css, open_tab }
-import ../rules/helpers { full_bench }
+import ../rules/helpers { bench_of, full_bench }
 import ../rules/units { cm }
 import ../steps { choose_demo, fill_in, open_bench }
 
@@ -135,4 +135,17 @@ test "a full bench's images are drawn where they form, at their sizes" {
       "translate(438 190) scale(0.8 1.56)",
       "translate(925.08 190) scale(0.8 -2.0846)",
     ]
+}
+
+test "an image doesn't change sides or turn over as it passes 20 m" {
+  // With u = 300, these images are 17.7 and 22.2 m ahead, and 22.8 and 18.3 m behind.
+  (focal, arrow, way_up) = each(
+    (295, "→", "inverted"),
+    (296, "→", "inverted"),
+    (304, "←", "upright"),
+    (305, "←", "upright"),
+  )
+  caption =
+    open_bench(bench_of([(300, :lens(focal, 50))])).texts(css(".image-labels text")).join(" ")
+  expect caption.contains(arrow) and caption.contains(way_up)
 }
