@@ -56,8 +56,9 @@ against `Bench`'s claims at run time, and refused if it breaks one.
 - Each lens is set in an opaque plate, so a ray that misses the glass stops. One that grazes a rim,
   to within a picometer, gets through.
 - An image that's more than 20 m from its lens is "almost at infinity". Like one at infinity, its
-  size is given as an angle, and it's upright or inverted as seen through the lens, even if it would
-  be the other way up on a wall that far away.
+  size is given as an angle, and no screen is said to catch it. But it's still real or virtual, and
+  the way up that it would be where it forms. One at infinity is the way up that it looks through the
+  lens.
 - Brightness is judged for the object's foot, which is on the axis, so the rim that's named is the
   aperture stop. It may be a lens's. Rims that tie are all named, and so is one that cuts off the tip.
 - The screen stops all light. Lenses beyond it are still listed, with the images that they'd form

@@ -92,6 +92,8 @@ test "Galileo's telescope has slanting light, a hollow eyepiece and a forestalle
 test "all six images have captions, and the two at infinity have no position and no figure" {
   tab = open_bench(full_bench())
   expect tab.texts(css(".image-labels text")) == [
+    "← Image E almost at infinity",
+    "virtual, upright, 11.3° tall",
     "Image A at 35.0 cm",
     "real, inverted, 3.0 cm tall",
     "Image F at 65.0 cm",
@@ -101,8 +103,6 @@ test "all six images have captions, and the two at infinity have no position and
     "Image C at 160.2 cm",
     "real, inverted, 8.0 cm tall",
     "Image D at infinity →",
-    "upright, 11.3° tall",
-    "Image E almost at infinity →",
     "upright, 11.3° tall",
   ]
   expect [1, 2, 3, 4, 5, 6].map(lens => tab.count(css(".image.tint-{lens}"))) == [1, 1, 1, 0, 0, 1]

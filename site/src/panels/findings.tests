@@ -29,9 +29,19 @@ test "the final image loses its position once it's over 20 m away, on either sid
       "real, inverted and 118.0 cm tall (59.0×)",
       "Yes, past the end of the rail",
     ),
-    (296, "almost at infinity", "upright and 3.8° tall", "No, the rays leave almost parallel"),
+    (
+      296,
+      "almost at infinity",
+      "real, inverted and 3.8° tall",
+      "No, the rays leave almost parallel",
+    ),
     (300, "at infinity", "upright and 3.8° tall", "No, the rays leave parallel"),
-    (304, "almost at infinity", "upright and 3.8° tall", "No, the rays leave almost parallel"),
+    (
+      304,
+      "almost at infinity",
+      "virtual, upright and 3.8° tall",
+      "No, the rays leave almost parallel",
+    ),
     (
       305,
       "at −1800.0 cm",

@@ -31,7 +31,7 @@ test "six lenses are listed as light meets them, with words for each infinity" w
     "Lens F 7.5 cm 15.0 cm 15.0 cm at 65.0 cm real, upright 3.0 cm tall 1.50× "
       + "No, Lens B gets the light first",
     "Lens B −10.0 cm −5.0 cm 10.0 cm at 70.0 cm real, upright 6.0 cm tall 3.00× Yes",
-    "Lens E 30.1 cm 30.0 cm almost infinite almost at infinity upright 11.3° tall – "
+    "Lens E 30.1 cm 30.0 cm almost infinite almost at infinity virtual, upright 11.3° tall – "
       + "No, the rays leave almost parallel",
     "Lens C 40.0 cm almost infinite 40.2 cm at 160.2 cm real, inverted 8.0 cm tall 4.01× Yes",
   ]

@@ -13,7 +13,8 @@ spec fn is_caption_of(label: Label, image: Image) -> Bool {
       plain = "{name} {wording.place(image)}"
       label.title == plain or label.title == "← {plain}" or label.title == "{plain} →"
     }
-    :almost_infinity => label.title == "{name} almost at infinity →"
+    :almost_infinity(:real) => label.title == "{name} almost at infinity →"
+    :almost_infinity(:virtual) => label.title == "← {name} almost at infinity"
     :infinity => label.title == "{name} at infinity →"
   }
 
@@ -30,7 +31,8 @@ pub fn of_images(formed: [Image], scale: Frame) -> List<Label> {
 fn of_image(image: Image, scale: Frame) -> Label {
   claim is_caption_of(result, image)
 
-  x = image.position().map(position => scale.x(position)) else (frame.width + 1.0)
+  past_edge = if image.place is :almost_infinity(:virtual) { -1.0 } else { frame.width + 1.0 }
+  x = image.position().map(position => scale.x(position)) else past_edge
   title = "{wording.name(image)} {wording.place(image)}"
   Label {
     title: if x < 0.0 { "← {title}" } else if x > frame.width { "{title} →" } else { title },

@@ -83,6 +83,6 @@ test "crowded benches send each lens's image to infinity, and almost there" {
   formed = List.filled_by(1000, seed => images.formed_by(crowded_bench(seed)))
   for lens in 0..6 {
     expect formed.any(row => row.get(lens)?.place == :infinity)
-    expect lens == 0 or formed.any(row => row.get(lens)?.place == :almost_infinity)
+    expect lens == 0 or formed.any(row => row.get(lens)?.place is some(:almost_infinity(_)))
   }
 }

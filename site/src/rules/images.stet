@@ -9,7 +9,22 @@ pub const horizon = 20_000
 // How far an image is beyond its lens. A virtual image's distance is negative.
 pub type Distance = Int where -horizon <= it <= horizon
 
-pub type Place = at(Distance) | almost_infinity | infinity
+// A real image is beyond its lens, and a virtual one is behind it.
+pub type Side = real | virtual
+
+pub type Place = at(Distance) | almost_infinity(Side) | infinity
+
+// An image that's at infinity, or in its own lens, is neither real nor virtual.
+pub fn Place.side(self) -> Side? {
+  claim (result is none) == (self is :infinity | :at(0))
+
+  match self {
+    :at(distance) if distance > 0 => Side.real
+    :at(distance) if distance < 0 => Side.virtual
+    :almost_infinity(side) => side
+    :at(_) | :infinity => none
+  }
+}
 
 // What someone who tried to catch an image on a screen would find.
 pub type Catch =
@@ -96,9 +111,12 @@ fn image_at(crossing: Crossing, bench: Bench) -> Image {
 
   place = locate(crossing.ray)
 
-  // Both of these follow from Lagrange's invariant, given how the axial ray starts out.
+  // These follow from Lagrange's invariant, given how the axial ray starts out. The tip's ray
+  // through the lens's center crosses the axis there, so a real image is the other way up from a
+  // virtual one.
   extent: Extent = match place {
     :at(_) => :height(bench.object.extent() / crossing.ray.float_slope())
+    :almost_infinity(:real) => :slope(-bench.object.extent() / crossing.ray.float_height())
     else => :slope(bench.object.extent() / crossing.ray.float_height())
   }
 
@@ -116,8 +134,15 @@ fn locate(ray: AxialRay) -> Place {
   // A distance is right to the nearest millimeter.
   claim if result is :at(distance) { -steepness <= 2 * (height + distance * slope) <= steepness }
 
+  // However far off it is, an image is real if the ray is heading for the axis, and not leaving it.
+  claim if result.side() is some(side) { (side == :real) == ((height < 0) != (slope < 0)) }
+
   if ray.slope.is_zero() { return :infinity }
-  if ray.height.abs().compare(ray.slope.abs().mul_int(horizon)) > 0 { return :almost_infinity }
+  if ray.height.abs().compare(ray.slope.abs().mul_int(horizon)) > 0 {
+    converges = ray.height.negative != ray.slope.negative
+    return :almost_infinity(if converges { :real } else { :virtual })
+  }
+
   rounded = ray.height.neg().div_rounded(ray.slope, :half_up)?.to_int()
   :at(rounded else panic("the ray crosses the axis within the horizon"))
 }

@@ -20,7 +20,8 @@ test "a magnifier and a diverging lens have upright, virtual images" {
 
 test "an object at the focal point is imaged at infinity, and one just off it almost is" {
   expect last_image([(300, :lens(300, 50))]).place == :infinity
-  expect last_image([(each(299, 301, 304), :lens(300, 50))]).place == :almost_infinity
+  expect last_image([(299, :lens(300, 50))]).place == :almost_infinity(:virtual)
+  expect last_image([(each(301, 304), :lens(300, 50))]).place == :almost_infinity(:real)
   expect last_image([(305, :lens(300, 50))]).place == :at(18_300)
 }
 

@@ -39,10 +39,12 @@ test "on a crowded bench too, and it leaves at the angle of an image at infinity
   for image in images.formed_by(bench) {
     :slope(slope) = image.extent else continue
 
-    // The angle is that of the ray through the lens's center, which falls from an upright image.
+    // The angle is that of the ray through the lens's center. That rises to an upright real
+    // image, and falls from any other that's upright.
     centered = beams.Aiming(tip, image.lens.position, bench).aim_for(0.0)
     arriving = launch(bench.object, tip, centered).carried_to(image.lens.position, bench.in_order())
-    expect is_near(-arriving.through(image.lens).slope, slope)
+    rise = arriving.through(image.lens).slope
+    expect is_near(if image.place is :almost_infinity(:real) { rise } else { -rise }, slope)
   }
 }
 

@@ -33,7 +33,7 @@ spec fn stands_before(name: Str, other_name: Str, bench: Bench) -> Bool {
 spec fn tells_of(row: LensRow, image: Image, object: Object) -> Bool {
   is_placed = match image.place {
     :at(distance) => row.place == wording.place(image) and row.image_distance == cm(distance)
-    :almost_infinity =>
+    :almost_infinity(_) =>
       row.place == "almost at infinity" and row.image_distance == "almost infinite"
     :infinity => row.place == "at infinity" and row.image_distance == "infinite"
   }
@@ -50,7 +50,7 @@ spec fn tells_of(row: LensRow, image: Image, object: Object) -> Bool {
 spec fn is_distance_to(text: Str, image: Image, next_lens: Part) -> Bool {
   match image.place {
     :at(distance) => text == cm(next_lens.position - image.lens.position - distance)
-    :almost_infinity => text == "almost infinite"
+    :almost_infinity(_) => text == "almost infinite"
     :infinity => text == "infinite"
   }
 }

@@ -17,7 +17,7 @@ pub fn final_image(bench: Bench) -> Finding {
     match formed.place {
       :at(distance) =>
         result.headline == "The final image is at {units.cm(formed.lens.position + distance)}"
-      :almost_infinity => result.headline == "The final image is almost at infinity"
+      :almost_infinity(_) => result.headline == "The final image is almost at infinity"
       :infinity => result.headline == "The final image is at infinity"
     }
   }

@@ -1,6 +1,6 @@
 // How an image is described. The drawing, the summary and the report all take their words from
 // here, so they can't disagree.
-import ./images { Image }
+import ./images { Image, Side }
 import ./parts { Object }
 import ./units { cm }
 
@@ -16,20 +16,22 @@ pub fn place(image: Image) -> Text {
 
   match image.place {
     :at(distance) => "at {cm(image.lens.position + distance)}"
-    :almost_infinity => "almost at infinity"
+    :almost_infinity(_) => "almost at infinity"
     :infinity => "at infinity"
   }
 }
 
-// An image that's at infinity, or in its own lens, is neither real nor virtual.
 pub fn nature(image: Image) -> Text {
   claim has_no_number(result)
+  claim result.starts_with("real") == (image.place.side() == Side.real)
+  claim result.starts_with("virtual") == (image.place.side() == Side.virtual)
+  claim result.ends_with(if image.is_inverted() { "inverted" } else { "upright" })
 
   way_up = if image.is_inverted() { "inverted" } else { "upright" }
-  match image.place {
-    :at(distance) if distance > 0 => "real, {way_up}"
-    :at(distance) if distance < 0 => "virtual, {way_up}"
-    else => way_up
+  match image.place.side() {
+    some(:real) => "real, {way_up}"
+    some(:virtual) => "virtual, {way_up}"
+    none => way_up
   }
 }
 

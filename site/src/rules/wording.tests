@@ -12,7 +12,7 @@ test "an image at or near infinity gets no position, height or magnification" {
   expect described([(200, :lens(200, 50))])
     == ["at infinity | upright | 5.7° tall | - | No, the rays leave parallel"]
   expect described([(201, :lens(200, 50))])
-    == ["almost at infinity | upright | 5.7° tall | - | No, the rays leave almost parallel"]
+    == ["almost at infinity | real, inverted | 5.7° tall | - | No, the rays leave almost parallel"]
 }
 
 test "a diverging lens intercepts a real image, and throws it farther" {
