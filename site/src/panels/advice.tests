@@ -1,5 +1,6 @@
 import test_tabs { css, open_tab }
-import ../steps { fill_in, reading, slide }
+import ../rules/helpers { bench_of }
+import ../steps { choose_demo, fill_in, open_bench, reading, slide }
 
 with test_tabs
 
@@ -24,4 +25,19 @@ test "a drag clicks into a place that's in focus, unless Shift is held" {
   tab.key_down("shift")
   slide(tab, 464.0, 468.0)
   expect reading(tab, "Screen position") == "46.8 cm"
+}
+
+test "the microscope's objective is offered the place where it suits a relaxed eye" {
+  tab = open_tab("/")
+  choose_demo(tab, "Microscope")
+
+  // Image A has to be at Lens B's F, so u (260 - u) = 48 × 260, and u is 63.52 or 196.48 mm.
+  expect tab.texts(css("#advice button")) == ["40.4 cm", "53.6 cm"]
+}
+
+test "a short eyepiece has a place, though that falls between two millimeters" {
+  // Image A is at 607.5 mm, and the eyepiece's F has to be on it.
+  tab = open_bench(bench_of([(270, :lens(150, 40)), (900, :lens(50, 40))]))
+  tab.click("Adjust Lens B")
+  expect tab.is_visible("Move to 65.7 cm") or tab.is_visible("Move to 65.8 cm")
 }
