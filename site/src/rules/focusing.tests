@@ -1,4 +1,5 @@
-import ./helpers { bench_of }
+import ./axial
+import ./helpers { bench_of, crowded_bench }
 import ./parts { Id, Object }
 
 const first_lens = Dial.position(Id { kind: :lens, number: 1 })
@@ -37,3 +38,43 @@ test "the screen is offered the images that it can catch" {
 }
 
 expect advise(:object_position, bench_of([(900, :screen)])) is none
+
+// Which side of the axis the exact ray meets the screen on, or with no screen, which way it leaves.
+// This is none if the dial can't be set there, or that's behind the screen.
+fn miss_from(spot: Int, dial: Dial, bench: Bench) -> Int? {
+  if not bench.is_lit(spot) { return none }
+  met = axial.crossings(dial.set_to(spot, bench) catch _ { return none })
+  at_screen = met.first_where(it => it.part.shape is :screen)
+  ray = (at_screen else met[met.size - 1]).ray
+  miss = if at_screen is none { ray.float_slope() } else { ray.float_height() }
+  if miss < 0.0 { -1 } else if miss > 0.0 { 1 } else { 0 }
+}
+
+test "a place is offered wherever a move passes through focus, and nowhere else" (seed: Int) {
+  bench = crowded_bench(seed)
+  dial = each(Dial.object_position, first_lens)
+  offered = advise(dial, bench)?.spots else return
+
+  var last: (Int, Int)? = none
+  for spot in 0..=bench.rail.length by 25 {
+    miss = miss_from(spot, dial, bench) else continue
+    if last is some((from, last_miss)) and miss != last_miss {
+      expect offered.any(it => from <= it <= spot)
+    }
+
+    last = (spot, miss)
+  }
+
+  // A spot's nearest free neighbors may be past all ten other parts.
+  for spot in offered {
+    miss = miss_from(spot, dial, bench) else panic("{spot} is offered, but isn't free")
+    beside = [-1, 1].filter_map(way => {
+      List
+        .filled_by(11, i => spot + way * (i + 1))
+        .filter_map(it => miss_from(it, dial, bench))
+        .first()
+    })
+
+    expect offered.count(it => it == spot) == 1 and (miss == 0 or beside.any(it => it != miss))
+  }
+}
