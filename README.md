@@ -17,7 +17,7 @@ been tried only in Chromium.
   Tab and the arrow keys work too, and Shift gives single millimeters.
 - **Type in your own lenses** in the first panel. It also says where the selected thing should stand
   to focus the screen, or with no screen, to send the image to infinity. Those places are the green
-  dots on the rail.
+  dots on the rail. Each is the nearest free millimeter to an exact focus.
 - **Demonstrations** has a projector, two cameras, two telescopes, a microscope and more.
 - **Print** the setup, or **copy a link** to it. The bench is kept in the browser, and changes can be
   undone until the page is reloaded or another tab changes the bench.

@@ -32,7 +32,8 @@ test "the microscope's objective is offered the place where it suits a relaxed e
   choose_demo(tab, "Microscope")
 
   // Image A has to be at Lens B's F, so u (260 - u) = 48 × 260, and u is 63.52 or 196.48 mm.
-  expect tab.texts(css("#advice button")) == ["40.4 cm", "53.6 cm"]
+  // Or Lens A can be the eyepiece, 48 mm beyond an image at 895.4.
+  expect tab.texts(css("#advice button")) == ["40.4 cm", "53.6 cm", "94.3 cm"]
 }
 
 test "a short eyepiece has a place, though that falls between two millimeters" {

@@ -2,7 +2,6 @@
 import ./bench { Bench }
 import ./dials { Dial }
 import ./images
-import ./picture
 import ./rays
 
 // A screen can catch any image. Anything else is focused on the screen, or on infinity if there's
@@ -23,22 +22,16 @@ pub fn advise(dial: Dial, bench: Bench) -> Advice? {
     else => return none
   }
 
-  candidates = match goal {
-    :catch_an_image =>
-      images.formed_by(bench).filter(it => it.catching is :on_rail).filter_map(it => it.position())
-    else => roots(dial, bench)
-  }
-
-  Advice { goal, dial, spots: candidates.filter(spot => achieves(goal, dial, spot, bench)) }
+  spots = if goal is :catch_an_image { places_to_catch(bench) } else { roots(dial, bench) }
+  Advice { goal, dial, spots }
 }
 
-// The nearest millimeter to a perfect place may be taken, or may not be near enough.
-fn achieves(goal: Goal, dial: Dial, spot: Int, bench: Bench) -> Bool {
-  moved = dial.set_to(spot, bench) catch _ { return false }
-  match goal {
-    :focus_at_infinity => images.formed_by(moved).last()?.catching == :parallel
-    else => picture.on_screen(moved)?.sharpness is some(:sharp | :soft)
-  }
+// An opening may be standing on an image.
+fn places_to_catch(bench: Bench) -> List<Int> {
+  images.formed_by(bench)
+    .filter(image => image.catching is :on_rail)
+    .filter_map(image => image.position())
+    .filter(spot => bench.is_free(spot) or bench.screen()?.position == spot)
 }
 
 // Tries every millimeter in front of the screen, and finds those that are nearest to no error.
@@ -50,7 +43,8 @@ fn roots(dial: Dial, bench: Bench) -> List<Int> {
     if error == 0.0 {
       found.push(spot)
     } else if previous is some((last_spot, last_error)) and error * last_error < 0.0 {
-      found.push(if error.abs() < last_error.abs() { spot } else { last_spot })
+      nearer = if error.abs() < last_error.abs() { spot } else { last_spot }
+      if found.last() != nearer { found.push(nearer) }
     }
 
     previous = (spot, error)

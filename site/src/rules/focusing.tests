@@ -1,6 +1,6 @@
 import ./axial
 import ./helpers { bench_of, crowded_bench }
-import ./parts { Id, Object }
+import ./parts { Id, Object, Position, Shape }
 
 const first_lens = Dial.position(Id { kind: :lens, number: 1 })
 
@@ -35,6 +35,13 @@ test "with no screen, the places are those that send the image to infinity" {
 test "the screen is offered the images that it can catch" {
   bench = bench_of([(200, :lens(100, 50)), (350, :lens(-100, 50)), (900, :screen)])
   expect spots(:position(Id { kind: :screen, number: 1 }), bench) == [450]
+}
+
+test "the screen is offered the image that it's on, but not one that an opening is on" {
+  screen = Dial.position(Id { kind: :screen, number: 1 })
+  lens: (Position, Shape) = (200, :lens(100, 50))
+  expect spots(screen, bench_of([lens, (400, :screen)])) == [400]
+  expect spots(screen, bench_of([lens, (400, :opening(30)), (900, :screen)])).is_empty()
 }
 
 expect advise(:object_position, bench_of([(900, :screen)])) is none
@@ -77,4 +84,9 @@ test "a place is offered wherever a move passes through focus, and nowhere else"
 
     expect offered.count(it => it == spot) == 1 and (miss == 0 or beside.any(it => it != miss))
   }
+}
+
+test "a millimeter that has a focus on each side is offered once" {
+  offered = spots(first_lens, crowded_bench(6662))
+  expect not offered.is_empty() and Set.of(offered).size == offered.size
 }
