@@ -1,5 +1,5 @@
 import test_tabs { css, open_tab }
-import ../steps { fill_in, lens_rows, reading, slide }
+import ../steps { choose_demo, fill_in, lens_rows, reading, slide }
 
 with test_tabs
 
@@ -48,6 +48,15 @@ test "an entry isn't lost when a finger picks up another part" {
   tab.finger_move(css("#bench"), 838.0, 336.0)
   tab.finger_up()
   expect reading(tab, "Lens A focal point F") == "12.0 cm" and tab.value("Position") == "72.0"
+}
+
+test "an entry isn't lost when a finger taps the distant tree" {
+  tab = open_tab("/")
+  choose_demo(tab, "Kepler's telescope")
+  tab.type("Focal length", "33")
+  tab.finger_down(css("#bench"), 20.0, 355.0)
+  tab.finger_up()
+  expect reading(tab, "Lens A focal point F′") == "33.0 cm" and tab.is_visible("Angular height")
 }
 
 test "a distant object is imaged at the focal point, and comes back to where it was" {
