@@ -59,6 +59,31 @@ test "an entry isn't lost when a finger taps the distant tree" {
   expect reading(tab, "Lens A focal point F′") == "33.0 cm" and tab.is_visible("Angular height")
 }
 
+test "an entry is kept, whatever is pressed next in the drawing" {
+  set_time_limit(120s)
+  (demo, by_finger) = (each("Camera and its iris", "Kepler's telescope"), each(true, false))
+  tab = open_tab("/")
+  choose_demo(tab, demo)
+  for i in 0..tab.count(css("#bench .target")) {
+    tab.click("Adjust Lens A")
+    tab.type("Diameter", tenths(30 + i))
+    (drawing, box) = (tab.bounding_box(css("#bench")), tab.bounding_boxes(css("#bench .target"))[i])
+    scale = 1200.0 / drawing.width
+    x = (box.x + box.width / 2.0 - drawing.x) * scale
+    y = (box.y + box.height / 2.0 - drawing.y) * scale
+    if by_finger {
+      tab.finger_down(css("#bench"), x, y)
+      tab.finger_up()
+    } else {
+      tab.point_at(css("#bench"), x, y)
+      tab.pointer_down()
+      tab.pointer_up()
+    }
+
+    expect reading(tab, "Lens A upper rim") == cm(30 + i)
+  }
+}
+
 test "a distant object is imaged at the focal point, and comes back to where it was" {
   tab = open_tab("/")
   tab.click("Adjust the object")
