@@ -17,7 +17,8 @@ pub view Handles() {
       y={rail_y - 16.0}
       width="40"
       height="44"
-      on.pointerdown={session.select(none)}
+      // A finger's press comes before a field reports what's been typed in it, but its click doesn't.
+      on.click={session.select(none)}
     />
   } else {
     <Slide
