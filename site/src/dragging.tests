@@ -112,3 +112,14 @@ test "the report, the captions and the rays keep up in the middle of a drag" {
   hold(tab, (360.0, carrier), (480.0, carrier))
   expect tab.texts(css(".limiting")) == ["A"] and tab.is_visible("Lens A limits the light")
 }
+
+test "a part that's removed while it's pressed doesn't come back stuck to the mouse" {
+  tab = open_tab("/")
+  hold(tab, (620.0, carrier), (620.0, carrier))
+  tab.press("delete")
+  tab.point_at(css("h1"), 5.0, 5.0)
+  tab.pointer_up()
+  tab.press("ctrl+z")
+  point(tab, 700.0, carrier)
+  expect reading(tab, "Lens B position") == "62.0 cm"
+}
