@@ -123,3 +123,27 @@ test "a part that's removed while it's pressed doesn't come back stuck to the mo
   point(tab, 700.0, carrier)
   expect reading(tab, "Lens B position") == "62.0 cm"
 }
+
+test "once the button is up, the mouse moves nothing, and what shows is what's saved" {
+  set_time_limit(120s)
+
+  // These are a press, a drag, and a drag whose handle shows only while its lens is selected.
+  (from, to) = each(
+    ((620.0, carrier), (620.0, carrier)),
+    ((620.0, carrier), (660.0, carrier)),
+    ((200.0, 0.0), (-50.0, 0.0)),
+  )
+  key = each("delete", "tab", "ctrl+z", "escape", "right")
+  tab = open_tab("/")
+  hold(tab, from, to)
+  for _ in 0..2 { tab.press(key) }
+  tab.point_at(css("h1"), 5.0, 5.0)
+  tab.pointer_up()
+  if key == "delete" { tab.press("ctrl+z") }
+
+  settled = tab.texts(css("#positions tbody tr"))
+  point(tab, 800.0, carrier)
+  expect tab.texts(css("#positions tbody tr")) == settled
+  tab.reload()
+  expect tab.texts(css("#positions tbody tr")) == settled
+}
