@@ -1,4 +1,4 @@
-import test_tabs { css, open_tab }
+import test_tabs { css, open_tab, wait }
 import ./steps { carrier, choose_demo, drag, hold, lens_rows, point, reading, slide }
 
 with test_tabs
@@ -146,4 +146,24 @@ test "once the button is up, the mouse moves nothing, and what shows is what's s
   expect tab.texts(css("#positions tbody tr")) == settled
   tab.reload()
   expect tab.texts(css("#positions tbody tr")) == settled
+}
+
+test "a drag goes on outside the drawing, and can be let go there" {
+  tab = open_tab("/")
+  if each(true, false) {
+    hold(tab, (200.0, 0.0), (150.0, 100.0))
+    wait(1s)
+    point(tab, -50.0, 100.0)
+    wait(1s)
+    tab.pointer_up()
+  } else {
+    tab.finger_down(css("#bench"), 276.0, 190.0)
+    tab.finger_move(css("#bench"), 222.0, -70.0)
+    tab.finger_move(css("#bench"), 6.0, -70.0)
+    wait(1s)
+    tab.finger_up()
+  }
+
+  tab.reload()
+  expect reading(tab, "Lens A focal point F") == "35.0 cm"
 }
