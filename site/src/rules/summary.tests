@@ -27,3 +27,9 @@ test "an image that the screen prevents is said to be so" {
   found = final_image(bench_of([(200, :lens(100, 40)), (100, :screen)]))
   expect found.sentences.last() == "For now, the screen keeps the light from Lens A."
 }
+
+test "two rims that would take over together are both named" {
+  bench = bench_of([(100, :lens(100, 60)), (200, :opening(30)), (300, :lens(150, 60))])
+  expect light(bench).sentences[1]
+    == "Widen Opening 1 past 6.0 cm, and Lens A and Lens B take over."
+}
