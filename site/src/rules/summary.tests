@@ -1,5 +1,7 @@
-import ./helpers { bench_of }
-import ./parts { Object }
+import random
+import ./dials { Dial }
+import ./helpers { bench_of, crowded_bench }
+import ./parts { Diameter, Object }
 
 test "an empty bench has both findings" {
   expect final_image(bench_of([])).headline == "There's no lens to form an image"
@@ -32,4 +34,29 @@ test "two rims that would take over together are both named" {
   bench = bench_of([(100, :lens(100, 60)), (200, :opening(30)), (300, :lens(150, 60))])
   expect light(bench).sentences[1]
     == "Widen Opening 1 past 6.0 cm, and Lens A and Lens B take over."
+}
+
+test "the rims that are said to take over are those that limit the light once it's widened" (
+  seed: Int,
+) {
+  // With so few sizes, in a beam that's mostly parallel, rims often tie.
+  var rng = random.new(seed)
+  sizes = List.filled_by(6, _ => Diameter(20 * (1 + rng.below(4))))
+  collimated = bench_of([
+    (100, :lens(100, sizes[0])), (200, :opening(sizes[1])), (300, :opening(sizes[2])),
+    (400, :lens(200, sizes[3])), (500, :opening(sizes[4])), (800, :opening(sizes[5])),
+  ])
+  bench = each(collimated, crowded_bench(seed))
+  found = brightness.limit(bench) else return
+  widened = Dial.diameter(found.stop.id()).set_to(parts.widest, bench)
+  after = brightness.limit(widened) else panic("the same rims are in the light")
+  sentence = takeover(found) else {
+    expect not found.tied.is_empty()
+      or after.stop.id() == found.stop.id()
+      or after.tied.any(part => part.id() == found.stop.id())
+    return
+  }
+
+  named = sentence.cut(',').1 else panic("the names follow a comma")
+  for part in widened.parts { expect named.contains(part.name()) == after.is_set_by(part) }
 }
