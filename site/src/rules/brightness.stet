@@ -98,8 +98,8 @@ pub data Limit {
   // The rim that limits the light, and any later ones that are exactly as tight.
   stop: Part,
   tied: List<Part>,
-  // The tightest of the other rims.
-  runner_up: Part?,
+  // The tightest of the other rims, of which there are several if they tie.
+  runners_up: List<Part>,
   // The largest aim, as `rays.launch` takes it, with which a ray from the foot gets through.
   widest_aim: F64,
   fills: List<Fill>,
@@ -133,13 +133,12 @@ pub fn limit(bench: Bench) -> Limit? {
 
   claim if result is some(found) { not found.tied.has(found.stop) }
 
-  // The runner-up isn't named, and only those that are can be tighter.
+  // A rim is a runner-up just when it isn't named, and only those that are can be tighter.
   claim if result is some(found) {
     every rim in met {
-      if found.runner_up == rim.part {
-        not found.is_set_by(rim.part)
-          and every other in met { found.is_set_by(other.part) or not pinches_more(other, rim) }
-      }
+      found.runners_up.has(rim.part)
+        == (not found.is_set_by(rim.part)
+          and every other in met { found.is_set_by(other.part) or not pinches_more(other, rim) })
     }
   }
 
@@ -203,10 +202,9 @@ fn limit_among(rims: [Rim]) -> Limit? {
 
   claim if result is some(found) {
     every rim in rims {
-      if found.runner_up == rim.part {
-        not found.is_set_by(rim.part)
-          and every other in rims { found.is_set_by(other.part) or not passes_less(other, rim) }
-      }
+      found.runners_up.has(rim.part)
+        == (not found.is_set_by(rim.part)
+          and every other in rims { found.is_set_by(other.part) or not passes_less(other, rim) })
     }
   }
 
@@ -247,8 +245,32 @@ fn limit_among(rims: [Rim]) -> Limit? {
   Limit {
     stop: stop.part,
     tied,
-    runner_up: tightest(others.filter(rim => stop.is_tighter_than(rim)))?.part,
+    runners_up: tightest_apart_from([stop.part] + tied, rims),
     widest_aim: 0.5 / stop.tightness(),
     fills: rims.map(rim => Fill { part: rim.part, share: rim.tightness() / stop.tightness() }),
   }
+}
+
+fn tightest_apart_from(named: [Part], rims: [Rim]) -> List<Part> {
+  proved require are_in_order(rims)
+  claim every rim in rims {
+    result.has(rim.part)
+      == (not named.has(rim.part)
+        and every other in rims { named.has(other.part) or not passes_less(other, rim) })
+  }
+
+  var found = List<Part>()
+  for done, rim in rims {
+    invariant every i, seen in rims {
+      found.has(seen.part)
+        == (i < done
+          and not named.has(seen.part)
+          and every other in rims { named.has(other.part) or not passes_less(other, seen) })
+    }
+
+    is_beaten = rims.any(other => not named.has(other.part) and other.is_tighter_than(rim))
+    if not named.has(rim.part) and not is_beaten { found.push(rim.part) }
+  }
+
+  found
 }

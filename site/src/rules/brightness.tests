@@ -11,7 +11,7 @@ const lens: (Position, Shape) = (200, :lens(100, 40))
 
 test "the smallest hole isn't the stop if the beam is narrower still" {
   found = limit_of([lens, (350, :opening(20))])
-  expect (found.stop.name(), found.runner_up?.name()) == ("Lens A", some("Opening 1"))
+  expect found.stop.name() == "Lens A" and found.runners_up.map(it => it.name()) == ["Opening 1"]
   expect found.tied.is_empty() and is_near(found.widest_aim, 0.1)
   expect found.fills.map(fill => fill.share) == [1.0, 0.5]
   expect limit_of([lens, (350, :opening(9))]).stop.name() == "Opening 1"
@@ -19,13 +19,13 @@ test "the smallest hole isn't the stop if the beam is narrower still" {
 
 test "the runner-up is the next tightest rim, and not the next in order" {
   found = limit_of([lens, (300, :opening(15)), (350, :opening(5))])
-  expect (found.stop.name(), found.runner_up?.name()) == ("Opening 2", some("Opening 1"))
+  expect found.stop.name() == "Opening 2" and found.runners_up.map(it => it.name()) == ["Opening 1"]
 }
 
 test "rims that are equally tight are both found" {
   found = limit_of([lens, (350, :opening(10))])
   expect found.stop.name() == "Lens A" and found.tied.map(part => part.name()) == ["Opening 1"]
-  expect found.runner_up is none
+  expect found.runners_up.is_empty()
 }
 
 test "a pinhole doesn't limit the brightness at an image, or beyond the screen" {

@@ -3,7 +3,7 @@ import ./beams
 import ./bench { Bench }
 import ./brightness { Limit }
 import ./images
-import ./parts
+import ./parts { Part }
 import ./rays
 import ./units
 import ./wording
@@ -81,10 +81,14 @@ pub fn light(bench: Bench) -> Finding {
 fn limit_headline(limit: Limit) -> Text {
   claim names_just(result, limit)
 
-  var names = limit.tied.map(part => part.name())
-  last = names.pop() else return "{limit.stop.name()} limits the light"
-  names.insert(0, limit.stop.name())
-  "{names.join(", ")} and {last} limit the light equally"
+  if limit.tied.is_empty() { return "{limit.stop.name()} limits the light" }
+  "{listed([limit.stop] + limit.tied)} limit the light equally"
+}
+
+fn listed(rims: [Part]) -> Text {
+  var names = rims.map(part => part.name())
+  last = names.pop() else panic("there's a rim to name")
+  if names.is_empty() { last } else { "{names.join(", ")} and {last}" }
 }
 
 fn what_passes(limit: Limit, bench: Bench) -> Text {
@@ -97,8 +101,10 @@ fn what_passes(limit: Limit, bench: Bench) -> Text {
 
 // Says how far the stop can be opened before that stops helping, if it can be opened that far.
 fn takeover(limit: Limit) -> Text? {
-  next = try limit.runner_up
+  next = try limit.runners_up.first()
   (diameter, share) = (F64(try limit.stop.diameter()), try limit.share_of(next))
   if not limit.tied.is_empty() or diameter >= share * F64(parts.widest) { return none }
-  "Widen {limit.stop.name()} past {units.size(diameter / share)}, and {next.name()} takes over."
+  outcome =
+    "{listed(limit.runners_up)} {if limit.runners_up.size == 1 { "takes" } else { "take" }} over"
+  "Widen {limit.stop.name()} past {units.size(diameter / share)}, and {outcome}."
 }
