@@ -18,7 +18,7 @@ pub view Diagram() {
     on.pointermove={dragging.move(event)}
     on.pointerup={dragging.release(event)}
     on.pointercancel={dragging.cancel(event)}
-    // A pointer that's held only leaves if its handle has gone, and then its release won't be heard.
+    // A held pointer only leaves if its handle has gone, and then its release won't be heard.
     on.pointerleave={dragging.cancel(event)}
   >
     <path class="axis" d="M0 {frame.axis_y}H{frame.width}"/>

@@ -14,10 +14,11 @@ pub view Handles() {
   if @object.is_distant {
     <rect
       class="target"
+      role="presentation"
       y={rail_y - 16.0}
       width="40"
       height="44"
-      // A finger's press comes before a field reports what's been typed in it, but its click doesn't.
+      // A field reports its entry after a finger's press, but before the click.
       on.click={session.select(none)}
     />
   } else {
