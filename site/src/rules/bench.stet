@@ -55,6 +55,10 @@ pub fn Bench.is_free(self, position: Int) -> Bool {
 
 // The lowest number that no part of this kind has, or none if they're all on the bench.
 pub fn Bench.spare_number(self, kind: Kind) -> Int? {
+  claim (result is none) == every number in 1..=kind.stock {
+    any part in @parts { part.shape.kind() == kind and part.number == number }
+  }
+
   for number in 1..=kind.stock {
     if @parts.all(part => part.id() != Id { kind, number }) { return number }
   }
@@ -98,6 +102,13 @@ pub fn Bench.set_part(edit self, changed: Part) -> Bool {
   claim @rail == old @rail and @object == old @object and @parts.size == old @parts.size
   claim every i, part in old @parts { part.id() == changed.id() or @parts[i] == part }
 
+  spec is_known = any part in old @parts { part.id() == changed.id() }
+  spec is_clear = every part in old @parts {
+    part.id() == changed.id() or part.position != changed.position
+  }
+
+  claim result == (is_known and is_clear and @object.start() < changed.position <= @rail.length)
+
   index = @parts.find_where(part => part.id() == changed.id()) else return false
   if changed.position != @parts[index].position and not @is_free(changed.position) { return false }
   @parts[index] = changed
@@ -107,6 +118,8 @@ pub fn Bench.set_part(edit self, changed: Part) -> Bool {
 pub fn Bench.set_object(edit self, object: Object) -> Bool {
   claim if result { @object == object } else { identical(self, old self) }
   claim @rail == old @rail and @parts == old @parts
+  claim result
+    == (object.start() < @rail.length and every part in @parts { object.start() < part.position })
 
   if object.start() >= @rail.length { return false }
   if @parts.any(part => part.position <= object.start()) { return false }
@@ -117,6 +130,8 @@ pub fn Bench.set_object(edit self, object: Object) -> Bool {
 pub fn Bench.set_rail(edit self, rail: Rail) -> Bool {
   claim if result { @rail == rail } else { identical(self, old self) }
   claim @object == old @object and @parts == old @parts
+  claim result
+    == (@object.start() < rail.length and every part in @parts { part.position <= rail.length })
 
   if @object.start() >= rail.length { return false }
   if @parts.any(part => part.position > rail.length) { return false }

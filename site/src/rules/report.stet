@@ -142,6 +142,10 @@ spec fn lists(row: PositionRow, part: Part, found: Limit?) -> Bool {
       == (found is some(limit) and limit.is_set_by(part))
 }
 
+spec fn is_first_gap(gap: Str, first: Part, object: Object) -> Bool {
+  gap == if object.is_distant { "–" } else { cm(first.position - object.position) }
+}
+
 pub fn position_rows(bench: Bench) -> List<PositionRow> {
   // After the object's row, each part has one with its own position, in the light's order.
   claim result.size == bench.parts.size + 1
@@ -150,6 +154,11 @@ pub fn position_rows(bench: Bench) -> List<PositionRow> {
     result[i + 1].gap == cm(bench.in_order()[i].position - bench.in_order()[i - 1].position)
   }
 
+  // A distant object has no position to measure the first gap from.
+  spec object = bench.object
+  claim result[0].position == if object.is_distant { "far away" } else { cm(object.position) }
+  claim if bench.in_order().first() is some(first) { is_first_gap(result[1].gap, first, object) }
+
   limit = brightness.limit(bench)
   var rows: List<PositionRow> = [object_row(bench.object)]
   var previous: Int? = if bench.object.is_distant { none } else { bench.object.position }
@@ -157,6 +166,11 @@ pub fn position_rows(bench: Bench) -> List<PositionRow> {
   for done, part in ordered {
     invariant rows.size == done + 1
     invariant every i in 0..done { lists(rows[i + 1], ordered[i], limit) }
+    invariant if done == 0 {
+      previous == if object.is_distant { none } else { object.position }
+    }
+
+    invariant if done > 0 { is_first_gap(rows[1].gap, ordered[0], object) }
     invariant if done > 0 { previous == ordered[done - 1].position }
     invariant every i in 1..done {
       rows[i + 1].gap == cm(ordered[i].position - ordered[i - 1].position)

@@ -10,6 +10,13 @@ pub fn cm(millimeters: Int) -> Text { "{tenths(millimeters)} cm" }
 
 expect [cm(0), cm(305), cm(-4)] == ["0.0 cm", "30.5 cm", "−0.4 cm"]
 
+test "every length that the page can show reads back as itself" {
+  for millimeters in -22_000..=22_000 {
+    number = cm(millimeters).strip_suffix(" cm")?.replace("−", "-").to_float()
+    expect number == F64(millimeters) / 10.0
+  }
+}
+
 // A size that was worked out, to two decimals if it's small. It's never written as zero or as a
 // huge number.
 pub fn size(millimeters: F64) -> Text {
