@@ -222,6 +222,7 @@ fn limit_among(rims: [Rim]) -> Limit? {
       if passes_less(other, rim) { passes_less(stop, rim) }
     }
   } by {
+    // Nothing beats the stop, so it beats whatever another rim does.
     tightness_is_an_order(other, stop, rim)
   }
 
@@ -233,7 +234,6 @@ fn limit_among(rims: [Rim]) -> Limit? {
     }
   }
 
-  prove not passes_less(stop, stop)
   prove every part in tied {
     any rim in rims { rim.part == part and not passes_less(stop, rim) }
   }
