@@ -10,6 +10,21 @@ been tried only in Chromium.
     stet test           # runs the tests, some of them in Chromium
     stet release        # writes the site to site/dist
 
+## Questions for the owner
+
+- Should a real image over 20 m away count as one that a screen could catch? The page says "No, the
+  rays leave almost parallel", though a long hall's wall could. And it says "Yes" of an image that
+  falls just on an opening, where the page's own screen can't stand.
+- Should a cropped picture be judged by the part that's lit? Its height and "Sharp" go by the whole
+  object, so two 1 mm holes can give "Sharp, 15.0 cm tall, but its tip is cut off" for a mere smudge.
+  The drawing shows a cropped image whole, too.
+- Should the advice offer a near miss? It offers only an exact focus, so it can say that moving a
+  lens "won't focus the screen" where the picture could be made good enough to be called sharp.
+- Should the bench outlast a browser that's killed? That can lose the last minute's changes. Stet's
+  `:unsent` area would keep them, but saved benches would have to be moved there, and an earlier
+  release wouldn't find them.
+- Should earlier benches have names, or be deletable? None is ever dropped, so the menu only grows.
+
 ## Using it
 
 - **Drag** the candle, a lens, an opening or the screen. Drag F or F′ to change a focal length, and
@@ -34,14 +49,17 @@ parts that was worked by hand, and 40 crowded ones (site/src/rules/helpers.tests
 |-|-|-|
 | A ray stops at the first rim or plate that blocks it. | A traced ray begins as it was launched, goes straight between parts and is turned only by lenses, in floating point. It meets the parts in order, passes each only by its hole, and ends on the first solid thing (`rays.follow`). | Which rays are launched, the shaded beams, the dashed lines and the drawing. Drawn rays are read back with a rim or the screen as each of the first ten parts. |
 | An image at infinity is described that way, and never given a huge number. | An image is at infinity just when the ray that locates it leaves the lens exactly parallel to the axis, and otherwise almost there just when it's over 20 m away. Either has no position or height. Its caption, the summary, its row of the report and the next lens's object distance all say so in words, and its size is an angle (`images.locate`, `Image`, `captions.of_images`, `summary.final_image`, `report.lens_rows`). | That a size over 20 m or a magnification over 1000× is written as "over" that, and that nothing else on the page has a huge number. |
-| The report lists each lens exactly once, in the order that light meets it. | The report's rows name exactly the bench's lenses, once each, from left to right. No two parts share a name or a place, and all are beyond the object. Adding, replacing or removing a part leaves the others alone (`report.lens_rows`, `parts.names_differ`, `Bench`). | That the table draws those rows, even during a drag, and can't be sorted. |
-| The bench positions are listed. | Each part has a row, in the light's order, with its position and its gap from any part before it (`report.position_rows`). | The object's row, the first gap and the descriptions. |
-| Images are where the lens equation puts them. | One ray from the object's foot is carried exactly through every part, and each lens bends it by 1/u + 1/v = 1/f. Each image is where that ray crosses the axis after its lens, to the nearest millimeter, and that's the position in its caption, the summary and the report (`axial.crossings`, `axial.obeys_the_lens_equation`, `images.formed_by`). | The images' sizes and which way up they are, against the textbook's method and traced rays on generated benches, and the words "real" and "virtual". |
-| A screen could catch an image just when it's real and no lens comes first. | That, for the position as rounded, and that the answer begins with "Yes" just then. The reason that's chosen for a "No" is true (`images.try_to_catch`, `wording.catching`). | The words for each reason. |
-| The rim that's named passes the least light. | A rim is named just when no screen is in front of it, and no other such rim is smaller for the height of that ray there. So all of a tie are named. The headline and the table of positions name just those (`brightness.limit`, `summary.light`, `report.position_rows`). | The widest ray and each rim's share of the beam, against traced rays on generated benches. Also where the next rim takes over, finding a rim that cuts off the tip, and the marks in the drawing. |
+| The report lists each lens exactly once, in the order that light meets it. | The report's rows name exactly the bench's lenses, once each, from left to right. No two parts share a name or a place, and all are beyond the object. Adding, replacing or removing a part leaves the others alone, and a part is refused only if its place isn't free or there's no such part to be had (`report.lens_rows`, `parts.names_differ`, `Bench`). | That the table draws those rows, even during a drag, and can't be sorted. |
+| The bench positions are listed. | Each part has a row, in the light's order, with its position and its gap from the part or the object before it. The object's row has its position (`report.position_rows`). | The descriptions. |
+| Images are where the lens equation puts them. | One ray from the object's foot is carried exactly through every part, and each lens bends it by 1/u + 1/v = 1/f. Each image is where that ray crosses the axis after its lens, to the nearest millimeter, and that's the position in its caption, the summary and the report. Unless it's at infinity or in its lens, its caption and its row call it real if that ray is heading for the axis, and otherwise virtual, however far off it is (`axial.crossings`, `axial.obeys_the_lens_equation`, `images.formed_by`, `wording.nature`). | The images' sizes and which way up they are, against the textbook's method and traced rays on generated benches. |
+| A screen could catch an image just when it's real, it's within 20 m and no lens comes first. | That, for the position as rounded, and that the answer begins with "Yes" just then. The reason that's chosen for a "No" is true (`images.try_to_catch`, `wording.catching`). | The words for each reason. |
+| The rim that's named passes the least light. | A rim is named just when no screen is in front of it, and no other such rim is smaller for the height of that ray there. So all of a tie are named. The headline and the table of positions name just those. The runners-up are just the tightest of the rest (`brightness.limit`, `summary.light`, `report.position_rows`). | The widest ray and each rim's share of the beam, against traced rays on generated benches. Also the sentence on where the runners-up take over, finding a rim that cuts off the tip, and the marks in the drawing. |
 
 Everything else is only tested: dragging, typing, undo, saving, links, the advice on where to stand,
-and the sketch of the screen, of which just the 3% in the rule for "Sharp" is proved.
+and the sketch of the screen, of which just the 3% in the rule for "Sharp" is proved. Adding to the
+list of earlier benches is proved to lose none (`Earlier.keep`), but that the page adds each one and
+saves the list is only tested. The tests can't serve the page from a folder, so they use other
+addresses, and links from a folder were tried by hand.
 
 The proofs are about calls that return, and that none of them panics is only tested. So is writing a
 number as text (units.stet), which the claims share with the code, as they do a few one-line helpers
