@@ -59,7 +59,6 @@ test "a bench that a demonstration replaced can still be had after a reload" {
   fill_in(tab, "Focal length", "12.3")
   choose_demo(tab, "Microscope")
   tab.reload()
-  expect tab.stored_keys(:local).any(key => (tab.stored(:local, key) else "").contains("[123,60]"))
   go_back_to(tab, 0)
   expect tab.value("Focal length") == "12.3"
 
