@@ -12,18 +12,11 @@ been tried only in Chromium.
 
 ## Questions for the owner
 
-- Should a real image over 20 m away count as one that a screen could catch? The page says "No, the
-  rays leave almost parallel", though a long hall's wall could. And it says "Yes" of an image that
-  falls just on an opening, where the page's own screen can't stand.
 - Should a cropped picture be judged by the part that's lit? Its height and "Sharp" go by the whole
   object, so two 1 mm holes can give "Sharp, 15.0 cm tall, but its tip is cut off" for a mere smudge.
   The drawing shows a cropped image whole, too.
 - Should the advice offer a near miss? It offers only an exact focus, so it can say that moving a
   lens "won't focus the screen" where the picture could be made good enough to be called sharp.
-- Should the bench outlast a browser that's killed? That can lose the last minute's changes. Stet's
-  `:unsent` area would keep them, but saved benches would have to be moved there, and an earlier
-  release wouldn't find them.
-- Should earlier benches have names, or be deletable? None is ever dropped, so the menu only grows.
 
 ## Using it
 
@@ -66,7 +59,7 @@ number as text (units.stet), which the claims share with the code, as they do a 
 such as `Object.start` and `Limit.is_set_by`. A bench that comes from storage or a link is checked
 against `Bench`'s claims at run time, and refused if it breaks one.
 
-## What the brief left open
+## Other rules and limits
 
 - Lengths are whole millimeters. There can be six lenses, four openings and one screen, on a rail of
   up to 2 m. Focal lengths are 2 to 100 cm of either sign, and diameters are 0.1 to 10 cm.
@@ -77,12 +70,16 @@ against `Bench`'s claims at run time, and refused if it breaks one.
   size is given as an angle, and no screen is said to catch it. But it's still real or virtual, and
   the way up that it would be where it forms. One at infinity is the way up that it looks through the
   lens.
+- An image that's just on an opening can be caught, since a card can be held there. The page's own
+  screen can't stand there, so the advice doesn't offer that place.
 - Brightness is judged for the object's foot, which is on the axis, so the rim that's named is the
   aperture stop. It may be a lens's. Rims that tie are all named, and so is one that cuts off the tip.
 - The screen stops all light. Lenses beyond it are still listed, with the images that they'd form
   without it, but no rim beyond it is said to limit the light, and no dashed line sets out from there.
 - A picture is sharp if the screen is on the image, or if its blur is at most 3% of its height. The
   sketch's brightness and fading edges are rough. There's no diffraction or aberration.
+- A browser that's killed may lose its last changes.
+- Earlier benches have no names and aren't deleted, so their menu only grows.
 
 ## Stet's parts
 
