@@ -1,5 +1,7 @@
 import test_tabs { css, open_tab }
-import ../steps { choose_demo, fill_in }
+import ../rules/helpers { bench_of }
+import ../rules/parts { Object }
+import ../steps { choose_demo, fill_in, open_bench }
 
 test "the picture follows the screen along the rail" with test_tabs {
   tab = open_tab("/")
@@ -38,4 +40,17 @@ test "narrowing the camera's iris sharpens and dims it, as its hint says" with t
   expect tab.is_visible("Blurred")
   fill_in(tab, "Diameter", "0.2")
   expect tab.is_visible("Sharp") and tab.attribute(css("#screen g[filter]"), "opacity") == "0.3"
+}
+
+test "two small holes make a smudge, and not a large, sharp picture" with test_tabs {
+  tab = open_bench(
+    bench_of([(200, :opening(1)), (300, :opening(1)), (900, :screen)], object: Object {
+      height: 50,
+    })
+  )
+  expect tab.texts(css("#screen :is(.badge, p)")) == [
+    "Blurred",
+    "Inverted, 0.45 cm tall. Only the lowest 3% of the object shows. "
+      + "Each point is a patch 0.40 cm wide.",
+  ]
 }
