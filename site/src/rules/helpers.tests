@@ -68,6 +68,21 @@ pub fn crowded_bench(seed: Int) -> Bench {
   bench
 }
 
+// A crowded bench's screen is seldom near focus. These have some of its parts, and usually a screen
+// within a few centimeters of an image.
+pub fn screened_bench(seed: Int) -> Bench {
+  var rng = random.new(seed), bench = crowded_bench(seed)
+  thinning = rng.float()
+  for part in bench.in_order() {
+    if part.shape is :screen or rng.chance(thinning) { bench.remove(part.id()) }
+  }
+
+  image = images.formed_by(bench).last_where(it => it.catching is :on_rail)?.position()
+  wanted = (image else bench.rail.length) + (rng.below(61) - 30) / (1 + rng.below(10))
+  _ = bench.add(:screen, wanted.clamp(0, bench.rail.length))
+  bench
+}
+
 // Half the time, this puts the focal point on the lens's object if it can.
 fn pick_focal(position: Int, so_far: Bench, edit rng: Rng) -> Focal {
   source = images.formed_by(so_far).last()?.position() else so_far.object.position

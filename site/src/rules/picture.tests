@@ -1,4 +1,4 @@
-import ./helpers { bench_of, is_near }
+import ./helpers { bench_of, crowded_bench, is_near, screened_bench }
 import ./parts { Object, Position, Shape }
 
 fn picture_of(placed: [(Position, Shape)]) -> Picture {
@@ -34,4 +34,50 @@ test "a screen on the image is sharp, even if rounding to a millimeter leaves it
   found = picture_of([(1000, :lens(20, 100)), (1020, :screen), (1500, :lens(100, 50))])
   expect found.sharpness == :sharp and is_near(found.blur, 2.0)
   expect picture_of([(1000, :lens(20, 100)), (1021, :screen)]).sharpness == :glow
+}
+
+// Whether the middle ray of this point's beam can be followed all the way to the screen.
+fn reaches_screen(point: F64, bench: Bench) -> Bool {
+  :survives(aims) = beams.from_point(point, bench, 2000).fate else return false
+  middle = rays.launch(bench.object, point, (aims.low + aims.high) / 2.0)
+  rays.follow(middle, bench, 2000).stopped_by == bench.screen()
+}
+
+fn highest_lit_point(bench: Bench) -> F64 {
+  if reaches_screen(tip, bench) { return tip }
+  var lit = rays.foot, dark = tip
+  for _ in 0..50 {
+    middle = (lit + dark) / 2.0
+    if reaches_screen(middle, bench) { lit = middle } else { dark = middle }
+  }
+
+  lit
+}
+
+fn expect_judged_by_what_is_lit(bench: Bench) {
+  seen = on_screen(bench) else return
+  screen = bench.screen() else panic("a picture is on a screen")
+  stop = brightness.limit(bench)?.stop else panic("a picture is formed by a rim")
+  top = highest_lit_point(bench)
+  chief = rays.launch(bench.object, top, Aiming(top, stop.position, bench).aim_for(0.0))
+  height = chief.carried_to(screen.position, bench.in_order()).height
+  expect is_near(seen.height, height)
+
+  limits_passed = [0.03, 0.15, 1.0].count(limit => seen.blur > limit * height.abs())
+  expect seen.sharpness
+    == if is_on_image(screen.position, bench) { :sharp } else { Sharpness.all[limits_passed] }
+}
+
+test "a picture is measured and graded by the highest point whose light gets there" (seed: Int) {
+  expect_judged_by_what_is_lit(crowded_bench(seed))
+  expect_judged_by_what_is_lit(screened_bench(seed))
+}
+
+test "screened benches have every grade, both whole and cropped" {
+  found = List
+    .filled_by(500, seed => screened_bench(seed))
+    .filter_map(bench => ((try on_screen(bench)).sharpness, reaches_screen(tip, bench)))
+  for grade in Sharpness.all {
+    expect found.has((grade, true)) and found.has((grade, false))
+  }
 }
