@@ -12,9 +12,6 @@ been tried only in Chromium.
 
 ## Questions for the owner
 
-- Should a cropped picture be judged by the part that's lit? Its height and "Sharp" go by the whole
-  object, so two 1 mm holes can give "Sharp, 15.0 cm tall, but its tip is cut off" for a mere smudge.
-  The drawing shows a cropped image whole, too.
 - Should the advice offer a near miss? It offers only an exact focus, so it can say that moving a
   lens "won't focus the screen" where the picture could be made good enough to be called sharp.
 
@@ -76,8 +73,13 @@ against `Bench`'s claims at run time, and refused if it breaks one.
   aperture stop. It may be a lens's. Rims that tie are all named, and so is one that cuts off the tip.
 - The screen stops all light. Lenses beyond it are still listed, with the images that they'd form
   without it, but no rim beyond it is said to limit the light, and no dashed line sets out from there.
-- A picture is sharp if the screen is on the image, or if its blur is at most 3% of its height. The
-  sketch's brightness and fading edges are rough. There's no diffraction or aberration.
+- The screen's panel goes by the lit share: the part of the object's height, from its foot up, from
+  which any light reaches the screen. The picture's height is that part's, and the sketch frames it
+  and shows no more. If that isn't the whole object, the panel gives it to the nearest percent, from
+  "Under 1%" to 99%. The drawing, its captions, the summary and the report go by the whole object.
+- A picture is "Sharp" if the screen is on the image, or if its blur is at most 3% of its height.
+  It's "A little soft" up to 15%, "Blurred" up to 100%, and then "Only a glow", which has no size.
+  The sketch's brightness and fading edges are rough. There's no diffraction or aberration.
 - A browser that's killed may lose its last changes.
 - Earlier benches have no names and aren't deleted, so their menu only grows.
 

@@ -14,5 +14,5 @@ svg { background: #0d1424; }
 .blank { border: 2px dashed var(--border); }
 .blank.lit { border: none; background: #7a705f; }
 
-.grid { stroke: #fff; opacity: 0.1; vector-effect: non-scaling-stroke; }
+.grid { stroke: #fff; opacity: 0.1; }
 .glow { fill: #ffe3b0; }

@@ -30,8 +30,7 @@ pub view ScreenPanel() {
 
 fn describe(seen: Picture) -> Text {
   way_up = if seen.height < 0.0 { "Inverted" } else { "Upright" }
-  cropping = if seen.falloff.last() == 0.0 { ", but its tip is cut off" } else { "" }
-  size = "{way_up}, {units.size(seen.height)} tall{cropping}."
+  size = "{way_up}, {units.size(seen.height)} tall.{cropping(seen.lit_share)}"
   spread = "Each point is a patch {units.size(seen.blur)} wide."
   match seen.sharpness {
     :sharp => size
@@ -40,12 +39,21 @@ fn describe(seen: Picture) -> Text {
   }
 }
 
+// The sentence that follows the size, with its leading space. A whole picture has none.
+fn cropping(lit_share: F64) -> Text {
+  if lit_share == 1.0 { return "" }
+  percent = (lit_share * 100.0).round().to_int_clamped(0, 99)
+  if percent == 0 { return " Under 1% of the object shows." }
+  " Only the lowest {percent}% of the object shows."
+}
+
 // The units are millimeters. The sketch closes in on a small picture, and backs away from a large
-// one.
+// one, though not far for the sake of its blur.
 view Sketch(seen: Picture) {
-  live side = (seen.height.abs() * 1.2 + seen.blur + 15.0).clamp(30.0, 240.0)
+  live framed = seen.height.abs() * 1.2
+  live side = max(@framed, (@framed + seen.blur + 15.0).clamp(30.0, 240.0))
   live left = -@side / 2.0
-  live top = @left - (seen.height / 2.0).clamp(-100.0, 100.0)
+  live top = @left - seen.height / 2.0
 
   <svg viewBox="{@left} {@top} {@side} {@side}" role="img" aria-label="A sketch of the picture">
     // A disc of light spreads as far as a Gaussian whose deviation is a quarter of its width.
@@ -57,10 +65,13 @@ view Sketch(seen: Picture) {
       width={@side}
       height={@side}
     >
-      <feGaussianBlur stdDeviation={min(seen.blur / 4.0, 30.0)}/>
+      <feGaussianBlur stdDeviation={min(seen.blur / 4.0, max(30.0, @side / 8.0))}/>
     </filter>
     <g filter="url(#defocus)" opacity={seen.exposure}><Projection seen={seen}/></g>
-    for line in -220..=220 by 10 { <path class="grid" d="M{line} -220v440M-220 {line}h440"/> }
+    <pattern id="squares" patternUnits="userSpaceOnUse" x="-5" y="-5" width="10" height="10">
+      <path class="grid" d="M5 0v10M0 5h10" stroke-width={min(@side, 240.0) / 180.0}/>
+    </pattern>
+    <rect x={@left} y={@top} width={@side} height={@side} fill="url(#squares)"/>
   </svg>
 }
 
@@ -73,14 +84,16 @@ view Projection(seen: Picture) {
       <stop offset={F64(i) / F64(seen.falloff.size - 1)} stop-color="white" stop-opacity={share}/>
     }
   </radialGradient>
-  <mask id="vignette"><circle r="300" fill="url(#falloff)"/></mask>
+  <mask id="vignette"><circle r={seen.height.abs()} fill="url(#falloff)"/></mask>
   <circle class="glow" cy={-seen.height / 2.0} r={seen.blur / 2.0} opacity={@glow}/>
+
+  // The whole object is drawn, and the mask leaves only what's lit.
   <g mask="url(#vignette)">
     <Figure
       is_distant={session.bench.object.is_distant}
       x={0.0}
       y={0.0}
-      height={seen.height}
+      height={seen.height / seen.lit_share}
       widest={1000.0}
     />
   </g>

@@ -3,6 +3,7 @@ import ./beams { Aiming }
 import ./bench { Bench }
 import ./brightness
 import ./images
+import ./passage
 import ./rays { tip }
 
 pub table Sharpness | label: Str {
@@ -13,7 +14,9 @@ pub table Sharpness | label: Str {
 }
 
 pub data Picture {
-  // This is negative if the picture is inverted.
+  // The part of the object's height, from its foot up, from which any light reaches the screen.
+  lit_share: F64,
+  // The height of that part's picture, which is negative if it's inverted.
   height: F64,
   // The width of the patch that the light from the object's foot is spread over.
   blur: F64,
@@ -21,7 +24,7 @@ pub data Picture {
   // A rough measure of brightness, from 0 to 1.
   exposure: F64,
   // How wide the surviving beam is compared with the foot's, at even steps from the foot to the
-  // tip.
+  // top of the lit part.
   falloff: List<F64>,
 }
 
@@ -38,23 +41,29 @@ pub fn on_screen(bench: Bench) -> Picture? {
 
   screen = try bench.screen()
   limit = try brightness.limit(bench)
+  lit_share = (try passage.to_screen(bench)).lit_share()
 
-  // The middle of the tip's patch is where its ray through the center of the stop lands.
+  // The middle of the tip's patch is where its ray through the center of the stop would land.
   chief_aim = Aiming(tip, limit.stop.position, bench).aim_for(0.0)
   landing = Aiming(tip, screen.position, bench)
-  height = landing.offset + landing.gain * chief_aim
+  whole_height = landing.offset + landing.gain * chief_aim
+  height = whole_height * lit_share
   blur = 2.0 * limit.widest_aim * landing.gain.abs()
 
   // The light that was gathered is spread over the picture. The eye compresses the result.
-  cone = limit.widest_aim * bench.object.extent() / (height.abs() + blur)
+  cone = limit.widest_aim * bench.object.extent() / (whole_height.abs() + blur)
+
+  // At the very edge of the lit part, rounding could make a beam either whole or nothing.
+  step_size = lit_share * 0.9999 / F64(falloff_steps)
   Picture {
+    lit_share,
     height,
     blur,
     sharpness: if is_on_image(screen.position, bench) { :sharp } else { judge(blur, height.abs()) },
     exposure: (cone / 0.06).sqrt().clamp(0.3, 1.0),
     falloff: List.filled_by(
       falloff_steps + 1,
-      step => beam_width(F64(step) / F64(falloff_steps), bench) / (2.0 * limit.widest_aim),
+      step => beam_width(F64(step) * step_size, bench) / (2.0 * limit.widest_aim),
     ),
   }
 }

@@ -19,13 +19,27 @@ test "a pinhole makes a dim picture with no lens" {
 test "an opening at an intermediate image crops the picture" {
   found =
     picture_of([(200, :lens(100, 20)), (400, :opening(22)), (600, :lens(100, 100)), (800, :screen)])
-  expect found.sharpness == :sharp and is_near(found.height, 20.0)
-  expect is_near(found.falloff[5], 1.0) and found.falloff[6] == 0.0
+  expect found.sharpness == :sharp
+    and is_near(found.height, 11.0)
+    and is_near(found.lit_share, 0.55)
+  expect found.falloff.all(share => is_near(share, 1.0))
+}
+
+test "a tip that just touches a rim at an image is lit, and a rim behind the screen crops nothing" {
+  focal = each(100..300)
+  found = picture_of([
+    (focal * 2, :lens(focal, 47)),
+    (focal * 4, :opening(40)),
+    (1500, :screen),
+    (1600, :opening(1)),
+  ])
+  expect found.lit_share == 1.0
 }
 
 test "any picture can be drawn" (placed: List<(Position, Shape)>, object: Object) {
   found = on_screen(bench_of([(2000, :screen)] + placed, object: object)) else return
   expect found.height.is_finite() and found.blur.is_finite() and 0.0 < found.exposure <= 1.0
+  expect 0.0 < found.lit_share <= 1.0
   expect found.falloff.all(share => 0.0 <= share <= 1.001)
 }
 
@@ -61,7 +75,8 @@ fn expect_judged_by_what_is_lit(bench: Bench) {
   top = highest_lit_point(bench)
   chief = rays.launch(bench.object, top, Aiming(top, stop.position, bench).aim_for(0.0))
   height = chief.carried_to(screen.position, bench.in_order()).height
-  expect is_near(seen.height, height)
+  expect is_near(seen.height, height) and is_near(seen.lit_share / top, 1.0)
+  expect (seen.lit_share == 1.0) == (top == tip)
 
   limits_passed = [0.03, 0.15, 1.0].count(limit => seen.blur > limit * height.abs())
   expect seen.sharpness
