@@ -1,5 +1,6 @@
-import test_tabs { css, open_tab }
+import test_tabs { BrowserTab, css, open_tab }
 import ../rules/helpers { bench_of }
+import ../rules/parts { Object }
 import ../steps { choose_demo, fill_in, open_bench, reading, slide }
 
 with test_tabs
@@ -41,4 +42,20 @@ test "a short eyepiece has a place, though that falls between two millimeters" {
   tab = open_bench(bench_of([(270, :lens(150, 40)), (900, :lens(50, 40))]))
   tab.click("Adjust Lens B")
   expect tab.is_visible("Move to 65.7 cm") or tab.is_visible("Move to 65.8 cm")
+}
+
+// The object is at 10 cm, so an exact focus needs the screen to be at 70 cm or beyond.
+fn open_projector(screen: Int) -> BrowserTab {
+  open_bench(bench_of([(300, :lens(150, 40)), (screen, :screen)], object: Object {}))
+}
+
+fn advice_in(tab: BrowserTab) -> List<Text> { tab.texts(css("#advice :is(span, button)")) }
+
+test "with no exact focus, a place that's sharp enough is offered" {
+  tab = open_projector(699)
+  expect advice_in(tab) == ["Sharp enough from", "40.0 cm"]
+  expect tab.count(css(".spot")) == 1 and tab.attribute(css(".spot"), "cx") == "276"
+  expect not tab.is_visible("Sharp")
+  tab.click("Move to 40.0 cm")
+  expect tab.is_visible("Sharp") and tab.attribute("Move to 40.0 cm", "aria-pressed") == "true"
 }
