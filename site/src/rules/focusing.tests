@@ -1,6 +1,7 @@
 import ./axial
-import ./helpers { bench_of, crowded_bench }
+import ./helpers { bench_of, crowded_bench, screened_bench }
 import ./parts { Id, Object, Position, Shape }
+import ./picture
 
 const first_lens = Dial.position(Id { kind: :lens, number: 1 })
 
@@ -89,4 +90,34 @@ test "a place is offered wherever a move passes through focus, and nowhere else"
 test "a millimeter that has a focus on each side is offered once" {
   offered = spots(first_lens, crowded_bench(6662))
   expect not offered.is_empty() and Set.of(offered).size == offered.size
+}
+
+// Every free place in front of the screen from which the panel says "Sharp", with its blur.
+fn sharp_places(dial: Dial, bench: Bench) -> List<(Int, F64)> {
+  var found = List<(Int, F64)>()
+  for spot in 0..(bench.screen()?.position else 0) {
+    seen = picture.on_screen(dial.set_to(spot, bench) catch _ { continue }) else continue
+    if seen.sharpness == :sharp { found.push((spot, seen.blur)) }
+  }
+
+  found
+}
+
+test "failing an exact focus, the sharpest place that the panel calls sharp is offered" (
+  seed: Int,
+) {
+  set_time_limit(120s)
+  bench = screened_bench(seed)
+  lens = bench.parts.first_where(part => part.is_lens())
+  dial: Dial = if each(true, false) { :object_position } else { :position(lens?.id() else return) }
+  if dial is :object_position and bench.object.is_distant { return }
+
+  var expected = roots(dial, bench)
+  if expected.is_empty() {
+    sharp = sharp_places(dial, bench)
+    best = sharp.first_where(one => sharp.all(other => one.1 <= other.1 * (1.0 + 1e-9)))
+    if best is some((spot, _)) { expected.push(spot) }
+  }
+
+  expect (advise(dial, bench)?.spots else []) == expected
 }
