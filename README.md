@@ -10,11 +10,6 @@ been tried only in Chromium.
     stet test           # runs the tests, some of them in Chromium
     stet release        # writes the site to site/dist
 
-## Questions for the owner
-
-- Should the advice offer a near miss? It offers only an exact focus, so it can say that moving a
-  lens "won't focus the screen" where the picture could be made good enough to be called sharp.
-
 ## Using it
 
 - **Drag** the candle, a lens, an opening or the screen. Drag F or F′ to change a focal length, and
@@ -22,7 +17,8 @@ been tried only in Chromium.
   Tab and the arrow keys work too, and Shift gives single millimeters.
 - **Type in your own lenses** in the first panel. It also says where the selected thing should stand
   to focus the screen, or with no screen, to send the image to infinity. Those places are the green
-  dots on the rail. Each is the nearest free millimeter to an exact focus.
+  dots on the rail. Each is the nearest free millimeter to an exact focus. If there's none, it
+  offers a place that's "Sharp enough".
 - **Demonstrations** has a projector, two cameras, two telescopes, a microscope and more.
 - **Print** the setup, or **copy a link** to it. The bench is kept in the browser, and changes can be
   undone until the page is reloaded or another tab changes the bench.
@@ -80,6 +76,10 @@ against `Bench`'s claims at run time, and refused if it breaks one.
 - A picture is "Sharp" if the screen is on the image, or if its blur is at most 3% of its height.
   It's "A little soft" up to 15%, "Blurred" up to 100%, and then "Only a glow", which has no size.
   The sketch's brightness and fading edges are rough. There's no diffraction or aberration.
+- "Sharp enough from" is the free millimeter in front of the screen with the narrowest blur, of
+  those from which the panel would say "Sharp". Blurs within a billionth of each other tie, and the
+  leftmost wins. With no lens, that's offered for the object if a pinhole allows it, and otherwise
+  there's no advice.
 - A browser that's killed may lose its last changes.
 - Earlier benches have no names and aren't deleted, so their menu only grows.
 

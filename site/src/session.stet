@@ -5,6 +5,7 @@ import extra/undo
 import ./rules/bench { Bench }
 import ./rules/brightness
 import ./rules/demos { Demo }
+import ./rules/dials { Dial }
 import ./rules/earlier { Earlier }
 import ./rules/focusing
 import ./rules/frame { Frame }
@@ -51,11 +52,11 @@ pub live demo: Demo? = if @saved.value.origin is some(origin)
 // While no part is selected, the object is.
 pub live selected: Part? = if @chosen is some(id) { @bench.part(id) } else { none }
 
-// Where what's selected could stand to be in focus.
-pub live advice = focusing.advise(
-  if @selected is some(part) { :position(part.id()) } else { :object_position },
-  @bench,
-)
+// Where what's selected could stand to be in focus. That doesn't depend on where it stands now, so
+// it's parked at the left, and sliding it doesn't start the search again.
+live slider: Dial = if @selected is some(part) { :position(part.id()) } else { :object_position }
+live parked = @slider.eased_to(0, true, @bench)
+pub live advice = focusing.advise(@slider, @parked)
 
 pub fn select(id: Id?) { @chosen = id }
 

@@ -27,6 +27,7 @@ table lead_in(goal: Goal, has_spots: Bool) -> Str {
   :catch_an_image    | false => "There's no image to catch at a free place on the rail."
   :focus_on_screen   | true  => "Best focus on the screen from"
   :focus_on_screen   | false => "Moving this alone won't focus the screen."
+  :sharp_enough      | _     => "Sharp enough from"
   :focus_at_infinity | true  => "Best focus at infinity from"
   :focus_at_infinity | false => "Moving this alone won't send the image to infinity."
 }

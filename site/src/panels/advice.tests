@@ -1,7 +1,7 @@
 import test_tabs { BrowserTab, css, open_tab }
 import ../rules/helpers { bench_of }
 import ../rules/parts { Object }
-import ../steps { choose_demo, fill_in, open_bench, reading, slide }
+import ../steps { carrier, choose_demo, fill_in, hold, open_bench, point, reading, slide }
 
 with test_tabs
 
@@ -55,7 +55,38 @@ test "with no exact focus, a place that's sharp enough is offered" {
   tab = open_projector(699)
   expect advice_in(tab) == ["Sharp enough from", "40.0 cm"]
   expect tab.count(css(".spot")) == 1 and tab.attribute(css(".spot"), "cx") == "276"
-  expect not tab.is_visible("Sharp")
+  expect tab.texts(css("#screen .badge")) == ["Blurred"]
   tab.click("Move to 40.0 cm")
   expect tab.is_visible("Sharp") and tab.attribute("Move to 40.0 cm", "aria-pressed") == "true"
+}
+
+test "an exact focus comes first, and a place that's not sharp enough isn't offered" {
+  expect advice_in(open_projector(700)) == ["Best focus on the screen from", "40.0 cm"]
+  tab = open_projector(690)
+  expect advice_in(tab) == ["Moving this alone won't focus the screen."]
+  expect tab.count(css(".spot")) == 0
+}
+
+test "the object may be sharp enough from the very start of the rail" {
+  tab = open_projector(598)
+  tab.click("Adjust the object")
+  expect advice_in(tab) == ["Sharp enough from", "0.0 cm"]
+  tab.click("Move to 0.0 cm")
+  expect tab.is_visible("Sharp")
+}
+
+test "the advice follows a drag of eleven parts on the long rail" {
+  // The last lens's F is on the screen, so its image is a hair beyond that, wherever Lens A is.
+  tab = open_bench(bench_of([
+    (200, :lens(-1000, 100)), (600, :lens(-1000, 100)), (700, :lens(-1000, 100)),
+    (900, :lens(-1000, 100)), (1000, :lens(-1000, 100)), (1980, :lens(20, 100)),
+    (150, :opening(100)), (400, :opening(100)), (800, :opening(100)), (1100, :opening(20)),
+    (2000, :screen),
+  ]))
+
+  // The steps point at a 1 m rail, so these are half of the positions on this one.
+  hold(tab, (100.0, carrier), (110.0, carrier))
+  for along in 120..=250 by 10 { point(tab, F64(along), carrier) }
+  expect reading(tab, "Lens A position") == "50.0 cm"
+  expect advice_in(tab) == ["Sharp enough from", "0.1 cm"]
 }

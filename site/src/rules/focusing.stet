@@ -2,18 +2,19 @@
 import ./bench { Bench }
 import ./dials { Dial }
 import ./images
+import ./passage
+import ./picture
 import ./rays
 
 // A screen can catch any image. Anything else is focused on the screen, or on infinity if there's
-// none, as a telescope is for a relaxed eye.
-pub type Goal = catch_an_image | focus_on_screen | focus_at_infinity
+// none, as a telescope is for a relaxed eye. Failing an exact focus, a picture may be sharp enough.
+pub type Goal = catch_an_image | focus_on_screen | sharp_enough | focus_at_infinity
 
 pub data Advice { goal: Goal, dial: Dial, spots: List<Int> }
 
 // This is none for a dial that moves nothing, or that moves something with no effect on focus.
+// With no lens, it's also none unless a pinhole's picture can be made sharp.
 pub fn advise(dial: Dial, bench: Bench) -> Advice? {
-  if not bench.parts.any(part => part.is_lens()) { return none }
-
   aim: Goal = if bench.screen() is none { :focus_at_infinity } else { :focus_on_screen }
   goal: Goal = match dial {
     :position(id) if id.kind == :screen => :catch_an_image
@@ -22,7 +23,23 @@ pub fn advise(dial: Dial, bench: Bench) -> Advice? {
     else => return none
   }
 
-  spots = if goal is :catch_an_image { places_to_catch(bench) } else { roots(dial, bench) }
+  advice = pursue(goal, dial, bench)
+  if advice.goal is :sharp_enough or bench.parts.any(part => part.is_lens()) {
+    advice
+  } else {
+    none
+  }
+}
+
+fn pursue(goal: Goal, dial: Dial, bench: Bench) -> Advice {
+  if goal is :catch_an_image { return Advice { goal, dial, spots: places_to_catch(bench) } }
+
+  tried = trials(dial, bench)
+  spots = roots(tried)
+  if spots.is_empty() and sharpest_place(tried, dial, bench) is some(spot) {
+    return Advice { goal: :sharp_enough, dial, spots: [spot] }
+  }
+
   Advice { goal, dial, spots }
 }
 
@@ -34,32 +51,69 @@ fn places_to_catch(bench: Bench) -> List<Int> {
     .filter(spot => bench.is_free(spot) or bench.screen()?.position == spot)
 }
 
-// Tries every millimeter in front of the screen, and finds those that are nearest to no error.
-fn roots(dial: Dial, bench: Bench) -> List<Int> {
+data Trial {
+  spot: Int,
+  // The height at the screen of a ray from the object's foot, or with no screen, its final slope.
+  error: F64,
+  // This is none unless there's a picture that may be sharp.
+  blur: F64? = none,
+}
+
+// Tries every free millimeter in front of the screen, from left to right.
+fn trials(dial: Dial, bench: Bench) -> List<Trial> {
   (low, high) = dial.limits(bench)
-  var found = List<Int>(), previous: (Int, F64)? = none
+  var tried = List<Trial>()
   for spot in low..=min(high, bench.screen()?.position else high) {
-    error = focus_error(dial.set_to(spot, copy bench) catch _ { continue })
+    tried.push(trial(spot, dial.set_to(spot, copy bench) catch _ { continue }))
+  }
+
+  tried
+}
+
+fn trial(spot: Int, moved: Bench) -> Trial {
+  if passage.to_screen(moved) is some(way) {
+    return Trial { spot, error: way.landing.gain, blur: picture.blur_if_promising(way) }
+  }
+
+  // Either there's no screen, or there's nothing in front of it.
+  screen = moved.screen()
+  end = screen?.position else (moved.rail.length + 1)
+  ray = rays.launch(moved.object, rays.foot, 1.0).carried_to(end, moved.in_order())
+  Trial { spot, error: if screen is none { ray.slope } else { ray.height } }
+}
+
+// The places that are nearest to no error.
+fn roots(tried: [Trial]) -> List<Int> {
+  var found = List<Int>(), previous: (Int, F64)? = none
+  for here in tried {
+    // Where two places merge into one, the error touches zero without changing its sign.
+    error = if here.error.abs() < 1e-10 { 0.0 } else { here.error }
     if error == 0.0 {
-      found.push(spot)
+      found.push(here.spot)
     } else if previous is some((last_spot, last_error)) and error * last_error < 0.0 {
-      nearer = if error.abs() < last_error.abs() { spot } else { last_spot }
+      nearer = if error.abs() < last_error.abs() { here.spot } else { last_spot }
       if found.last() != nearer { found.push(nearer) }
     }
 
-    previous = (spot, error)
+    previous = (here.spot, error)
   }
 
   found
 }
 
-// The height at the screen of a ray from the object's foot, or with no screen, its final slope.
-fn focus_error(bench: Bench) -> F64 {
-  screen = bench.screen()
-  end = screen?.position else (bench.rail.length + 1)
-  ray = rays.launch(bench.object, rays.foot, 1.0).carried_to(end, bench.in_order())
-  error = if screen is none { ray.slope } else { ray.height }
+data Candidate { spot: Int, blur: F64 }
 
-  // Where two places merge into one, the error touches zero without changing its sign.
-  if error.abs() < 1e-10 { 0.0 } else { error }
+// Of the places from which the picture is sharp, the one with the narrowest blur. The leftmost wins
+// a tie, however the blurs were rounded. Asking the panel is slow, so few places are put to it.
+fn sharpest_place(tried: [Trial], dial: Dial, bench: Bench) -> Int? {
+  promising = tried.filter_map(it => Candidate { spot: it.spot, blur: try it.blur })
+  best =
+    try promising.sorted_by(it => it.blur).first_where(it => is_sharp_from(it.spot, dial, bench))
+  tied = promising.filter(it => it.spot < best.spot and it.blur <= best.blur * (1.0 + 1e-9))
+  (tied.first_where(it => is_sharp_from(it.spot, dial, bench)) else best).spot
+}
+
+fn is_sharp_from(spot: Int, dial: Dial, bench: Bench) -> Bool {
+  moved = dial.set_to(spot, copy bench) catch _ { return false }
+  picture.on_screen(moved)?.sharpness == :sharp
 }

@@ -12,7 +12,9 @@ fn spots(dial: Dial, bench: Bench) -> List<Int> {
 test "a lens has two places, one or none, as the screen is over, at or under four focal lengths" {
   expect spots(first_lens, bench_of([(1500, :lens(150, 40)), (800, :screen)])) == [200, 600]
   expect spots(first_lens, bench_of([(100, :lens(150, 40)), (600, :screen)])) == [300]
-  expect spots(first_lens, bench_of([(100, :lens(150, 40)), (599, :screen)])).is_empty()
+  expect advise(first_lens, bench_of([(100, :lens(150, 40)), (599, :screen)]))?.goal
+    == :sharp_enough
+  expect spots(first_lens, bench_of([(100, :lens(150, 40)), (590, :screen)])).is_empty()
 }
 
 test "places are rounded to the nearest millimeter" {
@@ -58,10 +60,11 @@ fn miss_from(spot: Int, dial: Dial, bench: Bench) -> Int? {
   if miss < 0.0 { -1 } else if miss > 0.0 { 1 } else { 0 }
 }
 
-test "a place is offered wherever a move passes through focus, and nowhere else" (seed: Int) {
+test "an exact place is offered just where a move passes through focus" (seed: Int) {
   bench = crowded_bench(seed)
   dial = each(Dial.object_position, first_lens)
-  offered = advise(dial, bench)?.spots else return
+  advice = advise(dial, bench) else return
+  offered: List<Int> = if advice.goal is :sharp_enough { [] } else { advice.spots }
 
   var last: (Int, Int)? = none
   for spot in 0..=bench.rail.length by 25 {
@@ -112,7 +115,7 @@ test "failing an exact focus, the sharpest place that the panel calls sharp is o
   dial: Dial = if each(true, false) { :object_position } else { :position(lens?.id() else return) }
   if dial is :object_position and bench.object.is_distant { return }
 
-  var expected = roots(dial, bench)
+  var expected = roots(trials(dial, bench))
   if expected.is_empty() {
     sharp = sharp_places(dial, bench)
     best = sharp.first_where(one => sharp.all(other => one.1 <= other.1 * (1.0 + 1e-9)))
@@ -120,4 +123,49 @@ test "failing an exact focus, the sharpest place that the panel calls sharp is o
   }
 
   expect (advise(dial, bench)?.spots else []) == expected
+}
+
+test "of two places that are equally sharp, the left one is offered" {
+  // The opening is the stop, so the blur is the same half a millimeter to each side of the middle.
+  focal = each(100..200)
+  bench = bench_of([(1500, :lens(focal, 100)), (50, :opening(5)), (4 * focal - 1, :screen)])
+  expect spots(first_lens, bench) == [2 * focal - 1]
+}
+
+test "a place is sharp enough if the screen is then on the image, however wide the blur" {
+  // The image never gets as near as F, but from here it's only 0.4 mm beyond it.
+  bench = bench_of([(1000, :lens(20, 100)), (1020, :screen)], object: Object { position: 900 })
+  expect advise(:object_position, bench)
+    == Advice { goal: :sharp_enough, dial: :object_position, spots: [0] }
+}
+
+test "a place isn't sharp enough if it would be so only for the whole object" {
+  placed: List<(Position, Shape)> = [(100, :lens(150, 40)), (598, :screen)]
+  expect spots(first_lens, bench_of(placed)).size == 1
+  expect spots(first_lens, bench_of(placed + [(597, :opening(4))])).is_empty()
+}
+
+test "with no lens, there's advice only if a pinhole's picture can be made sharp" {
+  // The blur is 1 + 901 / u, and the picture is 50 × 901 / u tall, so u has to be under 450.5.
+  candle = Object { height: 50 }
+  expect spots(:object_position, bench_of([(600, :opening(1)), (1501, :screen)], object: candle))
+    == [150]
+  expect advise(:object_position, bench_of([(600, :opening(2)), (1501, :screen)], object: candle))
+    is none
+}
+
+// The page relies on this, so as not to search again at each step of a slide.
+test "the advice doesn't depend on where the thing stands now" (seed: Int) {
+  bench = screened_bench(seed)
+  dial: Dial = match each(none, bench.parts.first(), bench.screen()) {
+    some(part) => :position(part.id())
+    none => :object_position
+  }
+
+  expect advise(dial, dial.eased_to(0, true, bench)) == advise(dial, bench)
+}
+
+test "a lens that's behind the screen is offered a place in front, and the object has none" {
+  bench = bench_of([(599, :screen), (650, :lens(150, 40))])
+  expect spots(first_lens, bench) == [300] and spots(:object_position, bench).is_empty()
 }

@@ -1,10 +1,9 @@
 // What the class would see on the screen, whether or not it's in focus.
-import ./beams { Aiming }
+import ./beams
 import ./bench { Bench }
 import ./brightness
 import ./images
-import ./passage
-import ./rays { tip }
+import ./passage { Passage }
 
 pub table Sharpness | label: Str {
   sharp             | "Sharp"
@@ -41,14 +40,10 @@ pub fn on_screen(bench: Bench) -> Picture? {
 
   screen = try bench.screen()
   limit = try brightness.limit(bench)
-  lit_share = (try passage.to_screen(bench)).lit_share()
-
-  // The middle of the tip's patch is where its ray through the center of the stop would land.
-  chief_aim = Aiming(tip, limit.stop.position, bench).aim_for(0.0)
-  landing = Aiming(tip, screen.position, bench)
-  whole_height = landing.offset + landing.gain * chief_aim
+  way = try passage.to_screen(bench)
+  (whole_height, lit_share) = (way.whole_height(), way.lit_share())
   height = whole_height * lit_share
-  blur = 2.0 * limit.widest_aim * landing.gain.abs()
+  blur = 2.0 * limit.widest_aim * way.landing.gain.abs()
 
   // The light that was gathered is spread over the picture. The eye compresses the result.
   cone = limit.widest_aim * bench.object.extent() / (whole_height.abs() + blur)
@@ -65,6 +60,19 @@ pub fn on_screen(bench: Bench) -> Picture? {
       falloff_steps + 1,
       step => beam_width(F64(step) * step_size, bench) / (2.0 * limit.widest_aim),
     ),
+  }
+}
+
+// A quick look, which gives the picture's blur, or none if it can't be sharp. It leaves some room
+// for rounding, so only `on_screen` can say that a picture is.
+pub fn blur_if_promising(way: Passage) -> F64? {
+  miss = way.landing.gain.abs() * 0.999999
+  blur = 2.0 * way.widest_aim * miss
+  is_near_image = miss <= way.final_slope.abs() * 0.5
+  if is_near_image or judge(blur, way.whole_height().abs() * way.lit_share()) == :sharp {
+    blur
+  } else {
+    none
   }
 }
 

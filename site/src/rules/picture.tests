@@ -1,5 +1,7 @@
+import ./beams { Aiming }
 import ./helpers { bench_of, crowded_bench, is_near, screened_bench }
-import ./parts { Object, Position, Shape }
+import ./parts { Object, Part, Position, Shape }
+import ./rays { tip }
 
 fn picture_of(placed: [(Position, Shape)]) -> Picture {
   on_screen(bench_of(placed)) else panic("the bench has a picture")
@@ -94,5 +96,27 @@ test "screened benches have every grade, both whole and cropped" {
     .filter_map(bench => ((try on_screen(bench)).sharpness, reaches_screen(tip, bench)))
   for grade in Sharpness.all {
     expect found.has((grade, true)) and found.has((grade, false))
+  }
+}
+
+test "of two rims that tie, the first sets the height" {
+  focal = each(100..200)
+  expect_judged_by_what_is_lit(bench_of([
+    (focal, :lens(focal, 40)),
+    (500, :lens(170, 40)),
+    (657, :screen),
+  ]))
+}
+
+test "a quick look never rules out a sharp picture, and finds its blur" (seed: Int) {
+  var bench = screened_bench(seed)
+  screen = bench.screen() else return
+  for position in max(0, screen.position - 30)..=min(screen.position + 30, 2000) {
+    if not bench.set_part(Part { ..screen, position }) { continue }
+    seen = on_screen(bench) else continue
+    way = passage.to_screen(bench) else panic("a picture's light has a way to the screen")
+    if seen.sharpness == :sharp {
+      expect blur_if_promising(way) is some(blur) and is_near(blur, seen.blur)
+    }
   }
 }
