@@ -15,6 +15,18 @@ pub data Advice { goal: Goal, dial: Dial, spots: List<Int> }
 // This is none for a dial that moves nothing, or that moves something with no effect on focus.
 // With no lens, it's also none unless a pinhole's picture can be made sharp.
 pub fn advise(dial: Dial, bench: Bench) -> Advice? {
+  // A place that's said to be sharp enough is one from which the panel says "Sharp".
+  claim if result is some(given) and given.goal is :sharp_enough {
+    given.spots.size == 1 and is_sharp_from(given.spots[0], dial, bench)
+  }
+
+  // If moving is said not to focus the screen, no place that passed the quick look is sharp.
+  claim if result is some(given) and given.goal is :focus_on_screen and given.spots.is_empty() {
+    every tried in trials(dial, bench) {
+      tried.blur is none or not is_sharp_from(tried.spot, dial, bench)
+    }
+  }
+
   aim: Goal = if bench.screen() is none { :focus_at_infinity } else { :focus_on_screen }
   goal: Goal = match dial {
     :position(id) if id.kind == :screen => :catch_an_image

@@ -38,6 +38,19 @@ pub fn on_screen(bench: Bench) -> Picture? {
       == (is_on_image(card.position, bench) or seen.blur <= seen.height.abs() * 0.03)
   }
 
+  // That height is the lit part's, and the other three grades go by it too.
+  claim if result is some(seen) {
+    passage.to_screen(bench) is some(taken)
+      and identical(seen.lit_share, taken.lit_share())
+      and identical(seen.height, taken.whole_height() * seen.lit_share)
+  }
+
+  claim if result is some(seen) and seen.sharpness != :sharp {
+    (seen.sharpness == :soft) == (seen.blur <= seen.height.abs() * 0.15)
+      and (seen.sharpness == :blurred)
+        == (seen.sharpness != :soft and seen.blur <= seen.height.abs())
+  }
+
   screen = try bench.screen()
   limit = try brightness.limit(bench)
   way = try passage.to_screen(bench)
