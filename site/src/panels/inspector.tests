@@ -14,6 +14,15 @@ test "typed numbers are used exactly" {
       + "No, the rays only seem to come from it"
 }
 
+test "a number may have trailing zeros" {
+  tab = open_tab("/")
+  fill_in(tab, "Focal length", "2.50")
+  expect tab.is_visible("converging, f = 2.5 cm, 6.0 cm across")
+  fill_in(tab, "Focal length", "-12.500")
+  fill_in(tab, "Diameter", "0.20")
+  expect tab.is_visible("diverging, f = −12.5 cm, 0.2 cm across")
+}
+
 test "a number that won't do is explained, and the field goes back" {
   (field, typed, kept, message) = each(
     ("Position", "36", "30.0", "Something else is already standing there."),
