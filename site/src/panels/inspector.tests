@@ -23,6 +23,35 @@ test "a number may have trailing zeros" {
   expect tab.is_visible("diverging, f = −12.5 cm, 0.2 cm across")
 }
 
+test "every field goes by a number's value, however many zeros follow it" {
+  set_time_limit(120s)
+  (demo, thing, field, whole) = each(
+    ("Two-lens relay", "the object", "Position", 7),
+    ("Two-lens relay", "the object", "Height", 3),
+    ("Kepler's telescope", "the object", "Angular height", 4),
+    ("Two-lens relay", "Lens A", "Position", 20),
+    ("Two-lens relay", "Lens A", "Focal length", -30),
+    ("Two-lens relay", "Lens A", "Diameter", 5),
+    ("Two-lens relay", "Opening 1", "Position", 40),
+    ("Two-lens relay", "Opening 1", "Diameter", 1),
+    ("Two-lens relay", "Screen", "Position", 90),
+  )
+  tab = open_tab("/")
+  choose_demo(tab, demo)
+  tab.click("Adjust {thing}")
+  for tenth, zeros in [1, 0, 2, 30] {
+    fill_in(tab, field, "{whole}.{tenth}{"0".repeat(zeros)}")
+    tab.focus("Help")
+    expect tab.value(field).to_float() == "{whole}.{tenth}".to_float()
+  }
+
+  for finer in ["55", "050", "5{"0".repeat(30)}1"] {
+    fill_in(tab, field, "{whole}.{finer}")
+    expect tab.is_visible("{field} goes in steps of 0.1.") and tab.value(field) == "{whole}.3"
+    tab.click("Dismiss")
+  }
+}
+
 test "a number that won't do is explained, and the field goes back" {
   (field, typed, kept, message) = each(
     ("Position", "36", "30.0", "Something else is already standing there."),
