@@ -56,6 +56,8 @@ against `Bench`'s claims at run time, and refused if it breaks one.
 
 - Lengths are whole millimeters. There can be six lenses, four openings and one screen, on a rail of
   up to 2 m. Focal lengths are 2 to 100 cm of either sign, and diameters are 0.1 to 10 cm.
+- A field takes trailing zeros, and refuses a number that's finer than tenths. It also refuses a
+  comma that the browser has dropped, so that 3,5 isn't taken for 35.
 - Nothing can share a place or pass the object, so lenses "in contact" are 1 mm apart.
 - Each lens is set in an opaque plate, so a ray that misses the glass stops. One that grazes a rim,
   to within a picometer, gets through.

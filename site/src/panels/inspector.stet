@@ -10,7 +10,21 @@ import ../session
 import ./advice { FocusAdvice }
 
 // A field shows centimeters or degrees, and its dial counts tenths of those.
-type Entry = Decimal(1)
+type Tenths = Decimal(1)
+
+// A number as it was typed, since a field of Tenths would refuse trailing zeros.
+type Entry { typed: Text }
+
+Entry is Shown {
+  fn text(self) -> Text { @typed }
+}
+
+Entry is FromText {
+  // This takes any number that isn't too large for Tenths, however fine it is.
+  fn read(text: Str) -> Entry? {
+    if (try text.to_float()).abs() < 1e17 { Entry { typed: text } } else { none }
+  }
+}
 
 pub view Inspector() {
   <section id="inspector" class="panel screen-only" tabindex="-1">
@@ -86,6 +100,19 @@ view PartSettings(part: Part) {
 
 // This draws nothing if the part has no such dial.
 view Field(dial: Dial) {
+  var was_comma_typed = false
+
+  fn finish(entry: Entry) {
+    // Unless a comma is the browser's decimal mark, it's dropped, which turns 3,5 into 35.
+    if @was_comma_typed and not entry.typed.has('.') {
+      toasts.show("{dials.title(dial)} takes a decimal point, and not a comma.", kind: :warning)
+    } else {
+      enter(dial, entry)
+    }
+
+    @was_comma_typed = false
+  }
+
   reading = dial.reading(session.bench) else return
 
   <label>
@@ -95,8 +122,10 @@ view Field(dial: Dial) {
         type="number"
         step="0.1"
         aria-label={dials.title(dial)}
-        value={Entry.units(reading)}
-        on.change={enter(dial, value)}
+        value={Entry { typed: Tenths.units(reading).text() }}
+        on.beforeinput={if event.text.has(',') { @was_comma_typed = true }}
+        on.change={finish(value)}
+        on.blur={@was_comma_typed = false}
       />
       <span>{unit(dial)}</span>
     </span>
@@ -108,7 +137,12 @@ fn unit(dial: Dial) -> Str {
 }
 
 fn enter(dial: Dial, entry: Entry) {
-  changed = dial.set_to(entry.units, session.bench) catch refusal {
+  number = Tenths.read(entry.typed) else {
+    toasts.show("{dials.title(dial)} goes in steps of 0.1.", kind: :warning)
+    return
+  }
+
+  changed = dial.set_to(number.units, session.bench) catch refusal {
     toasts.show(explain(refusal, dial), kind: :warning)
     return
   }

@@ -57,6 +57,8 @@ test "a number that won't do is explained, and the field goes back" {
     ("Position", "36", "30.0", "Something else is already standing there."),
     ("Position", "5", "30.0", "Position has to be from 10.1 to 100.0 cm."),
     ("Focal length", "0", "10.0", "A focal point has to be at least 2.0 cm from its lens."),
+    ("Focal length", "2.55", "10.0", "Focal length goes in steps of 0.1."),
+    ("Focal length", "3,5", "10.0", "Focal length takes a decimal point, and not a comma."),
     ("Diameter", "0", "6.0", "Diameter has to be from 0.1 to 10.0 cm."),
   )
   tab = open_tab("/")
