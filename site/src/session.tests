@@ -1,7 +1,7 @@
 import random
 import test_tabs { BrowserTab, css, open_tab, role }
 import ./rules/helpers { bench_of }
-import ./steps { carrier, choose_demo, fill_in, hold, link_to, point, reading, slide }
+import ./steps { carrier, choose_demo, fill_in, hold, link_to, open_bench, point, reading, slide }
 
 with test_tabs
 
@@ -65,6 +65,14 @@ test "a bench that a demonstration replaced can still be had after a reload" {
   // It's listed once, and the demonstrations that weren't changed aren't listed at all.
   choose_demo(tab, "Projector")
   expect listed_benches(tab) == ["4 parts, f = 12.3, 8.0 cm"]
+}
+
+test "an earlier bench is listed with its lenses' positions, in the light's order" {
+  tab = open_bench(bench_of([(800, :lens(100, 40)), (200, :lens(-150, 40)), (900, :screen)]))
+  choose_demo(tab, "Projector")
+  expect listed_benches(tab) == ["3 parts, f = −15.0 at 20.0, 10.0 at 80.0 cm"]
+  tab.reload()
+  expect listed_benches(tab) == ["3 parts, f = −15.0 at 20.0, 10.0 at 80.0 cm"]
 }
 
 type Step =
