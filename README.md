@@ -23,7 +23,8 @@ been tried only in Chromium.
 - **Print** the setup, or **copy a link** to it. The bench is kept in the browser, and changes can be
   undone until the page is reloaded or another tab changes the bench.
 - **Earlier benches** lists each one that a demonstration, a link or that menu has replaced, newest
-  first, even after a reload. It leaves out demonstrations that weren't changed.
+  first, even after a reload, by its lenses' focal lengths and positions. It leaves out
+  demonstrations that weren't changed.
 
 ## The rules, and what's proved
 

@@ -64,7 +64,7 @@ test "a bench that a demonstration replaced can still be had after a reload" {
 
   // It's listed once, and the demonstrations that weren't changed aren't listed at all.
   choose_demo(tab, "Projector")
-  expect listed_benches(tab) == ["4 parts, f = 12.3, 8.0 cm"]
+  expect listed_benches(tab) == ["4 parts, f = 12.3 at 30.0, 8.0 at 62.0 cm"]
 }
 
 test "an earlier bench is listed with its lenses' positions, in the light's order" {
@@ -73,6 +73,17 @@ test "an earlier bench is listed with its lenses' positions, in the light's orde
   expect listed_benches(tab) == ["3 parts, f = −15.0 at 20.0, 10.0 at 80.0 cm"]
   tab.reload()
   expect listed_benches(tab) == ["3 parts, f = −15.0 at 20.0, 10.0 at 80.0 cm"]
+}
+
+test "the longest entry can be read whole on a phone" {
+  tab = open_bench(bench_of(List.filled_by(6, i => (1000 + 100 * i, :lens(-1000, 40)))))
+  tab.resize(320, 640)
+  choose_demo(tab, "Projector")
+  tab.click("Earlier benches")
+  entry = tab.bounding_box(role(:menuitem))
+  expect entry.x >= 0.0 and entry.x + entry.width <= 320.0
+  expect not tab.overflows_horizontally(role(:menuitem))
+    and not tab.overflows_horizontally(role(:menu))
 }
 
 type Step =

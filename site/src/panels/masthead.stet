@@ -49,7 +49,9 @@ view EarlierBenches() {
   <menus.Menu class="icon ghost" aria-label="Earlier benches" data-tip="Earlier benches">
     view label() { <Icon name={icons.history}/> }
     for i, bench in session.earlier_benches key i {
-      <menus.MenuItem on.click={session.open(bench, none)}>{earlier.title(bench)}</menus.MenuItem>
+      <menus.MenuItem on.click={session.open(bench, none)}>
+        <span class="entry">{earlier.title(bench)}</span>
+      </menus.MenuItem>
     }
   </menus.Menu>
 }

@@ -21,9 +21,9 @@ pub fn Earlier.keep(edit self, bench: Bench) {
 
 pub fn title(bench: Bench) -> Text {
   count = bench.parts.size.with_noun("part", "parts")
-  focals = bench.in_order().filter_map(part => part.focal()).map(focal => tenths(focal))
-  if focals.is_empty() { "{count}, no lens" } else { "{count}, f = {focals.join(", ")} cm" }
+  lenses = bench.in_order().filter_map(it => "{tenths(try it.focal())} at {tenths(it.position)}")
+  if lenses.is_empty() { "{count}, no lens" } else { "{count}, f = {lenses.join(", ")} cm" }
 }
 
-expect title(Demo.galileo.bench()) == "2 parts, f = 45.0, −15.0 cm"
+expect title(Demo.galileo.bench()) == "2 parts, f = 45.0 at 30.0, −15.0 at 60.0 cm"
 expect title(Demo.pinhole.bench()) == "2 parts, no lens"
