@@ -41,12 +41,14 @@ parts that was worked by hand, and 40 crowded ones (site/src/rules/helpers.tests
 | Images are where the lens equation puts them. | One ray from the object's foot is carried exactly through every part, and each lens bends it by 1/u + 1/v = 1/f. Each image is where that ray crosses the axis after its lens, to the nearest millimeter, and that's the position in its caption, the summary and the report. Unless it's at infinity or in its lens, its caption and its row call it real if that ray is heading for the axis, and otherwise virtual, however far off it is (`axial.crossings`, `axial.obeys_the_lens_equation`, `images.formed_by`, `wording.nature`). | The images' sizes and which way up they are, against the textbook's method and traced rays on generated benches. |
 | A screen could catch an image just when it's real, it's within 20 m and no lens comes first. | That, for the position as rounded, and that the answer begins with "Yes" just then. The reason that's chosen for a "No" is true (`images.try_to_catch`, `wording.catching`). | The words for each reason. |
 | The rim that's named passes the least light. | A rim is named just when no screen is in front of it, and no other such rim is smaller for the height of that ray there. So all of a tie are named. The headline and the table of positions name just those. The runners-up are just the tightest of the rest (`brightness.limit`, `summary.light`, `report.position_rows`). | The widest ray and each rim's share of the beam, against traced rays on generated benches. Also the sentence on where the runners-up take over, finding a rim that cuts off the tip, and the marks in the drawing. |
+| The screen's panel never counts a part of the object whose light doesn't reach the screen. | The picture's height is the whole height times the lit share that was found, and all four grades compare the blur with that, unless the screen is on the image (`picture.on_screen`). | Finding the share and the whole height, against traced rays on generated benches. Also the blur, the panel's words and the sketch. |
+| The advice never says that moving something won't focus the screen when a free place in front of it would be "Sharp". | It says so only if none of the places that were tried, and passed a quick look, is "Sharp". A place that's offered as sharp enough is checked by the panel's own rule on every call (`focusing.advise`). | That every free place is tried, that the quick look rules out no sharp one, and that the narrowest blur is chosen, against the panel at every millimeter of generated benches. |
 
-Everything else is only tested: dragging, typing, undo, saving, links, the advice on where to stand,
-and the sketch of the screen, of which just the 3% in the rule for "Sharp" is proved. Adding to the
-list of earlier benches is proved to lose none (`Earlier.keep`), but that the page adds each one and
-saves the list is only tested. The tests can't serve the page from a folder, so they use other
-addresses, and links from a folder were tried by hand.
+Everything else is only tested: dragging, typing, undo, saving, links, and the exact places in the
+advice. The speed of a drag was measured by hand. Adding to the list of earlier benches is proved to
+lose none (`Earlier.keep`), but that the page adds each one and saves the list is only tested. The
+tests can't serve the page from a folder, so they use other addresses, and links from a folder were
+tried by hand.
 
 The proofs are about calls that return, and that none of them panics is only tested. So is writing a
 number as text (units.stet), which the claims share with the code, as they do a few one-line helpers
