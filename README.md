@@ -10,6 +10,14 @@ been tried only in Chromium.
     stet test           # runs the tests, some of them in Chromium
     stet release        # writes the site to site/dist
 
+## Open questions
+
+- Which height counts for "Some would, but they cut off part of the object."? For now, it's the
+  height that the whole picture would have, and not that of the part that shows. So the sentence
+  means that the right picture is there, and that a rim is in its way.
+- Is an image of 20.04 cm "at most 20.0 cm tall"? For now it is, since its caption says 20.0 cm, and
+  the drawing makes room for it.
+
 ## Using it
 
 - **Drag** the candle, a lens, an opening or the screen. Drag F or F′ to change a focal length, and
@@ -19,6 +27,9 @@ been tried only in Chromium.
   to focus the screen, or with no screen, to send the image to infinity. Those places are the green
   dots on the rail. Each is the nearest free millimeter to an exact focus. If there's none, it
   offers a place that's "Sharp enough".
+- **Find layouts** takes the height of the picture that you want, and its way up, and lists up to
+  five ways to get it with one or two of your lenses. Press one to set it up.
+- **The box** keeps the lenses that are off the rail. Put one there from the first panel.
 - **Demonstrations** has a projector, two cameras, two telescopes, a microscope and more.
 - **Print** the setup, or **copy a link** to it. The bench is kept in the browser, and changes can be
   undone until the page is reloaded or another tab changes the bench.
@@ -85,6 +96,29 @@ against `Bench`'s claims at run time, and refused if it breaks one.
   those from which the panel would say "Sharp". Blurs within a billionth of each other tie, and the
   leftmost wins. With no lens, that's offered for the object if a pinhole allows it, and otherwise
   there's no advice.
+- A boxed lens keeps its letter and counts toward the six. It bends no light, and isn't in the
+  drawing, the report, a printout or an earlier bench's title. It's put back where a new lens would
+  go. The box is part of its bench, and is empty in a demonstration and in an older bench or link.
+- A layout has one or two lenses, from the rail or the box, at whole millimeters, and the screen at
+  the last one's image as the report rounds it. The object, the rail and the openings stay as they
+  are. Each lens and the screen is at least 3.0 cm from every other part and from the object, or
+  from 0.0 if that's distant. By the screen's panel, the whole object shows, the way up is as asked,
+  and the unrounded height is within 5% of the one asked for (0.1 to 100.0 cm), to a picometer.
+- The list has the best layout for each choice of lenses and order, five at most. Of lenses with the
+  same focal length and diameter, the earliest letters are used. Better means, in turn:
+  1. Fewer lenses.
+  2. A nearer height, once that's rounded to whole millimeters, with a half going up.
+  3. A wider beam from the tip reaching the screen, as a range of slopes at the object, or of
+     heights if that's distant. Widths that differ by a billionth part or less tie.
+  4. The screen further left, then the first lens, then the second, and then earlier letters.
+- Pressing a layout is one step to undo. It adds a screen if there's none, and boxes the other
+  lenses. The list shows only while the object, the rail, the openings and her set of lenses are as
+  they were when she asked, so an undo can bring it back. Moving or boxing a lens, or moving the
+  screen, leaves it. Editing the question takes it away, and a height that's refused finds nothing.
+- The drawing reaches 5.5 cm from the axis. If an image from 0.0 to the rail's end, real or not,
+  would run off it and is at most 20.0 cm tall, all heights shrink until the tallest such image just
+  clears the carriers. The scale changes when a drag ends, and not during it. As heights shrink, the
+  small arrows stand further from what they move, to keep clear of the focal points.
 - A browser that's killed may lose its last changes.
 - Earlier benches have no names and aren't deleted, so their menu only grows.
 
