@@ -1,6 +1,7 @@
-// A rail, with an object and some parts on it. Light travels from left to right.
+// A rail, with an object and some parts on it, and a box for the lenses that aren't in use. Light
+// travels from left to right.
 import json { Json }
-import ./parts { Id, Kind, Object, Part, Position, Shape }
+import ./parts { Id, Kind, Lens, Object, Part, Position, Shape }
 
 pub table Rail | length: Position | label: Str {
   short        | 1000             | "1 m"
@@ -13,6 +14,7 @@ pub type Bench {
   pub readonly rail: Rail,
   pub readonly object: Object,
   pub readonly parts: List<Part>,
+  pub readonly box: List<Lens> = [],
 }
   // Every part is on the rail and beyond the object, so light heads for all of them.
   claim @object.start() < @rail.length
@@ -21,6 +23,15 @@ pub type Bench {
   // allow(slow-guard): there are only eleven names, so a long list fails within its first few.
   claim every i in 0..@parts.size {
     every j in 0..@parts.size { i == j or are_distinct(@parts[i], @parts[j]) }
+  }
+  // A lens is in the box only once, and then it isn't on the rail.
+  // allow(slow-guard): there are only six letters, so a long list fails within its first few.
+  claim every i in 0..@box.size {
+    every j in 0..@box.size { i == j or @box[i].number != @box[j].number }
+  }
+  // allow(slow-guard): the claims above have kept both lists short.
+  claim every lens in @box {
+    every part in @parts { part.id() != lens.id() }
   }
 
 pub Rail is Json
@@ -33,6 +44,11 @@ pub fn Bench.new() -> Bench { Bench { rail: :short, object: Object {}, parts: []
 pub fn Bench.part(self, id: Id) -> Part? { @parts.first_where(part => part.id() == id) }
 
 pub fn Bench.screen(self) -> Part? { @parts.first_where(part => part.shape is :screen) }
+
+// Whether she has this very lens, with its letter, focal length and diameter, in either place.
+pub spec fn Bench.owns(self, lens: Lens) -> Bool {
+  @box.has(lens) or any part in @parts { part.lens() == lens }
+}
 
 // Every part, in the order that light meets them.
 pub fn Bench.in_order(self) -> List<Part> {
@@ -53,14 +69,16 @@ pub fn Bench.is_free(self, position: Int) -> Bool {
   @object.start() < position <= @rail.length and @parts.all(part => part.position != position)
 }
 
-// The lowest number that no part of this kind has, or none if they're all on the bench.
+// The lowest number that no part of this kind has, or none if all are on the rail or in the box.
 pub fn Bench.spare_number(self, kind: Kind) -> Int? {
   claim (result is none) == every number in 1..=kind.stock {
-    any part in @parts { part.shape.kind() == kind and part.number == number }
+    (any part in @parts { part.shape.kind() == kind and part.number == number })
+      or (kind == :lens and any lens in @box { lens.number == number })
   }
 
   for number in 1..=kind.stock {
-    if @parts.all(part => part.id() != Id { kind, number }) { return number }
+    id = Id { kind, number }
+    if @parts.all(part => part.id() != id) and @box.all(lens => lens.id() != id) { return number }
   }
 
   none
@@ -70,7 +88,7 @@ pub fn Bench.spare_number(self, kind: Kind) -> Int? {
 pub fn Bench.add(edit self, shape: Shape, position: Position) -> Id? {
   claim if result is none { identical(self, old self) } else { @parts.size == old @parts.size + 1 }
   claim (result is none) == (not old @is_free(position) or old @spare_number(shape.kind()) is none)
-  claim @rail == old @rail and @object == old @object
+  claim @rail == old @rail and @object == old @object and @box == old @box
   claim if result is some(id) {
     @parts.last() is some(added)
       and @parts == old @parts + [added]
@@ -87,7 +105,7 @@ pub fn Bench.remove(edit self, id: Id) {
   claim every part in @parts { part.id() != id }
 
   // Nothing else is lost, and nothing is gained.
-  claim @rail == old @rail and @object == old @object
+  claim @rail == old @rail and @object == old @object and @box == old @box
   claim every part in old @parts { part.id() == id or @parts.has(part) }
   claim every part in @parts { (old @parts).has(part) }
 
@@ -95,11 +113,52 @@ pub fn Bench.remove(edit self, id: Id) {
   _ = @parts.remove(index)
 }
 
+// This does nothing unless the part is a lens that's on the rail.
+pub fn Bench.put_in_box(edit self, id: Id) {
+  // No lens is lost, gained or altered.
+  claim every lens: Lens { @owns(lens) == old @owns(lens) }
+
+  // That one leaves the rail, and nothing else does.
+  claim @rail == old @rail and @object == old @object
+  claim every part in old @parts { @parts.has(part) == not (part.id() == id and part.is_lens()) }
+  claim every part in @parts { (old @parts).has(part) }
+
+  lens = @part(id)?.lens() else return
+  @remove(id)
+
+  // The box is kept in the order of its letters, so that it doesn't matter which went in first.
+  @box.insert(@box.count(other => other.number < lens.number), lens)
+}
+
+// Returns false and changes nothing if the lens isn't in the box, or the place isn't free.
+pub fn Bench.put_back(edit self, lens: Lens, position: Position) -> Bool {
+  // No lens is lost, gained or altered.
+  claim every other: Lens { @owns(other) == old @owns(other) }
+
+  claim result == ((old @box).has(lens) and old @is_free(position))
+  claim @rail == old @rail and @object == old @object
+  claim if result { @parts == old @parts + [lens.at(position)] } else { identical(self, old self) }
+
+  if not @box.has(lens) or not @is_free(position) { return false }
+  @remove_from_box(lens)
+  @parts.push(lens.at(position))
+  true
+}
+
+pub fn Bench.remove_from_box(edit self, lens: Lens) {
+  claim every other: Lens { @box.has(other) == (other != lens and (old @box).has(other)) }
+  claim @rail == old @rail and @object == old @object and @parts == old @parts
+
+  index = @box.find(lens) else return
+  _ = @box.remove(index)
+}
+
 // Replaces the part that has the same id. Like the two setters below, it returns false and changes
 // nothing if the result wouldn't be a proper bench.
 pub fn Bench.set_part(edit self, changed: Part) -> Bool {
   claim if result { @parts.has(changed) } else { identical(self, old self) }
-  claim @rail == old @rail and @object == old @object and @parts.size == old @parts.size
+  claim @rail == old @rail and @object == old @object and @box == old @box
+  claim @parts.size == old @parts.size
   claim every i, part in old @parts { part.id() == changed.id() or @parts[i] == part }
 
   spec is_known = any part in old @parts { part.id() == changed.id() }
@@ -117,7 +176,7 @@ pub fn Bench.set_part(edit self, changed: Part) -> Bool {
 
 pub fn Bench.set_object(edit self, object: Object) -> Bool {
   claim if result { @object == object } else { identical(self, old self) }
-  claim @rail == old @rail and @parts == old @parts
+  claim @rail == old @rail and @parts == old @parts and @box == old @box
   claim result
     == (object.start() < @rail.length and every part in @parts { object.start() < part.position })
 
@@ -129,7 +188,7 @@ pub fn Bench.set_object(edit self, object: Object) -> Bool {
 
 pub fn Bench.set_rail(edit self, rail: Rail) -> Bool {
   claim if result { @rail == rail } else { identical(self, old self) }
-  claim @object == old @object and @parts == old @parts
+  claim @object == old @object and @parts == old @parts and @box == old @box
   claim result
     == (@object.start() < rail.length and every part in @parts { part.position <= rail.length })
 

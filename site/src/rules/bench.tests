@@ -1,4 +1,4 @@
-import ./helpers { bench_of }
+import ./helpers { bench_of, full_bench }
 
 fn names(bench: Bench) -> List<Text> { bench.in_order().map(part => part.name()) }
 
@@ -44,4 +44,47 @@ test "JSON that breaks a rule of the bench isn't read" {
 test "there are six lenses, four openings and one screen" {
   (shape, stock) = each((Shape.lens(100, 50), 6), (:opening(20), 4), (:screen, 1))
   expect bench_of(List.filled_by(9, i => (Position(100 + i), shape))).parts.size == stock
+}
+
+const lens_a = Lens { number: 1, focal: 100, diameter: 40 }
+
+fn with_a_in_box() -> Bench {
+  var bench = bench_of([(300, :lens(100, 40)), (500, :lens(50, 60)), (900, :screen)])
+  bench.put_in_box(lens_a.id())
+  bench
+}
+
+test "a boxed lens keeps its letter, and counts toward the six" {
+  var bench = with_a_in_box()
+  expect names(bench) == ["Lens B", "Screen"] and bench.box == [lens_a]
+  expect List.filled_by(5, i => bench.add(:lens(70, 50), 100 + i)?.mark() else "none")
+    == ["C", "D", "E", "F", "none"]
+  expect not bench.put_back(lens_a, 500)
+  expect bench.put_back(lens_a, 700) and not bench.put_back(lens_a, 800)
+  expect bench.part(lens_a.id()) == Part { number: 1, position: 700, shape: :lens(100, 40) }
+  expect bench.box == []
+}
+
+test "removing a lens from the box frees its letter" {
+  var bench = with_a_in_box()
+  bench.remove_from_box(lens_a)
+  expect bench.box == [] and bench.add(:lens(50, 50), 700)?.name() == "Lens A"
+}
+
+test "only lenses go in the box, in the order of their letters" {
+  var bench = full_bench()
+  for part in bench.in_order() { bench.put_in_box(part.id()) }
+
+  expect bench.box.map(lens => lens.focal) == [150, -100, 400, 100, 301, 75]
+  expect names(bench) == ["Opening 1", "Opening 2", "Opening 3", "Opening 4", "Screen"]
+}
+
+test "the box is read back from JSON, unless it repeats a letter" {
+  text = json.encode(with_a_in_box())
+  boxed = json.encode(lens_a)
+  expect json.try_decode<Bench>(text) == with_a_in_box()
+  expect json.try_decode<Bench>(text.replace(`"number":2`, `"number":1`)) is none
+  expect json.try_decode<Bench>(text.replace(boxed, "{boxed},{boxed}")) is none
+  expect json.try_decode<Bench>(text.replace(boxed, boxed.replace(":1,", each(":0,", ":7,"))))
+    is none
 }

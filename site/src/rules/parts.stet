@@ -100,6 +100,20 @@ pub fn Part.diameter(self) -> Diameter? {
   }
 }
 
+// A lens by itself, whether it's on the rail or in the box.
+pub data Lens { number: Int, focal: Focal, diameter: Diameter } where 1 <= number <= Kind.lens.stock
+
+pub fn Lens.id(self) -> Id { Id { kind: :lens, number: @number } }
+
+pub fn Lens.at(self, position: Position) -> Part {
+  Part { number: @number, position, shape: :lens(@focal, @diameter) }
+}
+
+pub fn Part.lens(self) -> Lens? {
+  if @shape is :lens(focal, diameter) { Lens { number: @number, focal, diameter } } else { none }
+}
+
+pub Lens is Json
 pub Object is Json
 pub Shape is Json
 pub Part is Json
