@@ -4,6 +4,7 @@ import widgets/tooltips
 import ./commands { Help }
 import ./drawing/diagram { Diagram }
 import ./drawing/light { LightSwitches }
+import ./panels/box { LensBox }
 import ./panels/findings { Findings }
 import ./panels/inspector { Inspector }
 import ./panels/masthead { Masthead }
@@ -23,6 +24,7 @@ view Page() {
       <p class="swipe-hint screen-only">"Swipe the drawing sideways to see the whole rail."</p>
     </section>
     <div class="panels"><Inspector/><Findings/><ScreenPanel/></div>
+    <LensBox/>
     <LensTable/>
     <PositionTable/>
     <Help/>

@@ -41,3 +41,15 @@ pub fn choose_demo(tab: BrowserTab, title: Str) {
   tab.click("Demonstrations")
   tab.click(title)
 }
+
+pub fn lenses_on_rail(tab: BrowserTab) -> List<Text> { tab.texts(css("#lenses tbody strong")) }
+
+pub fn box_lens(tab: BrowserTab, name: Str) {
+  tab.click("Adjust {name}")
+  tab.click("Put in the box")
+}
+
+// Each boxed lens's name, focal length and diameter.
+pub fn boxed(tab: BrowserTab) -> List<Text> {
+  tab.texts(css("#box tbody tr:has(strong)")).map(row => row.replace(" Put back", ""))
+}

@@ -21,4 +21,4 @@ section { outline: none; }
 
 .fields input { width: 100%; min-width: 0; }
 
-.remove { align-self: start; margin-top: auto; }
+.actions { --gap: 0.25rem; margin-top: auto; }

@@ -92,10 +92,24 @@ view PartSettings(part: Part) {
     <Field dial={:diameter(part.id())}/>
   </div>
   <FocusAdvice/>
-  <button class="small ghost remove" on.click={session.remove_selected()}>
-    <Icon name={icons.trash_2}/>
-    "Remove {part.name()}"
-  </button>
+  <div class="row actions">
+    if part.is_lens() {
+      <button class="small ghost" on.click={put_in_box(part)}>
+        <Icon name={icons.archive}/>
+        "Put in the box"
+      </button>
+    }
+    <button class="small ghost" on.click={session.remove_selected()}>
+      <Icon name={icons.trash_2}/>
+      "Remove {part.name()}"
+    </button>
+  </div>
+}
+
+fn put_in_box(lens: Part) {
+  var changed = session.bench
+  changed.put_in_box(lens.id())
+  session.commit(changed)
 }
 
 // This draws nothing if the part has no such dial.

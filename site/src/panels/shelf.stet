@@ -36,8 +36,12 @@ fn add(shape: Shape) {
     session.commit(changed)
     session.select(id)
   } else {
-    toasts.show("There's no room beyond the object. Slide it to the left.", kind: :warning)
+    warn_of_no_room()
   }
+}
+
+pub fn warn_of_no_room() {
+  toasts.show("There's no room beyond the object. Slide it to the left.", kind: :warning)
 }
 
 fn choose_rail(rail: Rail) {

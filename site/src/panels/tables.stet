@@ -3,9 +3,9 @@ import extra/data_table { Column }
 import ../rules/report
 import ../session
 
-fn words(field: Str, label: Str) -> Column { data_table.column(field, label, sortable: false) }
+pub fn words(field: Str, label: Str) -> Column { data_table.column(field, label, sortable: false) }
 
-fn figures(field: Str, label: Str) -> Column {
+pub fn figures(field: Str, label: Str) -> Column {
   data_table.column(field, label, sortable: false, numeric: true)
 }
 

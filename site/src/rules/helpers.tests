@@ -13,6 +13,17 @@ pub fn bench_of(placed: [(Position, Shape)], object: Object = Object { position:
   bench
 }
 
+// The same on the 1 m rail, where the object is at 10 cm and 2 cm tall unless it's given.
+pub fn short_bench(placed: [(Position, Shape)], object: Object = Object {}) -> Bench {
+  var bench = bench_of(placed, object: object)
+  if not bench.set_rail(:short) { panic("the parts fit on the short rail") }
+  bench
+}
+
+pub fn three_lenses() -> Bench {
+  short_bench([(300, :lens(100, 40)), (500, :lens(50, 40)), (700, :lens(-100, 40)), (900, :screen)])
+}
+
 pub fn is_near(a: F64, b: F64) -> Bool { (a - b).abs() <= 1e-6 * (1.0 + b.abs()) }
 
 // Every part there is, with the lenses' letters out of order. Worked by hand, in millimeters:

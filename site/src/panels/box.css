@@ -1,0 +1,1 @@
+.row { --gap: 0.25rem; flex-wrap: nowrap; justify-content: end; }

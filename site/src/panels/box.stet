@@ -1,0 +1,88 @@
+// The lenses that are off the rail.
+import fields { Fields }
+import icons { Icon }
+import extra/data_table
+import ../rules/editing
+import ../rules/parts { Lens }
+import ../rules/units { cm }
+import ../session
+import ./shelf
+import ./tables { figures, words }
+
+data Row { name: Text, focal: Text, diameter: Text, number: Int }
+
+Row is Fields
+
+pub view LensBox() {
+  // This stays the same during a drag, so the table isn't made again.
+  live boxed = session.bench.box
+  live columns = [
+    words("name", "Lens"),
+    figures("focal", "Focal length"),
+    figures("diameter", "Diameter"),
+    data_table.actions_column("Put back or remove", width: 150),
+  ]
+  live table = data_table.table(@boxed.map(row_for), row => row.name, @columns)
+
+  <section id="box" class="panel screen-only">
+    <h2>"The box"</h2>
+    <data_table.Table
+      table={@table}
+      label="Lenses in the box"
+      empty="The box is empty. Select a lens to put it here."
+    >
+      view cell(row, field) {
+        match field {
+          "name" => <strong class="tinted tint-{row.number}">{row.name}</strong>
+          "actions" => if @boxed.first_where(it => it.number == row.number) is some(lens) {
+            <Actions lens={lens}/>
+          }
+          else => "{@table.cell_text(row, field)}"
+        }
+      }
+    </data_table.Table>
+  </section>
+}
+
+fn row_for(lens: Lens) -> Row {
+  Row {
+    name: lens.id().name(),
+    focal: cm(lens.focal),
+    diameter: cm(lens.diameter),
+    number: lens.number,
+  }
+}
+
+view Actions(lens: Lens) {
+  live name = lens.id().name()
+
+  <div class="row">
+    <button class="small" aria-label="Put back {@name}" on.click={put_back(lens)}>
+      "Put back"
+    </button>
+    <button
+      class="small icon ghost"
+      aria-label="Remove {@name} from the box"
+      data-tip="Remove {@name}"
+      on.click={remove(lens)}
+    >
+      <Icon name={icons.trash_2}/>
+    </button>
+  </div>
+}
+
+fn put_back(lens: Lens) {
+  var changed = session.bench
+  place =
+    editing.place_for(:lens(lens.focal, lens.diameter), changed) else return shelf.warn_of_no_room()
+  if changed.put_back(lens, place) {
+    session.commit(changed)
+    session.select(lens.id())
+  }
+}
+
+fn remove(lens: Lens) {
+  var changed = session.bench
+  changed.remove_from_box(lens)
+  session.commit(changed)
+}
