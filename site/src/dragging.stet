@@ -105,8 +105,8 @@ fn pulled(pull: Pull, right: F64, up: F64) -> F64 {
   match pull {
     :right => right / session.scale.units_per_mm()
     :left => -right / session.scale.units_per_mm()
-    :up => up / frame.units_per_mm_up
-    :down => -up / frame.units_per_mm_up
+    :up => up / session.scale.units_per_mm_up
+    :down => -up / session.scale.units_per_mm_up
   }
 }
 

@@ -1,5 +1,6 @@
-import test_tabs { css, open_tab, wait }
-import ./steps { carrier, choose_demo, drag, hold, lens_rows, point, reading, slide }
+import test_tabs { BrowserTab, css, open_tab, wait }
+import ./rules/helpers { short_bench }
+import ./steps { carrier, choose_demo, drag, hold, lens_rows, open_bench, point, reading, slide }
 
 with test_tabs
 
@@ -166,4 +167,48 @@ test "a drag goes on outside the drawing, and can be let go there" {
 
   tab.reload()
   expect reading(tab, "Lens A focal point F") == "35.0 cm"
+}
+
+test "the scale holds still during a drag, and fits the image once that's over" {
+  tab = open_bench(short_bench([(300, :lens(50, 40))]))
+  hold(tab, (300.0, carrier), (160.0, carrier))
+  expect tab.is_visible("real, inverted, 10.0 cm tall")
+  expect tab.attribute(css(".plate"), "d") == "M232.8 46V138M232.8 242V334"
+  tab.pointer_up()
+  expect tab.attribute(css(".plate"), "d") == "M232.8 46V163.2M232.8 216.8V334"
+  hold(tab, (160.0, carrier), (300.0, carrier))
+  expect tab.attribute(css(".plate"), "d") == "M384 46V163.2M384 216.8V334"
+}
+
+// Where a handle is, in the drawing's units.
+fn place_of(tab: BrowserTab, handle: Str) -> (F64, F64) {
+  transform = tab.attribute(handle, "transform") else panic("a handle has a place")
+  (x, y) = transform.replace("translate(", "").replace(")", "").cut(' ')
+  (x.to_float() else panic("no x"), y?.to_float() else panic("no y"))
+}
+
+test "at the smallest scale, each knob can be picked up and stays under the pointer" {
+  set_time_limit(120s)
+
+  // A millimeter is 0.67 up. The opening is on F′, and the object is almost on F.
+  tab = open_bench(short_bench([(155, :lens(50, 40)), (205, :opening(2))]))
+  (knob, down, expected) = each(
+    ("Object height", -6.7, "3.0 cm"),
+    ("Lens A upper rim", 6.7, "2.0 cm"),
+    ("Lens A lower rim", 6.7, "6.0 cm"),
+    ("Opening 1 upper rim", -6.7, "2.2 cm"),
+    ("Opening 1 lower rim", 6.7, "2.2 cm"),
+  )
+  (x, y) = place_of(tab, knob)
+  tab.point_at(css("#bench"), x, y)
+  tab.pointer_down()
+  tab.point_at(css("#bench"), x, y + down)
+  expect reading(tab, knob) == expected and (place_of(tab, knob).1 - y - down).abs() < 0.02
+}
+
+test "at the smallest scale, no knob covers a focal point" {
+  tab = open_bench(short_bench([(155, :lens(50, 40)), (205, :opening(2))]))
+  (from, to) = each((205.0, 255.0), (105.0, 55.0))
+  drag(tab, (from, 0.0), (to, 0.0))
+  expect reading(tab, "Lens A focal point F") == "10.0 cm"
 }

@@ -37,7 +37,9 @@ pub live can_undo = @history.can_undo()
 pub live can_redo = @history.can_redo()
 pub live earlier_benches = @put_away.value.benches
 
-pub live scale = Frame { rail: @bench.rail }
+// This doesn't follow the draft, so that the drawing holds still under the pointer.
+pub live scale = Frame.around(@saved.value.bench)
+
 pub live formed = images.formed_by(@bench)
 pub live limit = brightness.limit(@bench)
 

@@ -1,5 +1,5 @@
 import test_tabs { css, open_tab }
-import ../rules/helpers { bench_of, full_bench }
+import ../rules/helpers { bench_of, full_bench, short_bench }
 import ../rules/units { cm }
 import ../steps { choose_demo, fill_in, open_bench }
 
@@ -114,13 +114,14 @@ test "a full bench has every plate, hole and label where the rays meet its part"
   expect tab.texts(css(".rail-labels :is(.title, .detail)"))
     == ["Object", "0.0 cm"] + parts.flat_map(part => [part.name(), cm(part.position)])
 
-  // A millimeter is 0.54 across and 2.6 up. All the holes are 10 cm wide, but for one of 2 cm.
+  // A millimeter is 0.54 across, and 134 / 80.18 up, so that Image C fits. All the holes are 10 cm
+  // wide, but for one of 2 cm.
   expect tab.count(css(".plate")) == 10
   for x in [114, 141, 168, 276, 330, 384, 492, 600, 708] {
-    expect tab.count(css(".plate[d='M{x} 46V60M{x} 320V334']")) == 1
+    expect tab.count(css(".plate[d='M{x} 46V106.44M{x} 273.56V334']")) == 1
   }
 
-  expect tab.count(css(".plate[d='M654 46V164M654 216V334']")) == 1
+  expect tab.count(css(".plate[d='M654 46V173.29M654 206.71V334']")) == 1
   expect tab.count(css("#bench rect.screen[x='924'][y='46'][height='288']")) == 1
 }
 
@@ -130,10 +131,10 @@ test "a full bench's images are drawn where they form, at their sizes" {
     lens => tab.attribute(css(".image.tint-{lens} .figure"), "transform") else ""
   )
     == [
-      "translate(249 190) scale(0.78 -0.78)",
-      "translate(411 190) scale(0.78 0.78)",
-      "translate(438 190) scale(0.8 1.56)",
-      "translate(925.08 190) scale(0.8 -2.0846)",
+      "translate(249 190) scale(0.5014 -0.5014)",
+      "translate(411 190) scale(0.5014 0.5014)",
+      "translate(438 190) scale(0.8 1.0028)",
+      "translate(925.08 190) scale(0.8 -1.34)",
     ]
 }
 
@@ -148,4 +149,25 @@ test "an image doesn't change sides or turn over as it passes 20 m" {
   caption =
     open_bench(bench_of([(300, :lens(focal, 50))])).texts(css(".image-labels text")).join(" ")
   expect caption.contains(arrow) and caption.contains(way_up)
+}
+
+test "a 10 cm picture is drawn whole, and the tip's rays meet on the screen, above its carrier" {
+  tab = open_bench(short_bench([(160, :lens(50, 40)), (460, :screen)]))
+  expect tab.attribute(css(".image .figure"), "transform")
+    == "translate(556.8 190) scale(0.8 -1.34)"
+  expect tab.count(css("g.tip .ray[points$=' 556.8,324.0']")) == 5
+
+  // The candle and the lens shrink with it.
+  expect tab.count(css(".figure[transform='translate(168 190) scale(0.268 0.268)']")) == 1
+  expect tab.attribute(css(".plate"), "d") == "M232.8 46V163.2M232.8 216.8V334"
+}
+
+test "a 20 cm image is drawn whole, and for a 25 cm one the drawing has its usual scale" {
+  tab = open_bench(short_bench([(155, :lens(50, 40))]))
+  expect tab.attribute(css(".image .figure"), "transform")
+    == "translate(821.4 190) scale(0.8 -1.34)"
+  fill_in(tab, "Position", "15.4")
+  expect tab.attribute(css(".image .figure"), "transform")
+    == "translate(955.32 190) scale(0.8 -6.5)"
+  expect tab.attribute(css(".plate"), "d") == "M226.32 46V138M226.32 242V334"
 }

@@ -26,7 +26,7 @@ pub view Handles() {
       dial={:object_position}
       name="Object"
       position={@object.position}
-      top={frame.y(F64(@object.height))}
+      top={session.scale.y(F64(@object.height))}
     />
   }
   for part in session.bench.parts key part.name() {
@@ -51,7 +51,7 @@ view Slide(dial: Dial, name: Str, position: Int, top: F64) {
 }
 
 view Tip(object: Object) {
-  live y = frame.y(F64(object.height)) - 12.0
+  live y = axis_y - session.scale.knob_reach(F64(object.height), 12.0)
 
   <Handle
     dial={:object_height}
@@ -69,7 +69,7 @@ view Rims(part: Part, diameter: Int) {
   live dial = Dial.diameter(part.id())
 
   // The knobs sit just outside the hole, but never so far out that one covers the carrier.
-  live reach = min(axis_y - frame.y(F64(diameter) / 2.0) + 9.0, 128.0)
+  live reach = min(session.scale.knob_reach(F64(diameter) / 2.0, 9.0), 128.0)
 
   <Handle dial={@dial} pull={:up} label="{part.name()} upper rim" x={@x} y={axis_y - @reach}>
     <Knob reading={cm(diameter)}/>

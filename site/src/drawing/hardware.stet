@@ -27,7 +27,7 @@ pub view ObjectBody(object: Object) {
   } else {
     x = session.scale.x(object.position)
     <path class="post" d="M{x} {axis_y + 2.0}V{bottom}M{x - 10.0} {axis_y + 2.0}h20"/>
-    <Figure is_distant={false} x={x} y={axis_y} height={axis_y - frame.y(F64(object.height))}/>
+    <Figure is_distant={false} x={x} y={axis_y} height={session.scale.rise(F64(object.height))}/>
     <Carrier x={x} mark=""/>
   }
 }
@@ -48,7 +48,7 @@ pub view PartBody(part: Part) {
   </g>
 }
 
-fn radius_of(diameter: Int) -> F64 { F64(diameter) / 2.0 * frame.units_per_mm_up }
+fn radius_of(diameter: Int) -> F64 { session.scale.rise(F64(diameter) / 2.0) }
 
 // A stronger lens is drawn more curved, though it's treated as having no thickness.
 fn glass_outline(x: F64, focal: Int, radius: F64) -> Text {

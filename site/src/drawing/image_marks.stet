@@ -17,7 +17,7 @@ pub view ImageFigures() {
         is_distant={session.bench.object.is_distant}
         x={session.scale.x(position)}
         y={axis_y}
-        height={axis_y - frame.y(height)}
+        height={session.scale.rise(height)}
       />
     </g>
   }

@@ -45,7 +45,11 @@ view Rays(starts: [Ray]) {
     if not hits_rim(path) {
       <Extensions path={path}/>
     } else {
-      <circle cx={session.scale.x(path.end.position) - 3.0} cy={frame.y(path.end.height)} r="2.8"/>
+      <circle
+        cx={session.scale.x(path.end.position) - 3.0}
+        cy={session.scale.y(path.end.height)}
+        r="2.8"
+      />
     }
   }
 }
@@ -79,6 +83,8 @@ fn from_edge(ray: Ray) -> Ray {
 
 fn points(along: [Ray]) -> Text {
   along
-    .map(ray => "{session.scale.x(ray.position).to_fixed(1)},{frame.y(ray.height).to_fixed(1)}")
+    .map(
+      ray => "{session.scale.x(ray.position).to_fixed(1)},{session.scale.y(ray.height).to_fixed(1)}"
+    )
     .join(" ")
 }

@@ -1,6 +1,7 @@
 // These read the light back from the drawing, and judge it by the parts alone.
 import test_tabs { BrowserTab, css }
 import ../rules/bench { Bench }
+import ../rules/frame { Frame }
 import ../rules/helpers { bench_of, crowded_bench }
 import ../rules/images
 import ../rules/parts { Object, Part, Position, Shape }
@@ -8,7 +9,7 @@ import ../steps { open_bench }
 
 with test_tabs
 
-// In millimeters, along the rail and above the axis.
+// In millimeters along the rail, and above the axis as if heights had their usual scale.
 data Corner { along: Int, above: F64 }
 
 data Line { corners: List<Corner>, is_dashed: Bool, is_dimmed: Bool }
@@ -45,23 +46,27 @@ fn lines_in(group: Str, tab: BrowserTab, bench: Bench) -> List<Line> {
 
 fn Line.end(self) -> Corner { @corners[@corners.size - 1] }
 
-fn is_in_hole(corner: Corner, part: Part, margin: F64) -> Bool {
+// This is under 1 if heights have shrunk for a tall image.
+fn zoom_of(bench: Bench) -> F64 { Frame.around(bench).units_per_mm_up / 2.6 }
+
+fn is_in_hole(corner: Corner, part: Part, zoom: F64, margin: F64) -> Bool {
   match part.shape {
-    :lens(_, diameter) | :opening(diameter) => corner.above.abs() <= F64(diameter) / 2.0 + margin
+    :lens(_, diameter) | :opening(diameter) =>
+      corner.above.abs() <= F64(diameter) / 2.0 * zoom + margin
     :screen => false
   }
 }
 
 fn expect_first_solid_stops(ray: Line, bench: Bench) {
-  parts = bench.in_order()
+  (parts, zoom) = (bench.in_order(), zoom_of(bench))
   passed = ray.corners[1..ray.corners.size - 1]
   expect passed.size <= parts.size
   for i, corner in passed {
-    expect corner.along == parts[i].position and is_in_hole(corner, parts[i], rounding)
+    expect corner.along == parts[i].position and is_in_hole(corner, parts[i], zoom, rounding)
   }
 
   if parts.get(passed.size) is some(next) {
-    expect ray.end().along == next.position and not is_in_hole(ray.end(), next, -rounding)
+    expect ray.end().along == next.position and not is_in_hole(ray.end(), next, zoom, -rounding)
     expect ray.is_dimmed == (next.shape is not :screen)
   } else {
     expect ray.end().along > bench.rail.length and not ray.is_dimmed
@@ -117,7 +122,7 @@ fn expect_beam_goes_by_holes(group: Str, drawn: [Line], tab: BrowserTab, bench: 
   )
   for i, part in bench.in_order()[..stretches.size - 1] {
     for edge in [stretches[i + 1][0], stretches[i + 1][3]] {
-      expect edge.along == part.position and is_in_hole(edge, part, rounding)
+      expect edge.along == part.position and is_in_hole(edge, part, zoom_of(bench), rounding)
       expect is_between(edge, stretches[i][1], stretches[i][2])
     }
   }
@@ -149,7 +154,7 @@ fn checked_rays(group: Str, tab: BrowserTab, bench: Bench) -> List<Line> {
 
 fn expect_true_light(tab: BrowserTab, bench: Bench) {
   object = bench.object
-  for (group, above) in [("foot", 0.0), ("tip", F64(object.height))] {
+  for (group, above) in [("foot", 0.0), ("tip", F64(object.height) * zoom_of(bench))] {
     drawn = checked_rays(group, tab, bench)
     expect drawn.size >= 5
     expect_beam_goes_by_holes(group, drawn, tab, bench)

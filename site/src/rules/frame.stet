@@ -1,5 +1,6 @@
 // Where things go in the drawing. Heights are stretched, as in any ray diagram.
-import ./bench { Rail }
+import ./bench { Bench, Rail }
+import ./images
 
 pub const width = 1200.0
 pub const height = 432.0
@@ -10,16 +11,51 @@ pub const top = 46.0
 pub const bottom = 334.0
 
 pub const rail_y = 348.0
-pub const units_per_mm_up = 2.6
 
 const margin = 60.0
+const usual_units_per_mm_up = 2.6
 
-pub fn y(millimeters: F64) -> F64 { rounded(axis_y - millimeters * units_per_mm_up) }
+// In millimeters. A caption rounds any height under this to 20.0 cm or less.
+const too_tall = 200.5
+
+// An image that the drawing shrinks for is drawn this tall, so that no carrier hides its tip.
+const fitted_height = 134.0
+
+// A focal point and its letter can be pressed almost this far from the axis.
+const focal_reach = 32.0
 
 // A hundredth of a unit is too fine to see, and keeps the markup short.
 fn rounded(units: F64) -> F64 { (units * 100.0).round() / 100.0 }
 
-pub data Frame { rail: Rail }
+pub data Frame { rail: Rail, units_per_mm_up: F64 = usual_units_per_mm_up }
+
+// Heights shrink only if an image along the rail would run off the drawing, and isn't too tall.
+pub fn Frame.around(bench: Bench) -> Frame {
+  var tallest = 0.0
+  for image in images.formed_by(bench) {
+    position = image.position() else continue
+    :height(signed) = image.extent else continue
+    if 0 <= position <= bench.rail.length and signed.abs() < too_tall {
+      tallest = max(tallest, signed.abs())
+    }
+  }
+
+  usual = Frame { rail: bench.rail }
+  if usual.y(tallest) >= top { return usual }
+  Frame { ..usual, units_per_mm_up: fitted_height / tallest }
+}
+
+pub fn Frame.y(self, millimeters: F64) -> F64 { rounded(axis_y - millimeters * @units_per_mm_up) }
+
+// How tall something of this height is drawn.
+pub fn Frame.rise(self, millimeters: F64) -> F64 { rounded(millimeters * @units_per_mm_up) }
+
+// How far from the axis the knob for this height goes. That's usually `gap` beyond it. As heights
+// shrink, knobs close in on the focal points' reach and not on the axis, where they'd be covered.
+pub fn Frame.knob_reach(self, millimeters: F64, gap: F64) -> F64 {
+  shrinkage = 1.0 - @units_per_mm_up / usual_units_per_mm_up
+  rounded(millimeters * @units_per_mm_up + gap + (focal_reach - gap) * shrinkage)
+}
 
 pub fn Frame.units_per_mm(self) -> F64 { (width - 2.0 * margin) / F64(@rail.length) }
 
