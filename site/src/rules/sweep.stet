@@ -1,0 +1,229 @@
+// Tries one or two lenses at every millimeter, to find their best layout. Six lenses have some 60
+// million layouts, so this carries the light along the rail in floats, and makes no benches.
+import ./beams { Span }
+import ./bench { Bench }
+import ./parts { Lens, Object, Part, Position }
+import ./rays
+import ./wish { Wish }
+
+// The room that a holder needs, in millimeters.
+const clearance = 30
+
+// `miss` is as `Wish.miss` gives it, and `beam` is how wide a range of the tip's aims gets through.
+pub data Layout { lenses: List<Part>, screen: Position, miss: F64, beam: F64 }
+
+pub fn Layout.is_better_than(self, other: Layout) -> Bool {
+  if @lenses.size != other.lenses.size { return @lenses.size < other.lenses.size }
+  if @miss != other.miss { return @miss < other.miss }
+  if is_wider(@beam, other.beam) or is_wider(other.beam, @beam) { return @beam > other.beam }
+  if @screen != other.screen { return @screen < other.screen }
+  for i, lens in @lenses {
+    if lens.position != other.lenses[i].position { return lens.position < other.lenses[i].position }
+  }
+
+  @lenses.map(lens => lens.number) < other.lenses.map(lens => lens.number)
+}
+
+// The last term is for beams that only graze a rim, whose widths are all rounding.
+fn is_wider(beam: F64, other: F64) -> Bool { beam - other > 1e-9 * beam + 1e-12 }
+
+// If there's no best layout, `was_any_cropped` says whether one would have done, but that a rim cut
+// off the object's tip.
+pub data Outcome { best: Layout? = none, was_any_cropped: Bool = false }
+
+// The lenses are in the light's order. Of the bench, only the object, rail and openings count.
+pub fn best_layout(lenses: [Lens], wish: Wish, bench: Bench) -> Outcome {
+  var sweep = Sweep {
+    wish,
+    extent: bench.object.extent(),
+    end: bench.rail.length,
+    openings: bench.in_order().filter(part => part.shape is :opening(_)),
+  }
+
+  sweep.slide(lenses, [], Light(bench.object))
+  sweep.outcome
+}
+
+type Sweep {
+  wish: Wish,
+  extent: F64,
+  end: Position,
+  openings: List<Part>,
+  outcome: Outcome = Outcome {},
+}
+
+// Slides the first of `lenses` along the rail beyond those that are placed, and the rest beyond it.
+fn Sweep.slide(edit self, lenses: [Lens], placed: [Part], leaving: Light) {
+  var light = copy leaving
+  for opening in @openings.filter(it => it.position > light.position) {
+    @slide_up_to(opening.position, lenses, placed, light)
+    light.pass(opening)
+  }
+
+  @slide_up_to(@end, lenses, placed, light)
+}
+
+// Does that for one empty stretch, from where the light is to the next opening or the rail's end.
+fn Sweep.slide_up_to(edit self, next: Position, lenses: [Lens], placed: [Part], light: Light) {
+  if @can_skip(light.beam.width(), light.position) { return }
+  if lenses.size == 1 { return @slide_last(next, lenses[0], placed, light) }
+  for spot in light.position + clearance..=next - clearance {
+    first = lenses[0].at(spot)
+    var leaving = copy light
+    leaving.pass(first)
+    @slide(lenses[1..], placed + [first], leaving)
+  }
+}
+
+// Whether a layout can be skipped if its beam is at most this wide, and its screen at least this
+// far along. A beam that has been cut off has a negative width, and the margin is for `Light.lit`.
+fn Sweep.can_skip(self, beam: F64, screen: Int) -> Bool {
+  is_cut_off = beam < -1e-5
+  best = @outcome.best else return is_cut_off and @outcome.was_any_cropped
+  loses = is_wider(best.beam, beam) or (not is_wider(beam, best.beam) and best.screen < screen)
+  is_cut_off or (best.miss == 0.0 and loses)
+}
+
+// Most of the time is spent here, so a few sums rule out most places before any is judged.
+fn Sweep.slide_last(edit self, next: Position, lens: Lens, placed: [Part], light: Light) {
+  (focal, wanted) = (F64(lens.focal), F64(@wish.height))
+  (room, image_times_slope) = (F64(@end - light.position), @extent * light.scale * focal)
+  leeway = min(@wish.leeway(), (@outcome.best?.miss else wanted) + 0.5) + 1e-6
+  image_leeway = leeway + (wanted + leeway) * 0.018
+  for step in clearance..=next - clearance - light.position {
+    run = F64(step)
+    height = light.foot_height + light.foot_slope * run
+    slope = light.foot_slope * focal - height
+
+    // These are whole numbers, so an image that's just halfway goes up, as it does in the report.
+    distance = (0.5 - height * focal / slope).floor()
+    if not (F64(clearance) <= distance <= room - run) { continue }
+
+    // If the stop is a hole that the light has passed, the picture's tip is at `landing`. Any other
+    // is 30 mm or more from the screen, which is within 0.5 mm of the image, and that leaves the
+    // picture within 1.8% of the image's height.
+    chief_height = light.chief_height + light.chief_slope * run
+    landing = chief_height + (light.chief_slope - chief_height / focal) * distance
+    image = image_times_slope / slope
+    if (landing.abs() - wanted).abs() > leeway and (image.abs() - wanted).abs() > image_leeway {
+      continue
+    }
+
+    spot = light.position + step
+    screen = spot + (distance.to_int() else panic("the screen is on the rail"))
+    if not @can_skip(light.beam_through(lens.diameter, run), screen) {
+      @judge(placed, lens.at(spot), screen, light)
+    }
+  }
+}
+
+fn Sweep.judge(edit self, placed: [Part], last: Part, screen: Position, arriving: Light) {
+  var light = copy arriving
+  light.pass(last)
+  for opening in @openings {
+    if (opening.position - screen).abs() < clearance { return }
+    if last.position < opening.position < screen { light.pass(opening) }
+  }
+
+  height = light.chief_height + light.chief_slope * F64(screen - light.position)
+  if not @wish.is_met_by(height) { return }
+  if not light.is_whole() {
+    @outcome.was_any_cropped = true
+    return
+  }
+
+  found = Layout {
+    lenses: placed + [last],
+    screen,
+    miss: @wish.miss(height),
+    beam: light.beam.width(),
+  }
+
+  if @outcome.best is some(best) and not found.is_better_than(best) { return }
+  @outcome.best = found
+}
+
+// The object's light as it leaves `position`, much as a Passage has it for a whole bench.
+data Light {
+  position: Position,
+  // The foot's ray whose aim is 1, multiplied by `scale`. As in an AxialRay, that keeps it in whole
+  // numbers, and for two lenses a float holds those exactly.
+  foot_height: F64,
+  foot_slope: F64,
+  scale: F64 = 1.0,
+  // The tip's ray whose aim is 0.
+  tip_height: F64,
+  tip_slope: F64,
+  // The tip's ray through the center of the stop, and the foot's widest aim through that hole.
+  chief_height: F64 = 0.0,
+  chief_slope: F64 = 0.0,
+  widest_aim: F64 = any_aim,
+  // The tip's aims that have got through. As the panel does, `lit` adds a picometer to each rim,
+  // which would be enough to break a tie between two beams.
+  lit: Span = Span { low: -any_aim, high: any_aim },
+  beam: Span = Span { low: -any_aim, high: any_aim },
+}
+
+const any_aim = 1e9
+
+fn Light.new(object: Object) -> Light {
+  (foot, tip) = (rays.launch(object, rays.foot, 1.0), rays.launch(object, rays.tip, 0.0))
+  Light {
+    position: object.start(),
+    foot_height: foot.height,
+    foot_slope: foot.slope,
+    tip_height: tip.height,
+    tip_slope: tip.slope,
+  }
+}
+
+fn Light.is_whole(self) -> Bool { @lit.width() >= 0.0 }
+
+// How wide a hole that's `run` further on would leave the beam. It mustn't be at an image.
+fn Light.beam_through(self, diameter: Int, run: F64) -> F64 {
+  aim_per_mm = @scale / (@foot_height + @foot_slope * run)
+  central_aim = -(@tip_height + @tip_slope * run) * aim_per_mm
+  reach = F64(diameter) / 2.0 * aim_per_mm.abs()
+  min(@beam.high, central_aim + reach) - max(@beam.low, central_aim - reach)
+}
+
+fn Light.pass(edit self, part: Part) {
+  run = F64(part.position - @position)
+  @position = part.position
+  @foot_height += @foot_slope * run
+  @tip_height += @tip_slope * run
+  @chief_height += @chief_slope * run
+  @pass_hole(part.diameter() else panic("light goes only through holes"))
+
+  focal = F64(part.focal() else return)
+  @tip_slope -= @tip_height / focal
+  @chief_slope -= @chief_height / focal
+  @foot_slope = @foot_slope * focal - @foot_height
+  @foot_height *= focal
+  @scale *= focal
+}
+
+fn Light.pass_hole(edit self, diameter: Int) {
+  // At an image every ray has the same height, so they all pass or none does.
+  if @foot_height == 0.0 {
+    if @tip_height.abs() > rays.clear_radius(diameter) { @lit.low = any_aim }
+    return
+  }
+
+  aim_per_mm = @scale / @foot_height
+  (central_aim, reach) = (-@tip_height * aim_per_mm, F64(diameter) / 2.0 * aim_per_mm.abs())
+  trim(edit @beam, central_aim, reach)
+  trim(edit @lit, central_aim, rays.clear_radius(diameter) * aim_per_mm.abs())
+
+  // Of holes that tie, the first is the stop.
+  if reach * (1.0 + 1e-10) < @widest_aim {
+    @widest_aim = reach
+    @chief_height = 0.0
+    @chief_slope = @tip_slope + @foot_slope / @scale * central_aim
+  }
+}
+
+fn trim(edit span: Span, middle: F64, reach: F64) {
+  span.low = max(span.low, middle - reach)
+  span.high = min(span.high, middle + reach)
+}
