@@ -29,8 +29,7 @@ pub view ScreenPanel() {
 }
 
 fn describe(seen: Picture) -> Text {
-  way_up = if seen.height < 0.0 { "Inverted" } else { "Upright" }
-  size = "{way_up}, {units.size(seen.height)} tall.{cropping(seen.lit_share)}"
+  size = "{seen.caption()}{cropping(seen.lit_share)}"
   spread = "Each point is a patch {units.size(seen.blur)} wide."
   match seen.sharpness {
     :sharp => size

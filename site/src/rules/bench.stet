@@ -50,6 +50,14 @@ pub spec fn Bench.owns(self, lens: Lens) -> Bool {
   @box.has(lens) or any part in @parts { part.lens() == lens }
 }
 
+// Those on the rail and those in the box, in the order of their letters.
+pub fn Bench.lenses(self) -> List<Lens> {
+  (@parts.filter_map(part => part.lens()) + @box).sorted_by(lens => lens.number)
+}
+
+// From left to right.
+pub fn Bench.openings(self) -> List<Part> { @in_order().filter(part => part.shape is :opening(_)) }
+
 // Every part, in the order that light meets them.
 pub fn Bench.in_order(self) -> List<Part> {
   claim is_permutation(result, @parts)

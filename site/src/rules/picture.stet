@@ -4,6 +4,7 @@ import ./bench { Bench }
 import ./brightness
 import ./images
 import ./passage { Passage }
+import ./units
 
 pub table Sharpness | label: Str {
   sharp             | "Sharp"
@@ -25,6 +26,10 @@ pub data Picture {
   // How wide the surviving beam is compared with the foot's, at even steps from the foot to the
   // top of the lit part.
   falloff: List<F64>,
+}
+
+pub fn Picture.caption(self) -> Text {
+  "{if @height < 0.0 { "Inverted" } else { "Upright" }}, {units.size(@height)} tall."
 }
 
 const falloff_steps = 10

@@ -37,7 +37,7 @@ pub fn best_layout(lenses: [Lens], wish: Wish, bench: Bench) -> Outcome {
     wish,
     extent: bench.object.extent(),
     end: bench.rail.length,
-    openings: bench.in_order().filter(part => part.shape is :opening(_)),
+    openings: bench.openings(),
   }
 
   sweep.slide(lenses, [], Light(bench.object))
