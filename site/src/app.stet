@@ -5,6 +5,7 @@ import ./commands { Help }
 import ./drawing/diagram { Diagram }
 import ./drawing/light { LightSwitches }
 import ./panels/box { LensBox }
+import ./panels/finder { Finder }
 import ./panels/findings { Findings }
 import ./panels/inspector { Inspector }
 import ./panels/masthead { Masthead }
@@ -24,7 +25,7 @@ view Page() {
       <p class="swipe-hint screen-only">"Swipe the drawing sideways to see the whole rail."</p>
     </section>
     <div class="panels"><Inspector/><Findings/><ScreenPanel/></div>
-    <LensBox/>
+    <div class="panels screen-only"><Finder/><LensBox/></div>
     <LensTable/>
     <PositionTable/>
     <Help/>

@@ -41,6 +41,10 @@ pub view Help() {
     </p>
     <p>"Tab and the arrow keys move the same handles. Hold Shift for single millimeters."</p>
     <p>
+      "To let the page lay out the bench, give it the height of the picture that you want, press "
+      "Find layouts, and then press one of them. Lenses that aren't used wait in the box."
+    </p>
+    <p>
       "Dashed lines and outlined images are where light doesn't really go. The lenses are ideal and "
       "thin, each is set in an opaque plate, and heights are stretched in the drawing."
     </p>

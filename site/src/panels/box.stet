@@ -24,7 +24,7 @@ pub view LensBox() {
   ]
   live table = data_table.table(@boxed.map(row_for), row => row.name, @columns)
 
-  <section id="box" class="panel screen-only">
+  <section id="box" class="panel">
     <h2>"The box"</h2>
     <data_table.Table
       table={@table}

@@ -8,23 +8,7 @@ import ../rules/parts { Part }
 import ../rules/units { cm, tenths }
 import ../session
 import ./advice { FocusAdvice }
-
-// A field shows centimeters or degrees, and its dial counts tenths of those.
-type Tenths = Decimal(1)
-
-// A number as it was typed, since a field of Tenths would refuse trailing zeros.
-type Entry { typed: Text }
-
-Entry is Shown {
-  fn text(self) -> Text { @typed }
-}
-
-Entry is FromText {
-  // This takes any number that isn't too large for Tenths, however fine it is.
-  fn read(text: Str) -> Entry? {
-    if (try text.to_float()).abs() < 1e17 { Entry { typed: text } } else { none }
-  }
-}
+import ./entries { Entry }
 
 pub view Inspector() {
   <section id="inspector" class="panel screen-only" tabindex="-1">
@@ -117,13 +101,7 @@ view Field(dial: Dial) {
   var was_comma_typed = false
 
   fn finish(entry: Entry) {
-    // Unless a comma is the browser's decimal mark, it's dropped, which turns 3,5 into 35.
-    if @was_comma_typed and not entry.typed.has('.') {
-      toasts.show("{dials.title(dial)} takes a decimal point, and not a comma.", kind: :warning)
-    } else {
-      enter(dial, entry)
-    }
-
+    if entry.accept(dials.title(dial), @was_comma_typed) is some(number) { enter(dial, number) }
     @was_comma_typed = false
   }
 
@@ -136,7 +114,7 @@ view Field(dial: Dial) {
         type="number"
         step="0.1"
         aria-label={dials.title(dial)}
-        value={Entry { typed: Tenths.units(reading).text() }}
+        value={Entry(reading)}
         on.beforeinput={if event.text.has(',') { @was_comma_typed = true }}
         on.change={finish(value)}
         on.blur={@was_comma_typed = false}
@@ -150,13 +128,8 @@ fn unit(dial: Dial) -> Str {
   if dial is :object_angle { "degrees" } else { "cm" }
 }
 
-fn enter(dial: Dial, entry: Entry) {
-  number = Tenths.read(entry.typed) else {
-    toasts.show("{dials.title(dial)} goes in steps of 0.1.", kind: :warning)
-    return
-  }
-
-  changed = dial.set_to(number.units, session.bench) catch refusal {
+fn enter(dial: Dial, number: Int) {
+  changed = dial.set_to(number, session.bench) catch refusal {
     toasts.show(explain(refusal, dial), kind: :warning)
     return
   }

@@ -44,5 +44,6 @@ test "5% off is near enough, either way, and a nanometer more isn't" {
 
 expect WayUp.all.map(way_up => Wish { height: 40, way_up }.is_met_by(40.0)) == [true, true, false]
 expect WayUp.all.map(way_up => Wish { height: 40, way_up }.is_met_by(-40.0)) == [true, false, true]
+
 expect [39.4, 39.5, -40.4, -40.5].map(height => Wish { height: 40, way_up: :either }.miss(height))
   == [1.0, 0.0, 0.0, 1.0]

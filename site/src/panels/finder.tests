@@ -1,0 +1,193 @@
+import test_tabs { BrowserTab, css, open_tab }
+import ../rules/helpers { bench_of, short_bench, three_lenses }
+import ../rules/parts { Object }
+import ../steps { box_lens, boxed, choose_demo, fill_in, lenses_on_rail, open_bench, reading }
+
+with test_tabs
+
+const nothing = "No layout of one or two lenses gives that picture."
+const only_a = "Lens A at 25.0, screen at 55.0 cm. Inverted, 4.0 cm tall."
+
+const five: List<Text> = [
+  "Lens B at 16.0, screen at 46.0 cm. Inverted, 10.0 cm tall.",
+  "Lens A at 22.0, screen at 82.0 cm. Inverted, 10.0 cm tall.",
+  "Lens C at 13.1, Lens B at 16.5, screen at 54.1 cm. Inverted, 10.0 cm tall.",
+  "Lens B at 13.6, Lens A at 17.9, screen at 41.9 cm. Inverted, 10.0 cm tall.",
+  "Lens B at 18.5, Lens C at 23.5, screen at 48.5 cm. Inverted, 10.0 cm tall.",
+]
+
+fn ask_for(tab: BrowserTab, height: Str, way_up: Str = "Either") {
+  tab.type("Picture height", height)
+  tab.type("Way up", way_up)
+  tab.click("Find layouts")
+}
+
+fn listed(tab: BrowserTab) -> List<Text> { tab.texts(css("#finder li")) }
+
+fn status(tab: BrowserTab) -> Text { tab.texts(css("#finder [role=status]")).join(" ") }
+
+fn on_screen(tab: BrowserTab) -> List<Text> { tab.texts(css("#screen :is(.badge, p)")) }
+
+fn one_lens() -> BrowserTab { open_bench(short_bench([(300, :lens(100, 40))])) }
+
+test "asking changes nothing, and pressing an entry adds the screen, as one step to undo" {
+  tab = one_lens()
+  tab.reload()
+  ask_for(tab, "4.0", way_up: "Inverted")
+  expect listed(tab) == [only_a] and tab.is_disabled("Undo")
+  expect reading(tab, "Lens A position") == "30.0 cm" and tab.is_enabled("Add screen")
+
+  for _ in 0..2 { tab.click(only_a) }
+  expect on_screen(tab) == ["Sharp", "Inverted, 4.0 cm tall."]
+  expect reading(tab, "Screen position") == "55.0 cm"
+  expect tab.attribute(only_a, "aria-pressed") == "true"
+
+  tab.click("Undo")
+  expect reading(tab, "Lens A position") == "30.0 cm" and tab.is_enabled("Add screen")
+  expect tab.is_disabled("Undo") and tab.attribute(only_a, "aria-pressed") == "false"
+}
+
+test "with no layout the page says so, and says if only a rim is in the way" {
+  tab = one_lens()
+  ask_for(tab, "4.0", way_up: "Upright")
+  expect status(tab) == nothing and listed(tab) == []
+
+  cropping = open_bench(short_bench([(400, :lens(100, 40)), (500, :opening(10))]))
+  ask_for(cropping, "4.0")
+  expect status(cropping) == "{nothing} Some would, but they cut off part of the object."
+
+  // That stops being true once the opening is wider.
+  cropping.click("Adjust Opening 1")
+  fill_in(cropping, "Diameter", "10")
+  expect not status(cropping).contains("No layout")
+}
+
+test "a height that won't do is explained, and finds nothing" {
+  (text, message) = each(
+    ("0", "Picture height has to be from 0.1 to 100.0 cm."),
+    ("100.1", "Picture height has to be from 0.1 to 100.0 cm."),
+    ("-4", "Picture height has to be from 0.1 to 100.0 cm."),
+    ("", "Picture height has to be from 0.1 to 100.0 cm."),
+    ("4.05", "Picture height goes in steps of 0.1."),
+    ("1,0", "Picture height takes a decimal point, and not a comma."),
+  )
+  tab = one_lens()
+  ask_for(tab, "4.00")
+  expect listed(tab) == [only_a]
+  ask_for(tab, text)
+  expect tab.is_visible(message) and listed(tab) == [] and status(tab) != nothing
+  tab.click("Find layouts")
+  expect listed(tab) == []
+  ask_for(tab, "4")
+  expect listed(tab) == [only_a]
+}
+
+test "the least and the greatest heights are taken" {
+  tab = one_lens()
+  ask_for(tab, each("0.1", "100.0"))
+  expect status(tab) == nothing
+}
+
+test "the list stays while its entries are tried, and the unused lenses go in the box" {
+  tab = open_bench(three_lenses())
+  ask_for(tab, "10.0")
+  expect listed(tab) == five
+  tab.click(five[0])
+  expect lenses_on_rail(tab) == ["Lens B"]
+  expect boxed(tab) == ["Lens A 10.0 cm 4.0 cm", "Lens C −10.0 cm 4.0 cm"]
+  tab.click(five[2])
+  expect lenses_on_rail(tab) == ["Lens C", "Lens B"] and boxed(tab) == ["Lens A 10.0 cm 4.0 cm"]
+  tab.click("Find layouts")
+  expect listed(tab) == five
+
+  for entry in five {
+    tab.click(entry)
+    expect on_screen(tab) == ["Sharp", "Inverted, 10.0 cm tall."]
+    expect lenses_on_rail(tab).size + boxed(tab).size == 3
+  }
+
+  tab.click("Adjust the object")
+  fill_in(tab, "Height", "3.0")
+  expect listed(tab) == []
+}
+
+type Change =
+  | slide_lens
+  | box_a_lens
+  | remove_screen
+  | refocus
+  | add_lens
+  | discard_lens
+  | add_opening
+  | lengthen_rail
+  | send_object_away
+  | demonstrate
+  | other_tab
+  | retype
+  | turn_over
+
+test "the list goes at any change that could make it untrue, and at no other" {
+  set_time_limit(120s)
+  change = Change.all[each(0..Change.all.size)]
+  tab = open_bench(three_lenses())
+  ask_for(tab, "10")
+  match change {
+    :slide_lens => tab.press_in("Lens A position", "right")
+    :box_a_lens => box_lens(tab, "Lens A")
+    :remove_screen => tab.press_in("Screen position", "delete")
+    :refocus => fill_in(tab, "Focal length", "10.1")
+    :add_lens => tab.click("Add converging lens")
+    :discard_lens => {
+      tab.click(five[0])
+      tab.click("Remove Lens C from the box")
+    }
+    :add_opening => tab.click("Add opening")
+    :lengthen_rail => tab.type("Rail length", "2 m rail")
+    :send_object_away => {
+      tab.click("Adjust the object")
+      tab.click("Far away, like a tree outside the window")
+    }
+    :demonstrate => choose_demo(tab, "Projector")
+    :other_tab => fill_in(open_tab("/"), "Diameter", "1")
+    :retype => tab.type("Picture height", "9")
+    :turn_over => tab.type("Way up", "Upright")
+  }
+
+  expect listed(tab) == if change is :slide_lens | :box_a_lens | :remove_screen { five } else { [] }
+}
+
+test "an entry that's tapped while a new focal length is waiting sets nothing up" {
+  tab = open_bench(three_lenses())
+  ask_for(tab, "10")
+  tab.type("Focal length", "12")
+  if each(true, false) { tab.tap(five[1]) } else { tab.click(five[1]) }
+  expect reading(tab, "Lens A focal point F") == "12.0 cm" and listed(tab) == []
+  expect reading(tab, "Lens A position") == "30.0 cm"
+}
+
+test "it all works by keyboard" {
+  tab = open_bench(three_lenses())
+  fill_in(tab, "Picture height", "10")
+  for _ in 0..4 { tab.press("tab") }
+  expect tab.is_focused(five[1])
+  tab.press("enter")
+  expect lenses_on_rail(tab) == ["Lens A"] and tab.is_focused(five[1])
+}
+
+test "the longest entries and a full box fit a phone" {
+  set_time_limit(120s)
+  tab = open_bench(
+    bench_of(
+      List.filled_by(6, i => (1900 + i, :lens(if i == 0 { -1000 } else { 50 + i }, 100))),
+      object: Object { position: 1100 },
+    )
+  )
+  tab.resize(320, 640)
+  ask_for(tab, "10", way_up: "Upright")
+  tab.tap(css("#finder li:first-child button"))
+  expect listed(tab).size == 5 and boxed(tab).size == 4
+  expect not tab.overflows_horizontally(css("html"))
+    and not tab.overflows_horizontally(css("#finder"))
+  tab.tap("Put back Lens A")
+  expect boxed(tab).size == 3
+}
