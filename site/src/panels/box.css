@@ -1,1 +1,2 @@
+section { outline: none; }
 .row { --gap: 0.25rem; flex-wrap: nowrap; justify-content: end; }

@@ -24,23 +24,23 @@ pub view LensBox() {
   ]
   live table = data_table.table(@boxed.map(row_for), row => row.name, @columns)
 
-  <section id="box" class="panel">
+  <section id="box" class="panel" tabindex="-1">
     <h2>"The box"</h2>
-    <data_table.Table
-      table={@table}
-      label="Lenses in the box"
-      empty="The box is empty. Select a lens to put it here."
-    >
-      view cell(row, field) {
-        match field {
-          "name" => <strong class="tinted tint-{row.number}">{row.name}</strong>
-          "actions" => if @boxed.first_where(it => it.number == row.number) is some(lens) {
-            <Actions lens={lens}/>
+    if @boxed.is_empty() {
+      <p class="note">"It's empty. Select a lens, and press “Put in the box” to keep it here."</p>
+    } else {
+      <data_table.Table table={@table} label="Lenses in the box" class="in-pane">
+        view cell(row, field) {
+          match field {
+            "name" => <strong class="tinted tint-{row.number}">{row.name}</strong>
+            "actions" => if @boxed.first_where(it => it.number == row.number) is some(lens) {
+              <Actions lens={lens}/>
+            }
+            else => "{@table.cell_text(row, field)}"
           }
-          else => "{@table.cell_text(row, field)}"
         }
-      }
-    </data_table.Table>
+      </data_table.Table>
+    }
   </section>
 }
 

@@ -1,4 +1,4 @@
-import test_tabs { css, open_tab }
+import test_tabs { css, open_tab, role }
 import ../rules/helpers { bench_of, three_lenses }
 import ../rules/parts { Object }
 import ../steps { box_lens, boxed, choose_demo, lenses_on_rail, link_to, open_bench, reading }
@@ -107,7 +107,7 @@ test "only a lens can go in the box, and the keyboard keeps its place" {
   tab.press_in("Put in the box", "enter")
   expect boxed(tab) == only_a and tab.is_focused(css("#inspector"))
   tab.press_in("Put back Lens A", "enter")
-  expect boxed(tab) == [] and tab.is_focused(css("#box .data-table"))
+  expect boxed(tab) == [] and tab.is_focused(css("#box"))
   tab.click("Adjust Screen")
-  expect not tab.is_visible("Put in the box")
+  expect not tab.is_visible(role(:button, "Put in the box"))
 }
