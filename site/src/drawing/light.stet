@@ -82,9 +82,8 @@ fn from_edge(ray: Ray) -> Ray {
 }
 
 fn points(along: [Ray]) -> Text {
+  scale = session.scale
   along
-    .map(
-      ray => "{session.scale.x(ray.position).to_fixed(1)},{session.scale.y(ray.height).to_fixed(1)}"
-    )
+    .map(ray => "{scale.x(ray.position).to_fixed(1)},{scale.y(ray.height).to_fixed(1)}")
     .join(" ")
 }
