@@ -52,11 +52,19 @@ pub spec fn Bench.owns(self, lens: Lens) -> Bool {
 
 // Those on the rail and those in the box, in the order of their letters.
 pub fn Bench.lenses(self) -> List<Lens> {
+  claim every lens: Lens { result.has(lens) == @owns(lens) }
+
   (@parts.filter_map(part => part.lens()) + @box).sorted_by(lens => lens.number)
 }
 
 // From left to right.
-pub fn Bench.openings(self) -> List<Part> { @in_order().filter(part => part.shape is :opening(_)) }
+pub fn Bench.openings(self) -> List<Part> {
+  claim every part: Part {
+    result.has(part) == (part.shape is :opening(_) and @parts.has(part))
+  }
+
+  @in_order().filter(part => part.shape is :opening(_))
+}
 
 // Every part, in the order that light meets them.
 pub fn Bench.in_order(self) -> List<Part> {

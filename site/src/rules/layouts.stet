@@ -9,11 +9,42 @@ import ./wish { Wish }
 const longest_list = 5
 
 pub type Offer { pub readonly bench: Bench, pub readonly entry: Text }
+  claim keeps_promise(@bench, @entry)
+
+// The screen's panel says "Sharp", shows the whole object, and ends the entry in its own words.
+spec fn keeps_promise(bench: Bench, entry: Str) -> Bool {
+  picture.on_screen(bench) is some(seen)
+    and seen.sharpness == :sharp
+    and seen.lit_share == 1.0
+    and entry.ends_with(seen.caption())
+}
+
+// The two have the same lenses, unaltered, and differ only in where those and the screen are.
+spec fn is_rearranged(one: Bench, other: Bench) -> Bool {
+  one.rail == other.rail
+    and one.object == other.object
+    and (every lens: Lens { one.owns(lens) == other.owns(lens) })
+    and every part: Part {
+      part.shape is not :opening(_) or one.parts.has(part) == other.parts.has(part)
+    }
+}
 
 // `offers` has the best first.
 pub type Answer { asked_of: Bench, pub readonly offers: List<Offer>, was_any_cropped: Bool }
+  claim @offers.size <= 5
+  claim every offered in @offers { is_rearranged(offered.bench, @asked_of) }
 
 pub fn find(wish: Wish, bench: Bench) -> Answer {
+  claim result.holds_for(bench)
+  claim every offered in result.offers {
+    picture.on_screen(offered.bench) is some(seen) and wish.is_met_by(seen.height)
+  }
+
+  // It says that there's no layout just when the sweep finds none for any choice of lenses.
+  claim (result.regret() is not none) == every lenses in choices(bench.lenses()) {
+    sweep.best_layout(lenses, wish, bench).best is none
+  }
+
   outcomes = choices(bench.lenses()).map(lenses => sweep.best_layout(lenses, wish, bench))
   var best = outcomes.filter_map(outcome => outcome.best)
   best.sort_with((one, other) => one.is_better_than(other))
@@ -51,6 +82,9 @@ fn without_twins(lenses: [Lens]) -> List<Lens> {
 
 // The sweep only proposes a layout. The entry is in the panel's own words, once that has passed it.
 fn offer(layout: Layout, wish: Wish, bench: Bench) -> Offer {
+  claim is_rearranged(result.bench, bench)
+  claim picture.on_screen(result.bench) is some(shown) and wish.is_met_by(shown.height)
+
   arranged = arrange(layout, bench)
   seen = picture.on_screen(arranged) else panic("a layout has a lens in front of its screen")
   if seen.sharpness != :sharp or seen.lit_share != 1.0 or not wish.is_met_by(seen.height) {
@@ -62,6 +96,8 @@ fn offer(layout: Layout, wish: Wish, bench: Bench) -> Offer {
 }
 
 fn arrange(layout: Layout, bench: Bench) -> Bench {
+  claim is_rearranged(result, bench)
+
   var arranged = bench
   for part in bench.parts { arranged.put_in_box(part.id()) }
 
@@ -77,6 +113,8 @@ fn arrange(layout: Layout, bench: Bench) -> Bench {
 
 // No layout depends on where the lenses and the screen are now, so moving those leaves this true.
 pub fn Answer.holds_for(self, bench: Bench) -> Bool {
+  claim if result { is_rearranged(bench, @asked_of) }
+
   bench.rail == @asked_of.rail
     and bench.object == @asked_of.object
     and bench.openings() == @asked_of.openings()
@@ -85,6 +123,11 @@ pub fn Answer.holds_for(self, bench: Bench) -> Bool {
 
 // What to put in this bench's place when an entry is pressed. It's none if the list is out of date.
 pub fn Answer.set_up(self, index: Int, bench: Bench) -> Bench? {
+  claim (result is not none) == (@holds_for(bench) and 0 <= index < @offers.size)
+  claim if result is some(arranged) {
+    keeps_promise(arranged, @offers[index].entry) and is_rearranged(arranged, bench)
+  }
+
   if @holds_for(bench) { @offers.get(index)?.bench } else { none }
 }
 
