@@ -191,3 +191,20 @@ test "the longest entries and a full box fit a phone" {
   tab.tap("Put back Lens A")
   expect boxed(tab).size == 3
 }
+
+// The slow model gave these, in seven minutes.
+test "six lenses on the 2 m rail get the five best of all their layouts" {
+  set_time_limit(120s)
+  tab = open_bench(bench_of([
+    (200, :lens(50, 40)), (400, :lens(100, 30)), (600, :lens(150, 60)), (700, :opening(60)),
+    (800, :lens(300, 50)), (1000, :lens(-100, 40)), (1200, :lens(-200, 100)),
+  ]))
+  ask_for(tab, "15", way_up: "Upright")
+  expect listed(tab) == [
+    "Lens C at 48.1, Lens A at 75.2, screen at 162.9 cm. Upright, 15.0 cm tall.",
+    "Lens B at 33.7, Lens A at 53.2, screen at 147.3 cm. Upright, 15.0 cm tall.",
+    "Lens A at 10.3, Lens C at 36.9, screen at 171.4 cm. Upright, 15.0 cm tall.",
+    "Lens D at 73.6, Lens A at 129.7, screen at 189.3 cm. Upright, 15.0 cm tall.",
+    "Lens C at 37.9, Lens B at 73.6, screen at 197.9 cm. Upright, 15.0 cm tall.",
+  ]
+}
