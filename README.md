@@ -54,12 +54,16 @@ parts that was worked by hand, and 40 crowded ones (site/src/rules/helpers.tests
 | The rim that's named passes the least light. | A rim is named just when no screen is in front of it, and no other such rim is smaller for the height of that ray there. So all of a tie are named. The headline and the table of positions name just those. The runners-up are just the tightest of the rest (`brightness.limit`, `summary.light`, `report.position_rows`). | The widest ray and each rim's share of the beam, against traced rays on generated benches. Also the sentence on where the runners-up take over, finding a rim that cuts off the tip, and the marks in the drawing. |
 | The screen's panel never counts a part of the object whose light doesn't reach the screen. | The picture's height is the whole height times the lit share that was found, and all four grades compare the blur with that, unless the screen is on the image (`picture.on_screen`). | Finding the share and the whole height, against traced rays on generated benches. Also the blur, the panel's words and the sketch. |
 | The advice never says that moving something won't focus the screen when a free place in front of it would be "Sharp". | It says so only if none of the places that were tried, and passed a quick look, is "Sharp". A place that's offered as sharp enough is checked by the panel's own rule on every call (`focusing.advise`). | That every free place is tried, that the quick look rules out no sharp one, and that the narrowest blur is chosen, against the panel at every millimeter of generated benches. |
+| Any layout on offer, when pressed, gives the picture that its entry promised, "Sharp" and whole. | Each layout is checked by the screen's panel on every search, which gives up with an error if it isn't "Sharp", whole, the right way up and near enough in height. Its entry ends in the panel's own words. Pressing it gives that very bench, and is refused if the object, the rail, the openings or her lenses have changed since (`layouts.Offer`, `layouts.find`, `Answer.set_up`). | That the check never fails, the positions in an entry, the holders' room, what counts as near enough and the right way up, and when the list stays and goes. |
+| The page never says that there's no layout when one meets the rules. | Only that it says so just when the sweep finds none for any of the choices of lenses that it was given (`layouts.find`). | That no choice is left out, that the sweep misses nothing, the order of the list, and the sentence on cutting off. These are compared with a slow model that puts every layout to the panel, for one lens on any rail, and for two mostly with the object near the rail's end. On long rails, layouts picked at random are never missed. |
+| Boxing a lens, putting it back or choosing a layout never loses, copies or alters a lens. | No letter is in two places, on the rail or in the box. After each of those three, she has just the lenses that she had, with the same letters, focal lengths and diameters. A layout also leaves the object, the rail and the openings alone (`Bench`, `Bench.put_in_box`, `Bench.put_back`, `Answer.set_up`). | That the buttons do those things, and that the box is shown, saved and linked. |
 
-Everything else is only tested: dragging, typing, undo, saving, links, and the exact places in the
-advice. The speed of a drag was measured by hand. Adding to the list of earlier benches is proved to
-lose none (`Earlier.keep`), but that the page adds each one and saves the list is only tested. The
-tests can't serve the page from a folder, so they use other addresses, and links from a folder were
-tried by hand.
+Everything else is only tested: dragging, typing, undo, saving, links, the drawing's scale, and the
+exact places in the advice. The speed of a drag was measured by hand, and so was a search, whose
+slowest case took 1.2 s for six lenses on the 2 m rail. The page waits for it. Adding to the list of
+earlier benches is proved to lose none (`Earlier.keep`), but that the page adds each one and saves
+the list is only tested. The tests can't serve the page from a folder, so they use other addresses,
+and links from a folder were tried by hand.
 
 The proofs are about calls that return, and that none of them panics is only tested. So is writing a
 number as text (units.stet), which the claims share with the code, as they do a few one-line helpers
@@ -114,7 +118,7 @@ against `Bench`'s claims at run time, and refused if it breaks one.
 - Pressing a layout is one step to undo. It adds a screen if there's none, and boxes the other
   lenses. The list shows only while the object, the rail, the openings and her set of lenses are as
   they were when she asked, so an undo can bring it back. Moving or boxing a lens, or moving the
-  screen, leaves it. Editing the question takes it away, and a height that's refused finds nothing.
+  screen, leaves it. Editing the question takes it away, and a height that's refused is cleared.
 - The drawing reaches 5.5 cm from the axis. If an image from 0.0 to the rail's end, real or not,
   would run off it and is at most 20.0 cm tall, all heights shrink until the tallest such image just
   clears the carriers. The scale changes when a drag ends, and not during it. As heights shrink, the
