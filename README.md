@@ -12,11 +12,12 @@ been tried only in Chromium.
 
 ## Open questions
 
-- Which height counts for "Some would, but they cut off part of the object."? For now, it's the
-  height that the whole picture would have, and not that of the part that shows. So the sentence
-  means that the right picture is there, and that a rim is in its way.
-- Is an image of 20.04 cm "at most 20.0 cm tall"? For now it is, since its caption says 20.0 cm, and
-  the drawing makes room for it.
+- With the screen kept, how sharp must a cut-off picture be, to count for "Some would, but they cut
+  off part of the object."? For now its blur is compared with the whole picture's height, as the
+  rest of that sentence goes. The panel compares it with the part that shows, so it might call such
+  a picture "A little soft".
+- Should the switch turn itself off when the screen is removed? For now it stays on, disabled. So an
+  entry that then adds a screen takes the list away, since the other entries would move that screen.
 
 ## Using it
 
@@ -28,7 +29,8 @@ been tried only in Chromium.
   dots on the rail. Each is the nearest free millimeter to an exact focus. If there's none, it
   offers a place that's "Sharp enough".
 - **Find layouts** takes the height of the picture that you want, and its way up, and lists up to
-  five ways to get it with one or two of your lenses. Press one to set it up.
+  five ways to get it with one or two of your lenses. Press one to set it up. If your screen is
+  clamped, turn on "Keep the screen where it is" first.
 - **The box** keeps the lenses that are off the rail. Put one there from the first panel.
 - **Demonstrations** has a projector, two cameras, two telescopes, a microscope and more.
 - **Print** the setup, or **copy a link** to it. The bench is kept in the browser, and changes can be
@@ -75,7 +77,8 @@ against `Bench`'s claims at run time, and refused if it breaks one.
 - Lengths are whole millimeters. There can be six lenses, four openings and one screen, on a rail of
   up to 2 m. Focal lengths are 2 to 100 cm of either sign, and diameters are 0.1 to 10 cm.
 - A field takes trailing zeros, and refuses a number that's finer than tenths. It also refuses a
-  comma that the browser has dropped, so that 3,5 isn't taken for 35.
+  comma that the browser has dropped, so that 3,5 isn't taken for 35. It shows its whole number in
+  any window that's at least 360 pixels wide.
 - Nothing can share a place or pass the object, so lenses "in contact" are 1 mm apart.
 - Each lens is set in an opaque plate, so a ray that misses the glass stops. One that grazes a rim,
   to within a picometer, gets through.
@@ -115,14 +118,27 @@ against `Bench`'s claims at run time, and refused if it breaks one.
   3. A wider beam from the tip reaching the screen, as a range of slopes at the object, or of
      heights if that's distant. Widths that differ by a billionth part or less tie.
   4. The screen further left, then the first lens, then the second, and then earlier letters.
+- With no layout, "Some would, but they cut off part of the object." is added if only that stands in
+  the way. It goes by the height that the whole picture would have, and not by the part that shows.
+- "Keep the screen where it is" is off when the page opens, and isn't saved or linked. With no
+  screen, it's disabled and has no effect. While it's on, those rules change in these ways alone:
+  - A layout's screen is where hers stands, with the lenses in front of it, so pressing an entry
+    never moves it. It may be as near an opening as she has put it.
+  - The screen needn't be on the last image, so long as its panel says "Sharp".
+  - After fewer lenses, and before a nearer height, a narrower blur is better. A screen that's on
+    the image, as the report rounds it, has none. Blurs within a billionth of each other tie.
+  - "No layout of one or two lenses gives that picture" ends "with the screen where it is."
+  - The list also hides when the screen is moved, added or removed.
 - Pressing a layout is one step to undo. It adds a screen if there's none, and boxes the other
   lenses. The list shows only while the object, the rail, the openings and her set of lenses are as
   they were when she asked, so an undo can bring it back. Moving or boxing a lens, or moving the
-  screen, leaves it. Editing the question takes it away, and a height that's refused is cleared.
+  screen, leaves it. Editing the question or turning the switch takes it away, and a height that's
+  refused is cleared.
 - The drawing reaches 5.5 cm from the axis. If an image from 0.0 to the rail's end, real or not,
-  would run off it and is at most 20.0 cm tall, all heights shrink until the tallest such image just
-  clears the carriers. The scale changes when a drag ends, and not during it. As heights shrink, the
-  small arrows stand further from what they move, to keep clear of the focal points.
+  would run off it and is at most 20.0 cm tall by its caption, all heights shrink until the tallest
+  such image just clears the carriers. The scale changes when a drag ends, and not during it. As
+  heights shrink, the small arrows stand further from what they move, to keep clear of the focal
+  points.
 - A browser that's killed may lose its last changes.
 - Earlier benches have no names and aren't deleted, so their menu only grows.
 
