@@ -1,7 +1,7 @@
 section { outline: none; }
 
 form { display: flex; flex-flow: row wrap; align-items: end; gap: 0.5rem; max-width: none; }
-label { flex: 1 1 7rem; min-width: 0; }
+label { flex: 1 1 8rem; min-width: 0; }
 input { width: 100%; min-width: 0; }
 form button { align-self: end; }
 

@@ -13,9 +13,10 @@ section { outline: none; }
 
 .picker [aria-pressed="true"] { background: var(--tint, var(--foreground)); color: var(--card); }
 
+/* Each has room for "-100.0" in a touch screen's larger type, beside its arrows and its unit. */
 .fields {
   display: grid;
-  grid-template-columns: repeat(auto-fit, minmax(5.5rem, 1fr));
+  grid-template-columns: repeat(auto-fit, minmax(8rem, 1fr));
   gap: 0.5rem;
 }
 

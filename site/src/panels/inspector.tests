@@ -1,5 +1,6 @@
-import test_tabs { css, open_tab }
-import ../steps { choose_demo, fill_in, lens_rows, reading, slide }
+import test_tabs { css, open_blank_tab, open_tab }
+import ../rules/helpers { bench_of }
+import ../steps { choose_demo, fill_in, lens_rows, link_to, reading, slide }
 
 with test_tabs
 
@@ -64,6 +65,24 @@ test "a number that won't do is explained, and the field goes back" {
   tab = open_tab("/")
   fill_in(tab, field, typed)
   expect tab.is_visible(message) and tab.value(field) == kept
+}
+
+test "each field shows its whole number, in a window of any width" {
+  set_time_limit(120s)
+  tab = open_blank_tab()
+  if each(false, true) { tab.add_touch_screen() }
+  tab.visit(link_to(bench_of([(1402, :lens(-1000, 100))])))
+  tab.type("Picture height", "100.0")
+  expect ["Position", "Focal length", "Diameter"].map(field => tab.value(field))
+    == ["140.2", "-100.0", "10.0"]
+
+  var widths: List<Int> = [360, 700, 768, 1024, 1100, 1280]
+  for width in 370..1500 by 15 { widths.push(width) }
+
+  for width in widths {
+    tab.resize(width, 800)
+    expect not tab.overflows_horizontally(css("input[type=number]"))
+  }
 }
 
 test "a field that's left empty changes nothing" {
