@@ -10,28 +10,34 @@ import ./rays
 import ./wish { WayUp, Wish }
 
 // `height` is the one that the picture would have if it were all lit.
-pub data Tried { lenses: List<Part>, screen: Int, height: F64, is_whole: Bool, beam: F64 }
+pub data Tried { lenses: List<Part>, screen: Int, height: F64, is_whole: Bool, blur: F64, beam: F64 }
 
-// This is none if a holder has no room, or the screen can't stand at the last image.
-pub fn try_at(lenses: [Part], given: Bench) -> Tried? {
+// This is none if a holder has no room, the screen can't stand at the last image, or a screen
+// that's kept where it is has no sharp picture.
+pub fn try_at(lenses: [Part], given: Bench, keeps_screen: Bool = false) -> Tried? {
   var bench = given
   for part in given.parts {
-    if part.shape is not :opening(_) { bench.remove(part.id()) }
+    if part.is_lens() or (part.shape is :screen and not keeps_screen) { bench.remove(part.id()) }
   }
 
   for lens in given.box { bench.remove_from_box(lens) }
   for lens in lenses { _ = try add_with_room(lens.shape, lens.position, edit bench) }
 
-  screen = try images.formed_by(bench).last()?.position()
+  image = images.formed_by(bench).last()?.position()
+  screen: Int = bench.screen()?.position else try image
   if lenses.any(lens => lens.position > screen) { return none }
-  _ = try add_with_room(:screen, screen, edit bench)
+  if bench.screen() is none { _ = try add_with_room(:screen, screen, edit bench) }
 
   seen = picture.on_screen(bench) else panic("there's a lens in front of the screen")
+  (height, is_whole) = (seen.height / seen.lit_share, seen.lit_share == 1.0)
+  would_be_sharp = not is_whole and seen.blur <= height.abs() * 0.03 + 1e-9
+  if seen.sharpness != :sharp and not would_be_sharp { return none }
   Tried {
     lenses,
     screen,
-    height: seen.height / seen.lit_share,
-    is_whole: seen.lit_share == 1.0,
+    height,
+    is_whole,
+    blur: if image == screen { 0.0 } else { seen.blur },
     beam: beam_to(screen, bench),
   }
 }
@@ -54,17 +60,19 @@ fn beam_to(screen: Int, bench: Bench) -> F64 {
   high - low
 }
 
-// Every layout of one or two lenses in this order, whatever its picture.
-pub fn every_layout(lenses: [Lens], bench: Bench) -> List<Tried> {
+// Every layout of one or two lenses in this order, whatever its picture's size.
+pub fn every_layout(lenses: [Lens], bench: Bench, keeps_screen: Bool = false) -> List<Tried> {
   var found = List<Tried>()
-  for first in bench.object.start()..=bench.rail.length {
+  end = if keeps_screen and bench.screen() is some(screen) { screen.position } else { bench.rail.length }
+  for first in bench.object.start()..=end {
     if lenses.size == 1 {
-      if try_at([lenses[0].at(first)], bench) is some(tried) { found.push(tried) }
+      if try_at([lenses[0].at(first)], bench, keeps_screen: keeps_screen) is some(tried) { found.push(tried) }
       continue
     }
 
-    for second in first..=bench.rail.length {
-      if try_at([lenses[0].at(first), lenses[1].at(second)], bench) is some(tried) {
+    for second in first..=end {
+      both = [lenses[0].at(first), lenses[1].at(second)]
+      if try_at(both, bench, keeps_screen: keeps_screen) is some(tried) {
         found.push(tried)
       }
     }
@@ -83,11 +91,16 @@ pub fn Tried.miss(self, wish: Wish) -> Int {
   ((@height.abs() + 0.5 + 1e-9).floor().to_int_clamped(0, 1_000_000) - wish.height).abs()
 }
 
-// Each of the ticket's four rules in turn keeps the layouts that do best by it.
+// Each of the five rules in turn keeps the layouts that do best by it.
 pub fn best_of(layouts: [Tried], wish: Wish) -> Tried? {
   var left = layouts.filter(it => it.is_whole and it.has_size_for(wish))
   fewest = try left.map(it => it.lenses.size).min()
   left.retain(it => it.lenses.size == fewest)
+
+  var narrowest = 1e9
+  for it in left { narrowest = min(narrowest, it.blur) }
+
+  left.retain(it => it.blur <= narrowest * (1.0 + 1e-9))
   nearest = try left.map(it => it.miss(wish)).min()
   left.retain(it => it.miss(wish) == nearest)
 
@@ -118,12 +131,26 @@ pub fn cramped_bench(lens_count: Int, edit rng: Rng) -> Bench {
   short_bench(placed, object: object)
 }
 
+// Puts the screen in the last fifth of the way from the object to the rail's end, and often just
+// beside an opening.
+pub fn with_screen(take bench: Bench, edit rng: Rng) -> Bench {
+  if bench.screen() is some(screen) { bench.remove(screen.id()) }
+  far_end = bench.rail.length - rng.below((bench.rail.length - bench.object.start()) / 5)
+  beside = bench.openings().last()?.position else far_end
+  var spot: Int = if rng.chance(0.3) { min(beside + rng.below(21) - 5, bench.rail.length) } else { far_end }
+  if not bench.is_free(spot) { spot = far_end }
+  while bench.add(:screen, spot) is none { spot -= 1 }
+
+  bench
+}
+
 // This is usually within a few percent of one of these layouts' pictures.
-pub fn wish_near(layouts: [Tried], edit rng: Rng) -> Wish {
+pub fn wish_near(layouts: [Tried], edit rng: Rng, keeps_screen: Bool = false) -> Wish {
   height = layouts.get(rng.below(layouts.size + 1))?.height else 40.0
   Wish {
     height: (height.abs() * (0.93 + 0.14 * rng.float())).round().to_int_clamped(1, 1000),
     way_up: WayUp.all[rng.below(3)],
+    keeps_screen,
   }
 }
 

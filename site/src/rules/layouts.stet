@@ -95,7 +95,7 @@ fn offer(layout: Layout, wish: Wish, bench: Bench) -> Offer {
   Offer { bench: arranged, entry: "{places}, screen at {cm(layout.screen)}. {seen.caption()}" }
 }
 
-fn arrange(layout: Layout, bench: Bench) -> Bench {
+pub fn arrange(layout: Layout, bench: Bench) -> Bench {
   claim is_rearranged(result, bench)
 
   var arranged = bench

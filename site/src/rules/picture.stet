@@ -34,6 +34,9 @@ pub fn Picture.caption(self) -> Text {
 
 const falloff_steps = 10
 
+// The widest blur that's sharp, as a share of the picture's height.
+pub const sharp_share = 0.03
+
 // This is none if there's no screen, or nothing in front of it to form a picture.
 pub fn on_screen(bench: Bench) -> Picture? {
   // It's sharp just when it's on the last lit lens's image, or is blurred by 3% of its height or
@@ -100,7 +103,7 @@ fn is_on_image(position: Int, bench: Bench) -> Bool {
 }
 
 fn judge(blur: F64, height: F64) -> Sharpness {
-  if blur <= height * 0.03 { return :sharp }
+  if blur <= height * sharp_share { return :sharp }
   if blur <= height * 0.15 { return :soft }
   if blur <= height { :blurred } else { :glow }
 }

@@ -1,19 +1,23 @@
 // Tries one or two lenses at every millimeter, to find their best layout. Six lenses have some 60
-// million layouts, so this carries the light along the rail in floats, and makes no benches.
+// million layouts, so this carries the light along the rail in floats, and seldom makes a bench.
 import ./beams { Span }
 import ./bench { Bench }
+import ./layouts
 import ./parts { Lens, Object, Part, Position }
+import ./picture { sharp_share }
 import ./rays
 import ./wish { Wish }
 
 // The room that a holder needs, in millimeters.
 const clearance = 30
 
-// `miss` is as `Wish.miss` gives it, and `beam` is how wide a range of the tip's aims gets through.
-pub data Layout { lenses: List<Part>, screen: Position, miss: F64, beam: F64 }
+// `blur` is 0 if the screen is on the image, `miss` is as `Wish.miss` gives it, and `beam` is how
+// wide a range of the tip's aims gets through.
+pub data Layout { lenses: List<Part>, screen: Position, blur: F64, miss: F64, beam: F64 }
 
 pub fn Layout.is_better_than(self, other: Layout) -> Bool {
   if @lenses.size != other.lenses.size { return @lenses.size < other.lenses.size }
+  if max(@blur, other.blur) > min(@blur, other.blur) * (1.0 + 1e-9) { return @blur < other.blur }
   if @miss != other.miss { return @miss < other.miss }
   if is_wider(@beam, other.beam) or is_wider(other.beam, @beam) { return @beam > other.beam }
   if @screen != other.screen { return @screen < other.screen }
@@ -31,13 +35,18 @@ fn is_wider(beam: F64, other: F64) -> Bool { beam - other > 1e-9 * beam + 1e-12 
 // off the object's tip.
 pub data Outcome { best: Layout? = none, was_any_cropped: Bool = false }
 
-// The lenses are in the light's order. Of the bench, only the object, rail and openings count.
+// The lenses are hers, in the light's order. It doesn't matter where they are now, or where the
+// screen is unless it's kept.
 pub fn best_layout(lenses: [Lens], wish: Wish, bench: Bench) -> Outcome {
+  kept = wish.kept_screen(bench)
+  end = kept else bench.rail.length
   var sweep = Sweep {
     wish,
+    bench,
     extent: bench.object.extent(),
-    end: bench.rail.length,
-    openings: bench.openings(),
+    end,
+    is_screen_kept: kept is not none,
+    openings: bench.openings().filter(opening => opening.position <= end),
   }
 
   sweep.slide(lenses, [], Light(bench.object))
@@ -46,8 +55,11 @@ pub fn best_layout(lenses: [Lens], wish: Wish, bench: Bench) -> Outcome {
 
 type Sweep {
   wish: Wish,
+  bench: Bench,
   extent: F64,
+  // Where the screen is if it's kept, and otherwise the rail's end.
   end: Position,
+  is_screen_kept: Bool,
   openings: List<Part>,
   outcome: Outcome = Outcome {},
 }
@@ -63,10 +75,17 @@ fn Sweep.slide(edit self, lenses: [Lens], placed: [Part], leaving: Light) {
   @slide_up_to(@end, lenses, placed, light)
 }
 
-// Does that for one empty stretch, from where the light is to the next opening or the rail's end.
+// Does that for one empty stretch, from where the light is to the next opening or the end.
 fn Sweep.slide_up_to(edit self, next: Position, lenses: [Lens], placed: [Part], light: Light) {
   if @can_skip(light.beam.width(), light.position) { return }
-  if lenses.size == 1 { return @slide_last(next, lenses[0], placed, light) }
+  if lenses.size == 1 {
+    if @is_screen_kept {
+      return @slide_last_to_kept_screen(next, lenses[0], placed, light)
+    }
+
+    return @slide_last(next, lenses[0], placed, light)
+  }
+
   for spot in light.position + clearance..=next - clearance {
     first = lenses[0].at(spot)
     var leaving = copy light
@@ -81,7 +100,7 @@ fn Sweep.can_skip(self, beam: F64, screen: Int) -> Bool {
   is_cut_off = beam < -1e-5
   best = @outcome.best else return is_cut_off and @outcome.was_any_cropped
   loses = is_wider(best.beam, beam) or (not is_wider(beam, best.beam) and best.screen < screen)
-  is_cut_off or (best.miss == 0.0 and loses)
+  is_cut_off or (best.blur == 0.0 and best.miss == 0.0 and loses)
 }
 
 // Most of the time is spent here, so a few sums rule out most places before any is judged.
@@ -112,16 +131,87 @@ fn Sweep.slide_last(edit self, next: Position, lens: Lens, placed: [Part], light
     spot = light.position + step
     screen = spot + (distance.to_int() else panic("the screen is on the rail"))
     if not @can_skip(light.beam_through(lens.diameter, run), screen) {
-      @judge(placed, lens.at(spot), screen, light)
+      @judge(placed, lens.at(spot), screen, 0.0, light)
     }
   }
 }
 
-fn Sweep.judge(edit self, placed: [Part], last: Part, screen: Position, arriving: Light) {
+// The panel's sums are rounded differently from these, but by far less than this part.
+const doubt = 1e-6
+
+// An opening that's `gap` in front of the screen.
+data Hole { gap: F64, diameter: F64 }
+
+// A kept screen may be far from the image, where the blur and the height both depend on which hole
+// is the stop. So this finds that for each place, from the height of the foot's ray at each hole.
+fn Sweep.slide_last_to_kept_screen(
+  edit self,
+  next: Position,
+  lens: Lens,
+  placed: [Part],
+  light: Light,
+) {
+  (focal, room) = (F64(lens.focal), F64(@end - light.position))
+  scale = light.scale * focal
+  later_holes = @openings.filter(it => it.position >= next).map(it => Hole {
+    gap: F64(@end - it.position),
+    diameter: F64(it.diameter() else panic("an opening has a hole")),
+  })
+
+  // The widest blur that could be sharp, and no worse than the best so far.
+  sharp_blur = (F64(@wish.height) + @wish.leeway()) * sharp_share
+  useful_blur = min(sharp_blur, @outcome.best?.blur else sharp_blur) * (1.0 + doubt)
+  earlier_tightness = 0.5 * scale.abs() / light.widest_aim
+  for step in clearance..=next - clearance - light.position {
+    (run, throw) = (F64(step), room - F64(step))
+
+    // The foot's ray beyond the lens, multiplied by `scale`.
+    arriving = light.foot_height + light.foot_slope * run
+    (at_lens, slope) = (arriving * focal, light.foot_slope * focal - arriving)
+    at_screen = at_lens + slope * throw
+
+    var tightness = at_lens.abs() / F64(lens.diameter), at_stop = at_lens, stop_gap = throw
+    for hole in later_holes {
+      at_hole = at_screen - slope * hole.gap
+      if at_hole.abs() > tightness * hole.diameter * (1.0 + 1e-10) {
+        tightness = at_hole.abs() / hole.diameter
+        at_stop = at_hole
+        stop_gap = hole.gap
+      }
+    }
+
+    is_on_image = (0.5 - at_lens / slope).floor() == throw
+    blur = if is_on_image { 0.0 } else { at_screen.abs() / max(tightness, earlier_tightness) }
+    if blur > useful_blur { continue }
+
+    // By Lagrange's invariant, the tip's ray through the stop's center has a slope there of
+    // -extent over the height of the foot's.
+    height = if tightness > earlier_tightness * (1.0 + 1e-10) {
+      -@extent * scale / at_stop * stop_gap
+    } else {
+      chief_height = light.chief_height + light.chief_slope * run
+      chief_height + (light.chief_slope - chief_height / focal) * throw
+    }
+
+    if not @wish.is_met_by(height) or blur > height.abs() * sharp_share * (1.0 + doubt) { continue }
+    if not @can_skip(light.beam_through(lens.diameter, run), @end) {
+      @judge(placed, lens.at(light.position + step), @end, blur, light)
+    }
+  }
+}
+
+fn Sweep.judge(
+  edit self,
+  placed: [Part],
+  last: Part,
+  screen: Position,
+  blur: F64,
+  arriving: Light,
+) {
   var light = copy arriving
   light.pass(last)
   for opening in @openings {
-    if (opening.position - screen).abs() < clearance { return }
+    if not @is_screen_kept and (opening.position - screen).abs() < clearance { return }
     if last.position < opening.position < screen { light.pass(opening) }
   }
 
@@ -135,11 +225,19 @@ fn Sweep.judge(edit self, placed: [Part], last: Part, screen: Position, arriving
   found = Layout {
     lenses: placed + [last],
     screen,
+    blur,
     miss: @wish.miss(height),
     beam: light.beam.width(),
   }
 
   if @outcome.best is some(best) and not found.is_better_than(best) { return }
+
+  // If a blur is just on the limit, only the panel knows which way its rounding goes.
+  if blur > height.abs() * sharp_share * (1.0 - doubt)
+      and picture.on_screen(layouts.arrange(found, @bench))?.sharpness != :sharp {
+    return
+  }
+
   @outcome.best = found
 }
 
@@ -179,9 +277,12 @@ fn Light.new(object: Object) -> Light {
 
 fn Light.is_whole(self) -> Bool { @lit.width() >= 0.0 }
 
-// How wide a hole that's `run` further on would leave the beam. It mustn't be at an image.
+// How wide a hole that's `run` further on would leave the beam. One at an image doesn't narrow it.
 fn Light.beam_through(self, diameter: Int, run: F64) -> F64 {
-  aim_per_mm = @scale / (@foot_height + @foot_slope * run)
+  foot_height = @foot_height + @foot_slope * run
+  if foot_height == 0.0 { return @beam.width() }
+
+  aim_per_mm = @scale / foot_height
   central_aim = -(@tip_height + @tip_slope * run) * aim_per_mm
   reach = F64(diameter) / 2.0 * aim_per_mm.abs()
   min(@beam.high, central_aim + reach) - max(@beam.low, central_aim - reach)

@@ -1,4 +1,6 @@
 // The picture that she asks for.
+import ./bench { Bench }
+import ./parts { Position }
 
 pub const tallest_picture = 1000
 
@@ -10,7 +12,12 @@ pub table WayUp | label: Str {
   inverted      | "Inverted"
 }
 
-pub data Wish { height: PictureHeight, way_up: WayUp }
+pub data Wish { height: PictureHeight, way_up: WayUp, keeps_screen: Bool = false }
+
+// Where the screen has to stay. This is none if it may go anywhere, as it may if there isn't one.
+pub fn Wish.kept_screen(self, bench: Bench) -> Position? {
+  if @keeps_screen { bench.screen()?.position } else { none }
+}
 
 // A height that's just on a limit could be rounded to either side of it.
 const picometer = 1e-9
