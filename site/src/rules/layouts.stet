@@ -30,7 +30,12 @@ spec fn is_rearranged(one: Bench, other: Bench) -> Bool {
 }
 
 // `offers` has the best first.
-pub type Answer { asked_of: Bench, pub readonly offers: List<Offer>, was_any_cropped: Bool }
+pub type Answer {
+  wish: Wish,
+  asked_of: Bench,
+  pub readonly offers: List<Offer>,
+  was_any_cropped: Bool,
+}
   claim @offers.size <= 5
   claim every offered in @offers { is_rearranged(offered.bench, @asked_of) }
 
@@ -50,6 +55,7 @@ pub fn find(wish: Wish, bench: Bench) -> Answer {
   best.sort_with((one, other) => one.is_better_than(other))
   best.truncate(longest_list)
   Answer {
+    wish,
     asked_of: bench,
     offers: best.map(layout => offer(layout, wish, bench)),
     was_any_cropped: outcomes.any(outcome => outcome.was_any_cropped),
@@ -111,7 +117,8 @@ pub fn arrange(layout: Layout, bench: Bench) -> Bench {
   arranged
 }
 
-// No layout depends on where the lenses and the screen are now, so moving those leaves this true.
+// No layout depends on where the lenses are now, or on a screen that isn't kept, so moving those
+// leaves this true.
 pub fn Answer.holds_for(self, bench: Bench) -> Bool {
   claim if result { is_rearranged(bench, @asked_of) }
 
@@ -119,6 +126,7 @@ pub fn Answer.holds_for(self, bench: Bench) -> Bool {
     and bench.object == @asked_of.object
     and bench.openings() == @asked_of.openings()
     and bench.lenses() == @asked_of.lenses()
+    and @wish.kept_screen(bench) == @wish.kept_screen(@asked_of)
 }
 
 // What to put in this bench's place when an entry is pressed. It's none if the list is out of date.
@@ -134,6 +142,7 @@ pub fn Answer.set_up(self, index: Int, bench: Bench) -> Bench? {
 // This is none if there's a layout.
 pub fn Answer.regret(self) -> Text? {
   if not @offers.is_empty() { return none }
+  condition = if @wish.kept_screen(@asked_of) is none { "" } else { " with the screen where it is" }
   reason = if @was_any_cropped { " Some would, but they cut off part of the object." } else { "" }
-  "No layout of one or two lenses gives that picture.{reason}"
+  "No layout of one or two lenses gives that picture{condition}.{reason}"
 }
