@@ -42,7 +42,8 @@ pub view Help() {
     <p>"Tab and the arrow keys move the same handles. Hold Shift for single millimeters."</p>
     <p>
       "To let the page lay out the bench, give it the height of the picture that you want, press "
-      "Find layouts, and then press one of them. Lenses that aren't used wait in the box."
+      "Find layouts, and then press one of them. Lenses that aren't used wait in the box. If your "
+      "screen is clamped, turn on “Keep the screen where it is” first."
     </p>
     <p>
       "Dashed lines and outlined images are where light doesn't really go. The lenses are ideal and "

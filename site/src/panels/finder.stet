@@ -12,11 +12,13 @@ const title = "Picture height"
 var typed: Entry? = none
 var was_comma_typed = false
 var way_up = WayUp.either
+var keeps_screen = false
 var found: Answer? = none
 
 pub view Finder() {
   live is_current = @found?.holds_for(session.bench) else false
   live current: Answer? = if @is_current { @found } else { none }
+  live has_screen = session.bench.screen() is not none
 
   <section id="finder" class="panel" tabindex="-1">
     <h2>"The picture that you want"</h2>
@@ -41,12 +43,26 @@ pub view Finder() {
           for choice in WayUp.all { <option value={choice.name}>{choice.label}</option> }
         </select>
       </label>
+      <label class="keep">
+        <input
+          type="checkbox"
+          role="switch"
+          disabled={not @has_screen}
+          checked={edit @keeps_screen}
+          on.change={@found = none}
+        />
+        "Keep the screen where it is"
+      </label>
       <button>"Find layouts"</button>
     </form>
     <p role="status">
       if @current is none {
         <span class="note">
-          "Find where one or two of your lenses, and the screen, should stand."
+          if @keeps_screen and @has_screen {
+            "Find where one or two of your lenses should stand."
+          } else {
+            "Find where one or two of your lenses, and the screen, should stand."
+          }
         </span>
       } else if @current?.regret() is some(regret) {
         {regret}
@@ -75,7 +91,8 @@ fn ask() {
   height = typed_height()
   @was_comma_typed = false
   if height is some(accepted) {
-    @found = layouts.find(Wish { height: accepted, way_up: @way_up }, session.bench)
+    wanted = Wish { height: accepted, way_up: @way_up, keeps_screen: @keeps_screen }
+    @found = layouts.find(wanted, session.bench)
   } else {
     // A refused height isn't left in the field, where a second press would take 3,5 for 35.
     @typed = none

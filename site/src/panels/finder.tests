@@ -1,11 +1,16 @@
 import test_tabs { BrowserTab, css, open_tab }
 import ../rules/helpers { bench_of, short_bench, three_lenses }
-import ../rules/parts { Object }
+import ../rules/parts { Object, Position }
 import ../steps { box_lens, boxed, choose_demo, fill_in, lenses_on_rail, open_bench, reading }
 
 with test_tabs
 
 const nothing = "No layout of one or two lenses gives that picture."
+
+const nothing_there =
+  "No layout of one or two lenses gives that picture with the screen where it is."
+
+const keep = "Keep the screen where it is"
 const only_a = "Lens A at 25.0, screen at 55.0 cm. Inverted, 4.0 cm tall."
 
 const five: List<Text> = [
@@ -168,7 +173,7 @@ test "an entry that's tapped while a new focal length is waiting sets nothing up
 test "it all works by keyboard" {
   tab = open_bench(three_lenses())
   fill_in(tab, "Picture height", "10")
-  for _ in 0..4 { tab.press("tab") }
+  for _ in 0..5 { tab.press("tab") }
   expect tab.is_focused(five[1])
   tab.press("enter")
   expect lenses_on_rail(tab) == ["Lens A"] and tab.is_focused(five[1])
@@ -207,4 +212,107 @@ test "six lenses on the 2 m rail get the five best of all their layouts" {
     "Lens D at 73.6, Lens A at 129.7, screen at 189.3 cm. Upright, 15.0 cm tall.",
     "Lens C at 37.9, Lens B at 73.6, screen at 197.9 cm. Upright, 15.0 cm tall.",
   ]
+}
+
+fn with_screen_at(position: Position) -> BrowserTab {
+  open_bench(short_bench([(300, :lens(100, 40)), (position, :screen)]))
+}
+
+test "with the screen kept, pressing an entry moves only the lens, as one step to undo" {
+  tab = with_screen_at(820)
+  tab.reload()
+  tab.click(keep)
+  ask_for(tab, "10.0")
+  expect listed(tab) == ["Lens A at 22.0, screen at 82.0 cm. Inverted, 10.0 cm tall."]
+
+  small = "Lens A at 70.0, screen at 82.0 cm. Inverted, 0.40 cm tall."
+  ask_for(tab, "0.4")
+  tab.click(small)
+  expect listed(tab) == [small] and reading(tab, "Lens A position") == "70.0 cm"
+  expect reading(tab, "Screen position") == "82.0 cm"
+  tab.click("Undo")
+  expect reading(tab, "Lens A position") == "30.0 cm" and tab.is_disabled("Undo")
+  expect reading(tab, "Screen position") == "82.0 cm"
+}
+
+test "a kept screen may be a little off the image, and still sharp" {
+  tab = with_screen_at(900)
+  tab.click(keep)
+  ask_for(tab, "11.5")
+  expect listed(tab) == ["Lens A at 21.7, screen at 90.0 cm. Inverted, 11.7 cm tall."]
+  tab.click(css("#finder li button"))
+  expect on_screen(tab) == ["Sharp", "Inverted, 11.7 cm tall."]
+  expect tab.is_visible("The final image is at 90.5 cm")
+}
+
+test "turning the switch either way takes the answer away" {
+  tab = with_screen_at(820)
+  ask_for(tab, "4.0")
+  expect listed(tab) == [only_a]
+  tab.click(keep)
+  expect listed(tab) == [] and status(tab) == "Find where one or two of your lenses should stand."
+  tab.click("Find layouts")
+  expect listed(tab) == [] and status(tab) == nothing_there
+  tab.click(keep)
+  expect status(tab) == "Find where one or two of your lenses, and the screen, should stand."
+  tab.click("Find layouts")
+  expect listed(tab) == [only_a]
+}
+
+test "with the switch on, the list goes when the screen is moved or removed, but not a lens" {
+  tab = with_screen_at(820)
+  tab.click(keep)
+  ask_for(tab, "10.0")
+  tab.press_in("Lens A position", "right")
+  expect listed(tab).size == 1
+  tab.press_in("Screen position", each("right", "delete"))
+  expect listed(tab) == []
+  tab.click("Undo")
+  expect listed(tab).size == 1
+}
+
+test "with no screen the switch is disabled, and has no effect until there's one" {
+  expect one_lens().is_disabled(keep)
+
+  tab = open_bench(three_lenses())
+  tab.click(keep)
+  tab.press_in("Screen position", "delete")
+  ask_for(tab, "10.0")
+  expect tab.is_disabled(keep) and listed(tab) == five
+
+  // The other entries would move the screen that this one adds.
+  tab.press_in(five[0], "enter")
+  expect reading(tab, "Screen position") == "46.0 cm" and listed(tab) == []
+  expect tab.is_enabled(keep) and tab.is_checked(keep) and tab.is_focused(css("#finder"))
+}
+
+test "the switch is off when the page opens, and isn't saved or linked" {
+  tab = with_screen_at(820)
+  expect not tab.is_checked(keep)
+  tab.click(keep)
+  expect tab.is_checked(keep)
+  tab.click("Copy a link to this bench")
+  link = tab.copied() else panic("the link was copied")
+  expect not open_tab("/#{link.cut('#').1 else ""}", browser: "phone").is_checked(keep)
+  tab.reload()
+  expect not tab.is_checked(keep)
+}
+
+test "the switch works by keyboard" {
+  tab = with_screen_at(820)
+  tab.type("Picture height", "4")
+  for _ in 0..2 { tab.press("tab") }
+  expect tab.is_focused(keep)
+  for key in ["space", "tab", "enter"] { tab.press(key) }
+  expect tab.is_checked(keep) and status(tab) == nothing_there
+}
+
+test "the switch fits a phone, and takes a tap" {
+  tab = with_screen_at(820)
+  tab.resize(320, 640)
+  tab.tap(keep)
+  ask_for(tab, "4")
+  expect status(tab) == nothing_there
+  expect not tab.overflows_horizontally(css("html"))
+    and not tab.overflows_horizontally(css("#finder"))
 }
