@@ -10,7 +10,14 @@ import ./rays
 import ./wish { WayUp, Wish }
 
 // `height` is the one that the picture would have if it were all lit.
-pub data Tried { lenses: List<Part>, screen: Int, height: F64, is_whole: Bool, blur: F64, beam: F64 }
+pub data Tried {
+  lenses: List<Part>,
+  screen: Int,
+  height: F64,
+  is_whole: Bool,
+  blur: F64,
+  beam: F64,
+}
 
 // This is none if a holder has no room, the screen can't stand at the last image, or a screen
 // that's kept where it is has no sharp picture.
@@ -63,18 +70,24 @@ fn beam_to(screen: Int, bench: Bench) -> F64 {
 // Every layout of one or two lenses in this order, whatever its picture's size.
 pub fn every_layout(lenses: [Lens], bench: Bench, keeps_screen: Bool = false) -> List<Tried> {
   var found = List<Tried>()
-  end = if keeps_screen and bench.screen() is some(screen) { screen.position } else { bench.rail.length }
+  end = if keeps_screen and bench.screen() is some(screen) {
+    screen.position
+  } else {
+    bench.rail.length
+  }
+
   for first in bench.object.start()..=end {
     if lenses.size == 1 {
-      if try_at([lenses[0].at(first)], bench, keeps_screen: keeps_screen) is some(tried) { found.push(tried) }
+      if try_at([lenses[0].at(first)], bench, keeps_screen: keeps_screen) is some(tried) {
+        found.push(tried)
+      }
+
       continue
     }
 
     for second in first..=end {
       both = [lenses[0].at(first), lenses[1].at(second)]
-      if try_at(both, bench, keeps_screen: keeps_screen) is some(tried) {
-        found.push(tried)
-      }
+      if try_at(both, bench, keeps_screen: keeps_screen) is some(tried) { found.push(tried) }
     }
   }
 
@@ -137,7 +150,12 @@ pub fn with_screen(take bench: Bench, edit rng: Rng) -> Bench {
   if bench.screen() is some(screen) { bench.remove(screen.id()) }
   far_end = bench.rail.length - rng.below((bench.rail.length - bench.object.start()) / 5)
   beside = bench.openings().last()?.position else far_end
-  var spot: Int = if rng.chance(0.3) { min(beside + rng.below(21) - 5, bench.rail.length) } else { far_end }
+  var spot: Int = if rng.chance(0.3) {
+    min(beside + rng.below(21) - 5, bench.rail.length)
+  } else {
+    far_end
+  }
+
   if not bench.is_free(spot) { spot = far_end }
   while bench.add(:screen, spot) is none { spot -= 1 }
 

@@ -143,7 +143,7 @@ const doubt = 1e-6
 data Hole { gap: F64, diameter: F64 }
 
 // A kept screen may be far from the image, where the blur and the height both depend on which hole
-// is the stop. So this finds that for each place, from the height of the foot's ray at each hole.
+// is the stop. Here the foot's ray is multiplied by `scale`, as it would be once past the lens.
 fn Sweep.slide_last_to_kept_screen(
   edit self,
   next: Position,
@@ -152,49 +152,60 @@ fn Sweep.slide_last_to_kept_screen(
   light: Light,
 ) {
   (focal, room) = (F64(lens.focal), F64(@end - light.position))
-  scale = light.scale * focal
+  (scale, wanted, leeway) = (light.scale * focal, F64(@wish.height), @wish.leeway())
   later_holes = @openings.filter(it => it.position >= next).map(it => Hole {
     gap: F64(@end - it.position),
     diameter: F64(it.diameter() else panic("an opening has a hole")),
   })
 
-  // The widest blur that could be sharp, and no worse than the best so far.
-  sharp_blur = (F64(@wish.height) + @wish.leeway()) * sharp_share
-  useful_blur = min(sharp_blur, @outcome.best?.blur else sharp_blur) * (1.0 + doubt)
+  // By Lagrange's invariant, this is the foot's ray's height at the stop, times the slope there of
+  // the tip's ray through its center. So if the stop is a later hole, the picture is sharp only
+  // when the foot's ray lands within `sharp_reach` of the axis, or the screen is on the image.
+  lagrange = -@extent * scale
+  var sharp_reach = 0.0
+  for hole in later_holes {
+    reach = lagrange.abs() * hole.gap / hole.diameter * sharp_share * (1.0 + 2.0 * doubt)
+    sharp_reach = max(sharp_reach, reach)
+  }
+
   earlier_tightness = 0.5 * scale.abs() / light.widest_aim
+  blur_to_beat = (@outcome.best?.blur else wanted) * (1.0 + doubt)
   for step in clearance..=next - clearance - light.position {
     (run, throw) = (F64(step), room - F64(step))
-
-    // The foot's ray beyond the lens, multiplied by `scale`.
     arriving = light.foot_height + light.foot_slope * run
     (at_lens, slope) = (arriving * focal, light.foot_slope * focal - arriving)
     at_screen = at_lens + slope * throw
 
-    var tightness = at_lens.abs() / F64(lens.diameter), at_stop = at_lens, stop_gap = throw
+    // Most places won't do whether the stop is a hole that the light has passed, this lens or a
+    // later hole, and so there's no need to find out which it is.
+    chief_height = light.chief_height + light.chief_slope * run
+    height_by_earlier = chief_height + (light.chief_slope - chief_height / focal) * throw
+    height_by_lens = lagrange * throw / at_lens
+    if (height_by_earlier.abs() - wanted).abs() > leeway
+        and (height_by_lens.abs() - wanted).abs() > leeway
+        and at_screen.abs() > sharp_reach
+        and at_screen.abs() > 0.5 * slope.abs() {
+      continue
+    }
+
+    var tightness = earlier_tightness, height = height_by_earlier
+    if at_lens.abs() > tightness * F64(lens.diameter) * (1.0 + 1e-10) {
+      tightness = at_lens.abs() / F64(lens.diameter)
+      height = height_by_lens
+    }
+
     for hole in later_holes {
       at_hole = at_screen - slope * hole.gap
       if at_hole.abs() > tightness * hole.diameter * (1.0 + 1e-10) {
         tightness = at_hole.abs() / hole.diameter
-        at_stop = at_hole
-        stop_gap = hole.gap
+        height = lagrange * hole.gap / at_hole
       }
     }
 
     is_on_image = (0.5 - at_lens / slope).floor() == throw
-    blur = if is_on_image { 0.0 } else { at_screen.abs() / max(tightness, earlier_tightness) }
-    if blur > useful_blur { continue }
-
-    // By Lagrange's invariant, the tip's ray through the stop's center has a slope there of
-    // -extent over the height of the foot's.
-    height = if tightness > earlier_tightness * (1.0 + 1e-10) {
-      -@extent * scale / at_stop * stop_gap
-    } else {
-      chief_height = light.chief_height + light.chief_slope * run
-      chief_height + (light.chief_slope - chief_height / focal) * throw
-    }
-
-    if not @wish.is_met_by(height) or blur > height.abs() * sharp_share * (1.0 + doubt) { continue }
-    if not @can_skip(light.beam_through(lens.diameter, run), @end) {
+    blur = if is_on_image { 0.0 } else { at_screen.abs() / tightness }
+    if blur > blur_to_beat or blur > height.abs() * sharp_share * (1.0 + doubt) { continue }
+    if @wish.is_met_by(height) and not @can_skip(light.beam_through(lens.diameter, run), @end) {
       @judge(placed, lens.at(light.position + step), @end, blur, light)
     }
   }
