@@ -38,9 +38,12 @@ pub type Answer {
 }
   claim @offers.size <= 5
   claim every offered in @offers { is_rearranged(offered.bench, @asked_of) }
+  claim if @wish.kept_screen(@asked_of) is some(kept) {
+    every offered in @offers { offered.bench.screen()?.position == kept }
+  }
 
 pub fn find(wish: Wish, bench: Bench) -> Answer {
-  claim result.holds_for(bench)
+  claim result.holds_for(bench) and result.wish == wish
   claim every offered in result.offers {
     picture.on_screen(offered.bench) is some(seen) and wish.is_met_by(seen.height)
   }
@@ -88,7 +91,7 @@ fn without_twins(lenses: [Lens]) -> List<Lens> {
 
 // The sweep only proposes a layout. The entry is in the panel's own words, once that has passed it.
 fn offer(layout: Layout, wish: Wish, bench: Bench) -> Offer {
-  claim is_rearranged(result.bench, bench)
+  claim is_rearranged(result.bench, bench) and result.bench.screen()?.position == layout.screen
   claim picture.on_screen(result.bench) is some(shown) and wish.is_met_by(shown.height)
 
   arranged = arrange(layout, bench)
@@ -102,7 +105,7 @@ fn offer(layout: Layout, wish: Wish, bench: Bench) -> Offer {
 }
 
 pub fn arrange(layout: Layout, bench: Bench) -> Bench {
-  claim is_rearranged(result, bench)
+  claim is_rearranged(result, bench) and result.screen()?.position == layout.screen
 
   var arranged = bench
   for part in bench.parts { arranged.put_in_box(part.id()) }
@@ -134,6 +137,11 @@ pub fn Answer.set_up(self, index: Int, bench: Bench) -> Bench? {
   claim (result is not none) == (@holds_for(bench) and 0 <= index < @offers.size)
   claim if result is some(arranged) {
     keeps_promise(arranged, @offers[index].entry) and is_rearranged(arranged, bench)
+  }
+
+  // If she asked to keep the screen, it stays where it stands now, whatever she has done since.
+  claim if @wish.keeps_screen and result is some(arranged) {
+    every part in bench.parts { part.shape is not :screen or arranged.parts.has(part) }
   }
 
   if @holds_for(bench) { @offers.get(index)?.bench } else { none }

@@ -38,6 +38,10 @@ pub data Outcome { best: Layout? = none, was_any_cropped: Bool = false }
 // The lenses are hers, in the light's order. It doesn't matter where they are now, or where the
 // screen is unless it's kept.
 pub fn best_layout(lenses: [Lens], wish: Wish, bench: Bench) -> Outcome {
+  claim if result.best is some(best) and wish.kept_screen(bench) is some(screen) {
+    best.screen == screen
+  }
+
   kept = wish.kept_screen(bench)
   end = kept else bench.rail.length
   var sweep = Sweep {
@@ -63,9 +67,12 @@ type Sweep {
   openings: List<Part>,
   outcome: Outcome = Outcome {},
 }
+  claim if @is_screen_kept and @outcome.best is some(best) { best.screen == @end }
 
 // Slides the first of `lenses` along the rail beyond those that are placed, and the rest beyond it.
 fn Sweep.slide(edit self, lenses: [Lens], placed: [Part], leaving: Light) {
+  claim @is_screen_kept == old @is_screen_kept and @end == old @end
+
   var light = copy leaving
   for opening in @openings.filter(it => it.position > light.position) {
     @slide_up_to(opening.position, lenses, placed, light)
@@ -105,6 +112,8 @@ fn Sweep.can_skip(self, beam: F64, screen: Int) -> Bool {
 
 // Most of the time is spent here, so a few sums rule out most places before any is judged.
 fn Sweep.slide_last(edit self, next: Position, lens: Lens, placed: [Part], light: Light) {
+  proved require not @is_screen_kept
+
   (focal, wanted) = (F64(lens.focal), F64(@wish.height))
   (room, image_times_slope) = (F64(@end - light.position), @extent * light.scale * focal)
   leeway = min(@wish.leeway(), (@outcome.best?.miss else wanted) + 0.5) + 1e-6
@@ -219,6 +228,8 @@ fn Sweep.judge(
   blur: F64,
   arriving: Light,
 ) {
+  proved require not @is_screen_kept or screen == @end
+
   var light = copy arriving
   light.pass(last)
   for opening in @openings {
