@@ -133,9 +133,9 @@ test "a lens needs 3.0 cm from a kept screen, and no more" {
   expect kept_places(20, [(500, :lens(20, 1)), (159, :screen)]) == []
 }
 
-test "blurs that tie leave it to the nearer height" {
-  // The screen is just too near for an image, and from either place the blur is 0.8 mm.
-  placed: List<(Position, Shape)> = [(500, :lens(50, 40)), (298, :screen)]
+test "blurs that tie leave it to the nearer height, however they were rounded" {
+  // The screen is just too near for an image, and either blur is a fiftieth of the lens's diameter.
+  placed: List<(Position, Shape)> = [(500, :lens(50, each(1..=70))), (298, :screen)]
   expect kept_places(50, placed, object: Object { height: 50 }) == [199, 298]
   expect kept_places(49, placed, object: Object { height: 50 }) == [200, 298]
 }
@@ -185,6 +185,25 @@ test "so does one lens with a kept screen, on any rail and with any object" (see
   var rng = random.new(seed)
   bench = with_screen(crowded_bench(seed), edit rng)
   expect_as_the_model(lenses_of(bench)[..1], bench, edit rng, keeps_screen: true)
+}
+
+test "so does one lens, when a pinhole just in front of the kept screen is the stop" {
+  var rng = random.new(1)
+  screen = each(220..260)
+  bench = short_bench(
+    [(500, :lens(30, 100)), (screen - 1, :opening(1)), (screen, :screen)],
+    object: Object { height: 2 },
+  )
+  expect_as_the_model(lenses_of(bench), bench, edit rng, keeps_screen: true)
+}
+
+test "so does one lens that ties with an opening, and can't focus on the kept screen" {
+  var rng = random.new(1)
+  bench = short_bench(
+    [(10, :opening(2)), (500, :lens(each(600, -1000), 2)), (560, :screen)],
+    object: Object { is_distant: true, angle: 100 },
+  )
+  expect_as_the_model(lenses_of(bench), bench, edit rng, keeps_screen: true)
 }
 
 test "with a kept screen too, a layout that's picked at random is never missed" (seed: Int) {
