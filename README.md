@@ -58,14 +58,19 @@ parts that was worked by hand, and 40 crowded ones (site/src/rules/helpers.tests
 | The advice never says that moving something won't focus the screen when a free place in front of it would be "Sharp". | It says so only if none of the places that were tried, and passed a quick look, is "Sharp". A place that's offered as sharp enough is checked by the panel's own rule on every call (`focusing.advise`). | That every free place is tried, that the quick look rules out no sharp one, and that the narrowest blur is chosen, against the panel at every millimeter of generated benches. |
 | Any layout on offer, when pressed, gives the picture that its entry promised, "Sharp" and whole. | Each layout is checked by the screen's panel on every search, which gives up with an error if it isn't "Sharp", whole, the right way up and near enough in height. Its entry ends in the panel's own words. Pressing it gives that very bench, and is refused if the object, the rail, the openings or her lenses have changed since (`layouts.Offer`, `layouts.find`, `Answer.set_up`). | That the check never fails, the positions in an entry, the holders' room, what counts as near enough and the right way up, and when the list stays and goes. |
 | The page never says that there's no layout when one meets the rules. | Only that it says so just when the sweep finds none for any of the choices of lenses that it was given (`layouts.find`). | That no choice is left out, that the sweep misses nothing, the order of the list, and the sentence on cutting off. These are compared with a slow model that puts every layout to the panel, for one lens on any rail, and for two mostly with the object near the rail's end. On long rails, layouts picked at random are never missed. |
+| While "Keep the screen where it is" is on, pressing an entry never moves the screen. | If the question was asked with the switch on, pressing any of its entries leaves the screen where it stands at that moment, or is refused. That holds even if the screen was moved or added since she asked (`sweep.best_layout`, `Answer`, `Answer.set_up`). | That the page puts the switch in the question, and drops the list when it's turned. The two rows above apply to a kept screen too, and so the order by blur is only tested, against the same slow model. |
 | Boxing a lens, putting it back or choosing a layout never loses, copies or alters a lens. | No letter is in two places, on the rail or in the box. After each of those three, she has just the lenses that she had, with the same letters, focal lengths and diameters. A layout also leaves the object, the rail and the openings alone (`Bench`, `Bench.put_in_box`, `Bench.put_back`, `Answer.set_up`). | That the buttons do those things, and that the box is shown, saved and linked. |
 
 Everything else is only tested: dragging, typing, undo, saving, links, the drawing's scale, and the
 exact places in the advice. The speed of a drag was measured by hand, and so was a search, whose
-slowest case took 1.2 s for six lenses on the 2 m rail. The page waits for it. Adding to the list of
-earlier benches is proved to lose none (`Earlier.keep`), but that the page adds each one and saves
-the list is only tested. The tests can't serve the page from a folder, so they use other addresses,
-and links from a folder were tried by hand.
+slowest case took 1.2 s for six lenses on the 2 m rail, or 1.7 s with the screen kept. The page
+waits for it. Adding to the list of earlier benches is proved to lose none (`Earlier.keep`), but
+that the page adds each one and saves the list is only tested. The tests can't serve the page from a
+folder, so they use other addresses, and links from a folder were tried by hand.
+
+With the switch off, that every list is as it was before there was a switch is only tested, by the
+slow model and by lists that are written out. So is that each field shows its whole number, in
+windows from 360 to 1500 pixels wide.
 
 The proofs are about calls that return, and that none of them panics is only tested. So is writing a
 number as text (units.stet), which the claims share with the code, as they do a few one-line helpers
