@@ -41,41 +41,124 @@ been tried only in Chromium.
 
 ## The rules, and what's proved
 
-The rules are in site/src/rules, which has no vars or views. Each proof stops at what those files
-return, so that the page draws it is only tested. The page tests read back a bench of all eleven
-parts that was worked by hand, and 40 crowded ones (site/src/rules/helpers.tests).
+The rules are in site/src/rules, and the names in parentheses say where each one's claims are. These
+gaps apply to all of them:
 
-| Rule | Proved | Only tested |
-|-|-|-|
-| A ray stops at the first rim or plate that blocks it. | A traced ray begins as it was launched, goes straight between parts and is turned only by lenses, in floating point. It meets the parts in order, passes each only by its hole, and ends on the first solid thing (`rays.follow`). | Which rays are launched, the shaded beams, the dashed lines and the drawing. Drawn rays are read back with a rim or the screen as each of the first ten parts. |
-| An image at infinity is described that way, and never given a huge number. | An image is at infinity just when the ray that locates it leaves the lens exactly parallel to the axis, and otherwise almost there just when it's over 20 m away. Either has no position or height. Its caption, the summary, its row of the report and the next lens's object distance all say so in words, and its size is an angle (`images.locate`, `Image`, `captions.of_images`, `summary.final_image`, `report.lens_rows`). | That a size over 20 m or a magnification over 1000× is written as "over" that, and that nothing else on the page has a huge number. |
-| The report lists each lens exactly once, in the order that light meets it. | The report's rows name exactly the bench's lenses, once each, from left to right. No two parts share a name or a place, and all are beyond the object. Adding, replacing or removing a part leaves the others alone, and a part is refused only if its place isn't free or there's no such part to be had (`report.lens_rows`, `parts.names_differ`, `Bench`). | That the table draws those rows, even during a drag, and can't be sorted. |
-| The bench positions are listed. | Each part has a row, in the light's order, with its position and its gap from the part or the object before it. The object's row has its position (`report.position_rows`). | The descriptions. |
-| Images are where the lens equation puts them. | One ray from the object's foot is carried exactly through every part, and each lens bends it by 1/u + 1/v = 1/f. Each image is where that ray crosses the axis after its lens, to the nearest millimeter, and that's the position in its caption, the summary and the report. Unless it's at infinity or in its lens, its caption and its row call it real if that ray is heading for the axis, and otherwise virtual, however far off it is (`axial.crossings`, `axial.obeys_the_lens_equation`, `images.formed_by`, `wording.nature`). | The images' sizes and which way up they are, against the textbook's method and traced rays on generated benches. |
-| A screen could catch an image just when it's real, it's within 20 m and no lens comes first. | That, for the position as rounded, and that the answer begins with "Yes" just then. The reason that's chosen for a "No" is true (`images.try_to_catch`, `wording.catching`). | The words for each reason. |
-| The rim that's named passes the least light. | A rim is named just when no screen is in front of it, and no other such rim is smaller for the height of that ray there. So all of a tie are named. The headline and the table of positions name just those. The runners-up are just the tightest of the rest (`brightness.limit`, `summary.light`, `report.position_rows`). | The widest ray and each rim's share of the beam, against traced rays on generated benches. Also the sentence on where the runners-up take over, finding a rim that cuts off the tip, and the marks in the drawing. |
-| The screen's panel never counts a part of the object whose light doesn't reach the screen. | The picture's height is the whole height times the lit share that was found, and all four grades compare the blur with that, unless the screen is on the image (`picture.on_screen`). | Finding the share and the whole height, against traced rays on generated benches. Also the blur, the panel's words and the sketch. |
-| The advice never says that moving something won't focus the screen when a free place in front of it would be "Sharp". | It says so only if none of the places that were tried, and passed a quick look, is "Sharp". A place that's offered as sharp enough is checked by the panel's own rule on every call (`focusing.advise`). | That every free place is tried, that the quick look rules out no sharp one, and that the narrowest blur is chosen, against the panel at every millimeter of generated benches. |
-| Any layout on offer, when pressed, gives the picture that its entry promised, "Sharp" and whole. | Each layout is checked by the screen's panel on every search, which gives up with an error if it isn't "Sharp", whole, the right way up and near enough in height. Its entry ends in the panel's own words. Pressing it gives that very bench, and is refused if the object, the rail, the openings or her lenses have changed since (`layouts.Offer`, `layouts.find`, `Answer.set_up`). | That the check never fails, the positions in an entry, the holders' room, what counts as near enough and the right way up, and when the list stays and goes. |
-| The page never says that there's no layout when one meets the rules. | Only that it says so just when the sweep finds none for any of the choices of lenses that it was given (`layouts.find`). | That no choice is left out, that the sweep misses nothing, the order of the list, and the sentence on cutting off. These are compared with a slow model that puts every layout to the panel, for one lens on any rail, and for two mostly with the object near the rail's end. On long rails, layouts picked at random are never missed. |
-| While "Keep the screen where it is" is on, pressing an entry never moves the screen. | If the question was asked with the switch on, pressing any of its entries leaves the screen where it stands at that moment, or is refused. That holds even if the screen was moved or added since she asked (`sweep.best_layout`, `Answer`, `Answer.set_up`). | That the page puts the switch in the question, and drops the list when it's turned. The two rows above apply to a kept screen too, and so the order by blur is only tested, against the same slow model. |
-| Boxing a lens, putting it back or choosing a layout never loses, copies or alters a lens. | No letter is in two places, on the rail or in the box. After each of those three, she has just the lenses that she had, with the same letters, focal lengths and diameters. A layout also leaves the object, the rail and the openings alone (`Bench`, `Bench.put_in_box`, `Bench.put_back`, `Answer.set_up`). | That the buttons do those things, and that the box is shown, saved and linked. |
+- The proofs stop at the answers that those files work out. That the page shows them, and that its
+  controls ask for the right thing, is only tested. The tests read back a bench of all eleven parts
+  that was worked by hand, and 40 crowded ones.
+- That nothing stops with an error is only tested.
+- The proofs take some small helpers on trust, so those are only tested too. Among them are writing
+  a number as text (units.stet), `Object.start` and `Limit.is_set_by`.
+- Wherever a proof speaks of "Sharp", it means what the screen's panel says. The blur behind that
+  grade, and whether the screen counts as on the image, are only tested.
 
-Everything else is only tested: dragging, typing, undo, saving, links, the drawing's scale, and the
-exact places in the advice. The speed of a drag was measured by hand, and so was a search, whose
-slowest case took 1.2 s for six lenses on the 2 m rail, or 1.7 s with the screen kept. The page
-waits for it. Adding to the list of earlier benches is proved to lose none (`Earlier.keep`), but
-that the page adds each one and saves the list is only tested. The tests can't serve the page from a
-folder, so they use other addresses, and links from a folder were tried by hand.
+**A ray stops at the first rim or plate that blocks it.**
+- Proved: a ray goes straight from part to part, in order, and only lenses turn it. It passes each
+  only by its hole, and ends on the first solid thing. Its path is worked out in floating point
+  (`rays.follow`).
+- Only tested: which rays are drawn, the shaded beams and the dashed lines.
 
-With the switch off, that every list is as it was before there was a switch is only tested, by the
-slow model and by lists that are written out. So is that each field shows its whole number, in
-windows from 360 to 1500 pixels wide.
+**Images are where the lens equation puts them.**
+- Proved: a ray from the object's foot is followed exactly, and each lens bends it by
+  1/u + 1/v = 1/f. Each image is where that ray, carried forward or back, crosses the axis, to the
+  nearest millimeter. The captions, the summary and the report give that position. The captions and
+  the report also rightly call it real or virtual, unless it's at infinity or in its lens
+  (`axial.crossings`, `axial.obeys_the_lens_equation`, `images.formed_by`, `wording.nature`).
+- Only tested: each image's size and way up, against the textbook's method and traced rays, and the
+  summary's "real" or "virtual".
 
-The proofs are about calls that return, and that none of them panics is only tested. So is writing a
-number as text (units.stet), which the claims share with the code, as they do a few one-line helpers
-such as `Object.start` and `Limit.is_set_by`. A bench that comes from storage or a link is checked
-against `Bench`'s claims at run time, and refused if it breaks one.
+**An image at infinity is described that way, and never given a huge number.**
+- Proved: an image is "at infinity" just when the light from the object's foot leaves its lens
+  exactly parallel. Any other is "almost at infinity" just when it's over 20 m from its lens. Either
+  gets words in place of a position, and an angle in place of a height, in its caption, the summary
+  and the report. The next lens's object distance is in words too (`images.locate`, `Image`,
+  `captions.of_images`, `summary.final_image`, `report.lens_rows`).
+- Only tested: that nothing else on the page has a huge number. A size over 20 m is written as "over
+  20 m", and a magnification over 1000× as "over 1000×".
+
+**A screen could catch an image just when it's real, it's within 20 m and no lens comes first.**
+- Proved: the report says "Yes" just then, going by the image's rounded position. The reason that's
+  chosen for a "No" is true (`images.try_to_catch`, `wording.catching`, `report.lens_rows`).
+- Only tested: the words for each reason, and that the summary gives the same answer.
+
+**The report lists each lens exactly once, in the order that light meets it.**
+- Proved: it names just the lenses on the rail, once each, from left to right. No two parts share a
+  name or a place, and all are beyond the object. Adding, changing or removing a part leaves the
+  others alone. A part is refused only if its place isn't free, or there's no such part to be had
+  (`report.lens_rows`, `parts.names_differ`, `Bench`).
+- Only tested: that the table stays in that order during a drag, and can't be sorted.
+
+**The bench positions are listed.**
+- Proved: the object and each part have a row with their position, in the light's order. Each part's
+  row has its gap from the one before (`report.position_rows`).
+- Only tested: the descriptions.
+
+**The rim that's named passes the least light.**
+- Proved: of the rims with no screen in front of them, the summary's headline and the table of
+  positions name the one that passes the narrowest beam from the object's foot. If several tie, they
+  name them all. The runners-up are the narrowest of the rest (`brightness.limit`, `summary.light`,
+  `report.position_rows`).
+- Only tested: the beam's width and how much of each rim it fills, against traced rays. Also the
+  sentence on where the runners-up take over, and finding a rim that cuts off the tip.
+
+**The screen's panel never counts a part of the object whose light doesn't reach the screen.**
+- Proved: once it has found how much of the object is lit, the panel gives the height of just that
+  part. It grades the blur against that height, unless the screen is on the image
+  (`picture.on_screen`).
+- Only tested: finding how much is lit, and the whole picture's height, against traced rays.
+
+**The advice never says that moving something won't focus the screen, if a free place in front of
+the screen would be "Sharp".**
+- Proved: it says so only if none of the places on its shortlist is "Sharp" (`focusing.advise`).
+- Checked on every call: a place that's offered as "Sharp enough" is put to the panel first.
+- Only tested: that the shortlist leaves out no sharp place, and that the narrowest blur is chosen,
+  against the panel at every millimeter.
+
+**Any layout on offer, when pressed, gives the picture that its entry promised, "Sharp" and whole.**
+- Checked on every search: each layout is put to the panel. The search stops with an error unless
+  the picture is "Sharp", whole, the right way up and near enough in height (`layouts.find`).
+- Proved: pressing an entry gives a "Sharp", whole picture, with the height and way up that the
+  entry says. It's refused if the object, the rail, the openings or her set of lenses differ from
+  when she asked (`layouts.Offer`, `Answer.set_up`).
+- Only tested: that the lenses and the screen go where the entry says, and that the holders have
+  room. Also what counts as near enough and the right way up, and when the list stays and goes.
+
+**The page never says that there's no layout when one meets the rules.**
+- Proved: it says so just when its search finds none (`layouts.find`).
+- Only tested: that the search misses nothing, the order of the list, and the sentence on cutting
+  off. These are compared with a slow model that tries every layout, with the screen kept and not.
+  That's done for one lens on any rail, and for two mostly with the object near the rail's end. On
+  long rails, layouts picked at random are never missed.
+
+**While "Keep the screen where it is" is on, pressing an entry never moves the screen.**
+- Proved: if she asked with the switch on, pressing an entry either leaves the screen where it
+  stands or is refused. That holds even if she has since moved or added the screen
+  (`sweep.best_layout`, `Answer`, `Answer.set_up`).
+- Only tested: that the page passes on the switch when she asks, and drops the list when she turns
+  it. Also that with it off, every list is as it was before there was a switch.
+
+**Boxing a lens, putting it back or choosing a layout never loses, copies or alters a lens.**
+- Proved: after each, she has the same lenses, with the same letters, focal lengths and diameters.
+  Each is on the rail or in the box, once. A layout also leaves the object, the rail and the
+  openings alone (`Bench`, `Bench.put_in_box`, `Bench.put_back`, `Answer.set_up`).
+- Only tested: that the box is saved and linked.
+
+**A bench that's replaced goes in "Earlier benches", unless it's an unchanged demonstration.**
+- Proved: adding to the list loses none that were on it, and adds the new one unless that's taken
+  for an unchanged demonstration (`Earlier.keep`).
+- Only tested: telling which benches those are, and that the page adds each one and saves the list.
+
+A bench from storage or a link is checked when it's opened, and refused if it breaks one of
+`Bench`'s claims, as when two parts share a place.
+
+Everything else is only tested: dragging, typing, undo, saving, links, the drawing's scale, the
+exact places in the advice, and that each field shows its whole number in windows from 360 to 1500
+pixels wide.
+
+Links from a page that's served in a folder were tried by hand, since the tests can't serve one.
+Speed was measured by hand too, for a drag and a search. The slowest search took 1.2 s for six
+lenses on the 2 m rail, or 1.7 s with the screen kept, and the page waits for it.
 
 ## Other rules and limits
 
