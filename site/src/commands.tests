@@ -1,5 +1,5 @@
 import test_tabs { open_tab, role }
-import ./steps { carrier, hold, lens_rows, point, reading }
+import ./steps { box_lens, boxed, carrier, hold, lens_rows, lenses_on_rail, point, reading }
 
 with test_tabs
 
@@ -13,6 +13,23 @@ test "Delete removes the selected part, but not while a field is being edited" {
   expect lens_rows(tab).size == 2
   tab.press("ctrl+shift+z")
   expect lens_rows(tab).size == 1
+}
+
+test "Delete does nothing in the box or in an open menu, and still works in the drawing" {
+  tab = open_tab("/")
+  box_lens(tab, "Lens B")
+  tab.click("Adjust Lens A")
+  if each(true, false) {
+    tab.focus("Remove Lens B from the box")
+  } else {
+    tab.click("Demonstrations")
+  }
+
+  tab.press("delete")
+  expect lenses_on_rail(tab) == ["Lens A"] and boxed(tab) == ["Lens B 8.0 cm 10.0 cm"]
+  tab.press("escape")
+  tab.press_in("Lens A position", "delete")
+  expect lenses_on_rail(tab) == [] and boxed(tab) == ["Lens B 8.0 cm 10.0 cm"]
 }
 
 test "a part that's removed in the middle of a drag comes back to where it stood" {
