@@ -1,5 +1,7 @@
-import test_tabs { open_tab, role }
-import ./steps { box_lens, boxed, carrier, hold, lens_rows, lenses_on_rail, point, reading }
+import test_tabs { BrowserTab, css, open_tab, role }
+import ./steps {
+  box_lens, boxed, carrier, choose_demo, hold, lens_rows, lenses_on_rail, point, reading,
+}
 
 with test_tabs
 
@@ -30,6 +32,70 @@ test "Delete does nothing in the box or in an open menu, and still works in the 
   tab.press("escape")
   tab.press_in("Lens A position", "delete")
   expect lenses_on_rail(tab) == [] and boxed(tab) == ["Lens B 8.0 cm 10.0 cm"]
+}
+
+// Lens A is selected, Lens B is in the box, and there's an earlier bench.
+fn with_box_and_both_menus() -> BrowserTab {
+  tab = open_tab("/")
+  box_lens(tab, "Lens B")
+  choose_demo(tab, "Two-lens relay")
+  box_lens(tab, "Lens B")
+  tab.click("Adjust Lens A")
+  tab
+}
+
+test "wherever Tab goes, Delete removes the selected part, except from a field or the box" {
+  set_time_limit(120s)
+  tab = with_box_and_both_menus()
+
+  // This goes round the page from the drawing's end to its start.
+  var idle = List<Text>()
+  tab.focus("Adjust the object")
+  loop {
+    tab.press("tab")
+    if tab.count(css(":focus")) == 0 { continue }
+    stop = tab.name_of(css(":focus"))
+    if stop == "Object position" { break }
+
+    tab.press("delete")
+    if lenses_on_rail(tab) == ["Lens A"] {
+      idle.push(stop)
+    } else {
+      tab.press("ctrl+z")
+      tab.focus(stop)
+    }
+  }
+
+  expect idle == [
+    "Position", "Focal length", "Diameter", "Picture height", "Way up", "Lenses in the box",
+    "Put back Lens B", "Remove Lens B from the box", "Rail length",
+  ]
+}
+
+test "Delete does nothing on any item of any menu, until that's closed" {
+  set_time_limit(120s)
+  tab = with_box_and_both_menus()
+  expect tab.count(css("[aria-haspopup]")) == 2
+  menu = each("Demonstrations", "Earlier benches")
+  if each(true, false) { tab.click(menu) } else { tab.press_in(menu, "enter") }
+  for _ in 0..=tab.count(role(:menuitem)) {
+    tab.press("delete")
+    expect lenses_on_rail(tab) == ["Lens A"] and tab.is_visible(role(:menu))
+    tab.press("down")
+  }
+
+  tab.press("escape")
+  tab.press("delete")
+  expect lenses_on_rail(tab) == []
+}
+
+test "the other shortcuts work from the box, where the keyboard stays once that's empty" {
+  tab = with_box_and_both_menus()
+  tab.press_in("Remove Lens B from the box", "enter")
+  tab.press("delete")
+  expect lenses_on_rail(tab) == ["Lens A"] and boxed(tab) == []
+  tab.press("ctrl+z")
+  expect boxed(tab) == ["Lens B 8.0 cm 10.0 cm"]
 }
 
 test "a part that's removed in the middle of a drag comes back to where it stood" {
