@@ -24,6 +24,7 @@ been tried only in Chromium.
 - **Drag** the candle, a lens, an opening or the screen. Drag F or F′ to change a focal length, and
   through its lens to make that diverge. The small arrows change a diameter or the candle's height.
   Tab and the arrow keys work too, and Shift gives single millimeters.
+- **Delete** removes the selected part, unless the keyboard is in a field, an open menu or the box.
 - **Type in your own lenses** in the first panel. It also says where the selected thing should stand
   to focus the screen, or with no screen, to send the image to infinity. Those places are the green
   dots on the rail. Each is the nearest free millimeter to an exact focus. If there's none, it

@@ -1,4 +1,5 @@
 // The keyboard's shortcuts, and the help that lists them.
+import page
 import widgets/dialog
 import widgets/shortcuts { Command }
 import ./session
@@ -21,10 +22,15 @@ pub fn press(event: KeyEvent) {
   match pressed {
     :undo => session.step_back()
     :redo => session.step_forward()
-    :remove => session.remove_selected()
+    :remove => if not is_keyboard_in_menu_or_box() { session.remove_selected() }
     :give_up_drag => session.drop_draft()
     :help => show_help()
   }
+}
+
+// There she's looking at an entry or a boxed lens, and not at what's selected on the rail.
+fn is_keyboard_in_menu_or_box() -> Bool {
+  page.exists("[role=menu]:focus-within, #box:focus-within")
 }
 
 pub fn show_help() { @shows_help = true }
