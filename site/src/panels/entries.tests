@@ -1,6 +1,7 @@
-import test_tabs { BrowserTab, css, open_tab }
+import random { Rng }
+import test_tabs { BrowserTab, css, open_blank_tab, open_tab }
 import ../rules/helpers { short_bench }
-import ../steps { fill_in, open_bench, reading }
+import ../steps { choose_demo, fill_in, open_bench, reading }
 
 with test_tabs
 
@@ -75,4 +76,97 @@ test "a picture's height may have a decimal comma, but not beside a point" {
   retype_start(tab, "Picture height", 1, "1,5")
   expect warnings(tab) == ["Picture height takes a plain number, such as 7.5."]
   expect tab.count(css("#finder li")) == 0
+}
+
+// Opens a bench that has one of the fields, in a browser whose decimal mark may be a comma. The
+// answer has the field's title and unit, and a whole number that it takes with any tenths added.
+fn open_each_field() -> (BrowserTab, Text, Text, Int) {
+  (demo, thing, field, unit, whole) = each(
+    ("Two-lens relay", "the object", "Position", "cm", 7),
+    ("Two-lens relay", "the object", "Height", "cm", 3),
+    ("Kepler's telescope", "the object", "Angular height", "degrees", 4),
+    ("Two-lens relay", "Lens A", "Position", "cm", 20),
+    ("Two-lens relay", "Lens A", "Focal length", "cm", 7),
+    ("Two-lens relay", "Opening 1", "Diameter", "cm", 1),
+    ("Projector", "Lens A", "Picture height", "cm", 1),
+  )
+  tab = open_blank_tab()
+  tab.set_language(each("en-US", "de"))
+  tab.visit("/")
+  choose_demo(tab, demo)
+  tab.click("Adjust {thing}")
+  (tab, field, unit, whole)
+}
+
+fn any_of(choices: [Str], edit rng: Rng) -> Text { choices[rng.below(choices.size)] }
+
+// Types or pastes the text over something that she has thought better of.
+fn enter_somehow(tab: BrowserTab, field: Str, text: Str, edit rng: Rng) {
+  tab.type(field, any_of(["", "9,9", "−", "x"], edit rng))
+  if rng.chance(0.5) { paste_over(tab, field, text) } else { fill_in(tab, field, text) }
+}
+
+// The bench, the list of layouts and the warnings, which this then dismisses.
+fn outcome(tab: BrowserTab) -> (List<Text>, List<Text>, List<Text>) {
+  warned = warnings(tab)
+  for _ in warned { tab.click("Dismiss") }
+  (tab.texts(css("#positions tbody tr")), tab.texts(css("#finder li")), warned)
+}
+
+test "in every field, a number does the same however it's written and entered" {
+  set_time_limit(120s)
+  (tab, field, unit, whole) = open_each_field()
+  var rng = random.new(whole)
+  for tenth, sign in ["", "-", "−", "–", "+", ""] {
+    (before, between, after) = (
+      any_of(["", " "], edit rng),
+      any_of(["", " ", "\u{a0}"], edit rng),
+      any_of(["", unit, "{unit} "], edit rng),
+    )
+    mark = any_of([".", ","], edit rng)
+
+    // Each starts from another number, so that neither can pass by changing nothing.
+    fill_in(tab, field, "{whole}.9")
+    enter_somehow(tab, field, "{before}{sign}{whole}{mark}{tenth}{between}{after}", edit rng)
+    written_oddly = outcome(tab)
+    fill_in(tab, field, "{whole}.9")
+    fill_in(tab, field, "{if sign is "" | "+" { "" } else { "-" }}{whole}.{tenth}")
+    expect written_oddly == outcome(tab)
+  }
+}
+
+test "in every field, a stray character is refused wherever it stands, and changes nothing" {
+  set_time_limit(120s)
+  (tab, field, unit, whole) = open_each_field()
+  var rng = random.new(whole)
+  (bench, _, _) = outcome(tab)
+  other_unit = if unit == "cm" { "°" } else { "cm" }
+  for stray in [",", ".", "½", "²", "m", "O", "—", "'", "%", other_unit] {
+    number = "{whole}.5"
+    at = rng.below(number.size + 1)
+    enter_somehow(tab, field, "{number[..at]}{stray}{number[at..]}", edit rng)
+    expect outcome(tab) == (bench, [], ["{field} takes a plain number, such as 7.5."])
+  }
+}
+
+test "the up and down keys go to the next tenth from what's in the field" {
+  set_time_limit(120s)
+  (typed, key, stepped) = each(
+    ("10.0", "up", "10.1"),
+    ("12", "down", "11.9"),
+    ("12", "shift+up", "12.1"),
+    ("2.55", "up", "2.6"),
+    ("2.55", "down", "2.5"),
+    ("-2.55", "up", "-2.5"),
+    ("-2.55", "down", "-2.6"),
+    ("−7,5 cm", "up", "-7.4"),
+  )
+  tab = open_tab("/")
+  for field in ["Picture height", "Focal length"] {
+    tab.type(field, typed)
+    tab.press(key)
+    expect tab.value(field) == stepped
+  }
+
+  expect focal_length(tab) == "{stepped.replace("-", "−")} cm" and warnings(tab) == []
 }
