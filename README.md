@@ -150,10 +150,15 @@ the screen would be "Sharp".**
   for an unchanged demonstration (`Earlier.keep`).
 - Only tested: telling which benches those are, and that the page adds each one and saves the list.
 
+**A field takes the number that she entered or refuses it, and never takes a different one.**
+- Only tested: every entry of up to five keys, out of ten that include each mark and minus sign, is
+  compared with a slow model, and every length reads back as the report writes it. Each kind of field
+  is also tried with odd spellings and stray characters, typed and pasted, in English and German.
+
 A bench from storage or a link is checked when it's opened, and refused if it breaks one of
 `Bench`'s claims, as when two parts share a place.
 
-Everything else is only tested: dragging, typing, undo, saving, links, the drawing's scale, the
+Everything else is only tested: dragging, Delete, undo, saving, links, the drawing's scale, the
 exact places in the advice, and that each field shows its whole number in windows from 360 to 1500
 pixels wide.
 
@@ -165,9 +170,17 @@ lenses on the 2 m rail, or 1.7 s with the screen kept, and the page waits for it
 
 - Lengths are whole millimeters. There can be six lenses, four openings and one screen, on a rail of
   up to 2 m. Focal lengths are 2 to 100 cm of either sign, and diameters are 0.1 to 10 cm.
-- A field takes trailing zeros, and refuses a number that's finer than tenths. It also refuses a
-  comma that the browser has dropped, so that 3,5 isn't taken for 35. It shows its whole number in
-  any window that's at least 360 pixels wide.
+- Every field, "Picture height" among them, goes by all that's left in it, in any browser:
+  - "−" and "–" are minus signs. The field's own unit may follow the number, as "cm", or as "degrees"
+    or "°". Spaces around the number and the unit are ignored, but not one after the sign.
+  - A comma is the decimal point if the number has no other point or comma, and just one digit
+    follows it. Any other comma or stray character gets "Focal length takes a plain number, such as
+    7.5.", under that field's name.
+  - It takes trailing zeros, a plus sign and an exponent, and refuses a number that's finer than
+    tenths.
+  - The up and down keys go to the next tenth. It has no arrows to click, and a phone shows its
+    whole keyboard, which has a minus sign.
+  - It shows its whole number in any window that's at least 360 pixels wide.
 - Nothing can share a place or pass the object, so lenses "in contact" are 1 mm apart.
 - Each lens is set in an opaque plate, so a ray that misses the glass stops. One that grazes a rim,
   to within a picometer, gets through.

@@ -1,37 +1,38 @@
-// How a length or an angle is typed.
+// The field in which a length or an angle is typed.
 import widgets/toasts
+import ../rules/typing { Entry, Unit }
 
-// A field shows centimeters or degrees, and the rules count tenths of those.
-type Tenths = Decimal(1)
+// It's a text field, since a number field drops some of what she types before the page can see it.
+// It asks for no keypad, since a phone's may have no minus sign. The up and down keys call
+// `on.step`.
+pub view NumberField(title: Str, unit: Unit, on.step: Entry, ...input) {
+  fn press_key(event: KeyEvent, typed: Str) {
+    if event.key is not "ArrowUp" | "ArrowDown" { return }
+    event.prevent_default()
+    on.step(typing.read(typed, unit).stepped(event.key == "ArrowUp"))
+  }
 
-// A number as it was typed, since a field of Tenths would refuse trailing zeros.
-pub type Entry { typed: Text }
-
-pub Entry is Shown {
-  fn text(self) -> Text { @typed }
+  <span class="input">
+    <input
+      role="spinbutton"
+      aria-label={title}
+      autocomplete="off"
+      autocapitalize="off"
+      spellcheck="false"
+      on.keydown={press_key(event, value)}
+      ...
+    />
+    <span>{unit.label}</span>
+  </span>
 }
 
-pub Entry is FromText {
-  // This takes any number that isn't too large for Tenths, however fine it is.
-  fn read(text: Str) -> Entry? {
-    if (try text.to_float()).abs() < 1e17 { Entry { typed: text } } else { none }
-  }
-}
-
-pub fn Entry.new(tenths: Int) -> Entry { Entry { typed: Tenths.units(tenths).text() } }
-
-// The number of tenths. If there's none, this tells her why, under the field's title.
-pub fn Entry.accept(self, title: Str, was_comma_typed: Bool) -> Int? {
-  // Unless a comma is the browser's decimal mark, it's dropped, which turns 3,5 into 35.
-  if was_comma_typed and not @typed.has('.') {
-    toasts.show("{title} takes a decimal point, and not a comma.", kind: :warning)
-    return none
+// Tells her why an entry won't do, under the field's title. `range` is the numbers that it takes.
+pub fn refuse(entry: Entry, title: Str, range: Str) {
+  reason = match entry {
+    :not_plain => "takes a plain number, such as 7.5"
+    :too_fine(_) => "goes in steps of 0.1"
+    :tenths(_) | :too_large | :blank => "has to be from {range}"
   }
 
-  number = Tenths.read(@typed) else {
-    toasts.show("{title} goes in steps of 0.1.", kind: :warning)
-    return none
-  }
-
-  number.units
+  toasts.show("{title} {reason}.", kind: :warning)
 }

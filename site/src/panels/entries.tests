@@ -68,6 +68,7 @@ test "a pasted position below zero is refused as a typed one is" {
 
 test "a picture's height may have a decimal comma, but not beside a point" {
   tab = open_bench(short_bench([(300, :lens(100, 40))]))
+  tab.click("Dismiss")
   fill_in(tab, "Picture height", "1,5")
   expect tab.texts(css("#finder li"))
     == ["Lens A at 33.0, screen at 50.7 cm. Inverted, 1.5 cm tall."]
@@ -169,4 +170,56 @@ test "the up and down keys go to the next tenth from what's in the field" {
   }
 
   expect focal_length(tab) == "{stepped.replace("-", "−")} cm" and warnings(tab) == []
+}
+
+test "a step is taken at once, as an entry is, and she can go on typing after it" {
+  tab = open_tab("/")
+  tab.press_in("Focal length", "up")
+  expect focal_length(tab) == "10.1 cm" and tab.value("Focal length") == "10.1"
+  for key in ["end", "backspace", "0", "enter"] { tab.press(key) }
+  expect focal_length(tab) == "10.0 cm"
+
+  // This one lands on the number that the lens already has.
+  tab.type("Focal length", "9,9")
+  tab.press("up")
+  expect tab.value("Focal length") == "10.0"
+
+  tab.type("Focal length", "12")
+  for _ in 0..2 { tab.press("up") }
+  tab.click("Undo")
+  expect focal_length(tab) == "12.1 cm" and tab.value("Focal length") == "12.1"
+  expect warnings(tab) == []
+}
+
+test "a step that won't do is refused once, and the field goes back" {
+  (typed, message) =
+    each(("7½", not_plain), ("100", "Focal length has to be from −100.0 to 100.0 cm."))
+  tab = open_tab("/")
+  tab.type("Focal length", typed)
+  tab.press("up")
+  expect tab.value("Focal length") == "10.0"
+  tab.focus("Diameter")
+  expect focal_length(tab) == "10.0 cm" and warnings(tab) == [message]
+}
+
+test "a field follows its dial again after an entry that she took back" {
+  tab = open_tab("/")
+  for key in ["end", "5", "backspace"] { tab.press_in("Position", key) }
+  tab.press_in("Lens A position", "right")
+  expect tab.value("Position") == "30.5"
+}
+
+test "a step in the picture's height takes the list away" {
+  tab = open_bench(short_bench([(300, :lens(100, 40))]))
+  fill_in(tab, "Picture height", "4")
+  expect tab.count(css("#finder li")) == 1
+  tab.press("down")
+  expect tab.count(css("#finder li")) == 0 and tab.value("Picture height") == "3.9"
+}
+
+test "no field asks a phone for a keypad, which may have no minus sign" {
+  tab = open_tab("/")
+  for field in ["Position", "Focal length", "Diameter", "Picture height"] {
+    expect tab.attribute(field, "inputmode") is none and tab.attribute(field, "type") is none
+  }
 }

@@ -2,7 +2,6 @@ section { outline: none; }
 
 form { display: flex; flex-flow: row wrap; align-items: end; gap: 0.5rem; max-width: none; }
 label { flex: 1 1 8rem; min-width: 0; }
-.input input { width: 100%; min-width: 0; }
 .keep { flex: 1 1 auto; padding-block: 0.375rem; }
 form button { align-self: end; }
 

@@ -1,16 +1,15 @@
 // Asks what picture she wants, and lists the layouts that give it.
-import widgets/toasts
 import ../rules/bench { Bench }
 import ../rules/layouts { Answer }
+import ../rules/typing { Entry }
 import ../rules/units { cm }
 import ../rules/wish { PictureHeight, WayUp, Wish }
 import ../session
-import ./entries { Entry }
+import ./entries { NumberField }
 
 const title = "Picture height"
 
-var typed: Entry? = none
-var was_comma_typed = false
+var typed = ""
 var way_up = WayUp.either
 var keeps_screen = false
 var found: Answer? = none
@@ -25,17 +24,13 @@ pub view Finder() {
     <form novalidate on.submit={ask()}>
       <label>
         {title}
-        <span class="input">
-          <input
-            type="number"
-            step="0.1"
-            aria-label={title}
-            value={edit @typed}
-            on.beforeinput={if event.text.has(',') { @was_comma_typed = true }}
-            on.input={@found = none}
-          />
-          <span>"cm"</span>
-        </span>
+        <NumberField
+          title={title}
+          unit={:centimeters}
+          value={edit @typed}
+          on.input={@found = none}
+          on.step={step_to(value)}
+        />
       </label>
       <label>
         "Way up"
@@ -88,26 +83,23 @@ fn stands_as(other: Bench) -> Bool { other.in_order() == session.bench.in_order(
 
 fn ask() {
   @found = none
-  height = typed_height()
-  @was_comma_typed = false
-  if height is some(accepted) {
-    wanted = Wish { height: accepted, way_up: @way_up, keeps_screen: @keeps_screen }
+  entry = typing.read(@typed, :centimeters)
+  if entry is :tenths(number) and PictureHeight.of(number) is some(height) {
+    wanted = Wish { height, way_up: @way_up, keeps_screen: @keeps_screen }
     @found = layouts.find(wanted, session.bench)
   } else {
-    // A refused height isn't left in the field, where a second press would take 3,5 for 35.
-    @typed = none
+    refuse(entry)
   }
 }
 
-// If this is none, she has been told why.
-fn typed_height() -> PictureHeight? {
-  number = if @typed is some(entry) { try entry.accept(title, @was_comma_typed) } else { 0 }
-  height = PictureHeight.of(number)
-  if height is none {
-    toasts.show("{title} has to be from 0.1 to {cm(wish.tallest_picture)}.", kind: :warning)
-  }
+fn step_to(entry: Entry) {
+  @found = none
+  if entry is :tenths(number) { @typed = typing.write(number) } else { refuse(entry) }
+}
 
-  height
+fn refuse(entry: Entry) {
+  entries.refuse(entry, title, "0.1 to {cm(wish.tallest_picture)}")
+  @typed = ""
 }
 
 fn set_up(index: Int) {

@@ -74,7 +74,8 @@ test "a height that won't do is explained, and finds nothing" {
     ("-4", "Picture height has to be from 0.1 to 100.0 cm."),
     ("", "Picture height has to be from 0.1 to 100.0 cm."),
     ("4.05", "Picture height goes in steps of 0.1."),
-    ("1,0", "Picture height takes a decimal point, and not a comma."),
+    ("1e20", "Picture height has to be from 0.1 to 100.0 cm."),
+    ("1,00", "Picture height takes a plain number, such as 7.5."),
   )
   tab = one_lens()
   ask_for(tab, "4.00")

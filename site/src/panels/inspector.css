@@ -13,13 +13,11 @@ section { outline: none; }
 
 .picker [aria-pressed="true"] { background: var(--tint, var(--foreground)); color: var(--card); }
 
-/* Each has room for "-100.0" in a touch screen's larger type, beside its arrows and its unit. */
+/* Each has room for "-100.0" in a touch screen's larger type, beside its unit. */
 .fields {
   display: grid;
   grid-template-columns: repeat(auto-fit, minmax(8rem, 1fr));
   gap: 0.5rem;
 }
-
-.fields input { width: 100%; min-width: 0; }
 
 .actions { --gap: 0.25rem; margin-top: auto; }

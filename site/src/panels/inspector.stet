@@ -5,10 +5,11 @@ import ../drawing/colors { tint }
 import ../rules/dials { Dial, Refusal }
 import ../rules/editing
 import ../rules/parts { Part }
+import ../rules/typing { Entry, Unit }
 import ../rules/units { cm, tenths }
 import ../session
 import ./advice { FocusAdvice }
-import ./entries { Entry }
+import ./entries { NumberField }
 
 pub view Inspector() {
   <section id="inspector" class="panel screen-only" tabindex="-1">
@@ -98,37 +99,41 @@ fn put_in_box(lens: Part) {
 
 // This draws nothing if the part has no such dial.
 view Field(dial: Dial) {
-  var was_comma_typed = false
+  // Forgetting this puts the dial's reading back in the field, even if that hasn't changed.
+  var typed: Text? = none
 
   fn finish(entry: Entry) {
-    if entry.accept(dials.title(dial), @was_comma_typed) is some(number) { enter(dial, number) }
-    @was_comma_typed = false
+    @typed = none
+    enter(dial, entry)
   }
 
   reading = dial.reading(session.bench) else return
 
   <label>
     {dials.title(dial)}
-    <span class="input">
-      <input
-        type="number"
-        step="0.1"
-        aria-label={dials.title(dial)}
-        value={Entry(reading)}
-        on.beforeinput={if event.text.has(',') { @was_comma_typed = true }}
-        on.change={finish(value)}
-        on.blur={@was_comma_typed = false}
-      />
-      <span>{unit(dial)}</span>
-    </span>
+    <NumberField
+      title={dials.title(dial)}
+      unit={unit(dial)}
+      value={@typed else typing.write(reading)}
+      on.input={@typed = value}
+      on.change={finish(typing.read(value, unit(dial)))}
+      on.step={finish(value)}
+      on.blur={@typed = none}
+    />
   </label>
 }
 
-fn unit(dial: Dial) -> Str {
-  if dial is :object_angle { "degrees" } else { "cm" }
+fn unit(dial: Dial) -> Unit {
+  if dial is :object_angle { :degrees } else { :centimeters }
 }
 
-fn enter(dial: Dial, number: Int) {
+fn enter(dial: Dial, entry: Entry) {
+  if entry is :blank { return }
+  :tenths(number) = entry else {
+    (low, high) = dial.limits(session.bench)
+    return entries.refuse(entry, dials.title(dial), range(low, high, dial))
+  }
+
   changed = dial.set_to(number, session.bench) catch refusal {
     toasts.show(explain(refusal, dial), kind: :warning)
     return
@@ -137,11 +142,13 @@ fn enter(dial: Dial, number: Int) {
   session.commit(changed)
 }
 
+fn range(low: Int, high: Int, dial: Dial) -> Text {
+  "{tenths(low)} to {tenths(high)} {unit(dial).label}"
+}
+
 fn explain(refusal: Refusal, dial: Dial) -> Text {
   match refusal {
-    :outside(low, high) => {
-      "{dials.title(dial)} has to be from {tenths(low)} to {tenths(high)} {unit(dial)}."
-    }
+    :outside(low, high) => "{dials.title(dial)} has to be from {range(low, high, dial)}."
     :occupied => "Something else is already standing there."
     :too_strong => "A focal point has to be at least {cm(parts.shortest_focal)} from its lens."
     :missing => "That part is no longer on the bench."

@@ -59,7 +59,8 @@ test "a number that won't do is explained, and the field goes back" {
     ("Position", "5", "30.0", "Position has to be from 10.1 to 100.0 cm."),
     ("Focal length", "0", "10.0", "A focal point has to be at least 2.0 cm from its lens."),
     ("Focal length", "2.55", "10.0", "Focal length goes in steps of 0.1."),
-    ("Focal length", "3,5", "10.0", "Focal length takes a decimal point, and not a comma."),
+    ("Focal length", "3,50", "10.0", "Focal length takes a plain number, such as 7.5."),
+    ("Focal length", "1e20", "10.0", "Focal length has to be from −100.0 to 100.0 cm."),
     ("Diameter", "0", "6.0", "Diameter has to be from 0.1 to 10.0 cm."),
   )
   tab = open_tab("/")
@@ -81,7 +82,7 @@ test "each field shows its whole number, in a window of any width" {
 
   for width in widths {
     tab.resize(width, 800)
-    expect not tab.overflows_horizontally(css("input[type=number]"))
+    expect not tab.overflows_horizontally(css("input[role=spinbutton]"))
   }
 }
 
