@@ -1,6 +1,8 @@
-import test_tabs { BrowserTab, css, open_tab, wait }
+import test_tabs { css, open_tab, wait }
 import ./rules/helpers { short_bench }
-import ./steps { carrier, choose_demo, drag, hold, lens_rows, open_bench, point, reading, slide }
+import ./steps {
+  carrier, choose_demo, drag, hold, lens_rows, open_bench, place_of, point, reading, slide,
+}
 
 with test_tabs
 
@@ -178,13 +180,6 @@ test "the scale holds still during a drag, and fits the image once that's over" 
   expect tab.attribute(css(".plate"), "d") == "M232.8 46V163.2M232.8 216.8V334"
   hold(tab, (160.0, carrier), (300.0, carrier))
   expect tab.attribute(css(".plate"), "d") == "M384 46V163.2M384 216.8V334"
-}
-
-// Where a handle is, in the drawing's units.
-fn place_of(tab: BrowserTab, handle: Str) -> (F64, F64) {
-  transform = tab.attribute(handle, "transform") else panic("a handle has a place")
-  (x, y) = transform.replace("translate(", "").replace(")", "").cut(' ')
-  (x.to_float() else panic("no x"), y?.to_float() else panic("no y"))
 }
 
 test "at the smallest scale, each knob can be picked up and stays under the pointer" {

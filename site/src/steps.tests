@@ -30,6 +30,13 @@ pub fn slide(tab: BrowserTab, from: F64, to: F64) { drag(tab, (from, carrier), (
 
 pub fn reading(tab: BrowserTab, handle: Str) -> Text? { tab.attribute(handle, "aria-valuetext") }
 
+// Where a handle is, in the drawing's units.
+pub fn place_of(tab: BrowserTab, handle: Str) -> (F64, F64) {
+  transform = tab.attribute(handle, "transform") else panic("a handle has a place")
+  (x, y) = transform.replace("translate(", "").replace(")", "").cut(' ')
+  (x.to_float() else panic("no x"), y?.to_float() else panic("no y"))
+}
+
 pub fn lens_rows(tab: BrowserTab) -> List<Text> { tab.texts(css("#lenses tbody tr")) }
 
 pub fn fill_in(tab: BrowserTab, field: Str, text: Str) {
