@@ -1,6 +1,8 @@
-import test_tabs { BrowserTab, css, open_tab }
+import random { Rng }
+import test_tabs { BoundingBox, BrowserTab, css, open_tab }
+import ../rules/bench { Bench }
 import ../rules/helpers { bench_of, short_bench }
-import ../rules/parts { Object }
+import ../rules/parts { Object, Position, Shape }
 import ../steps { choose_demo, fill_in, lenses_on_rail, open_bench, place_of, reading }
 
 with test_tabs
@@ -96,4 +98,101 @@ test "a click beside two lenses in contact selects the one on that side" {
   tab.click("Adjust the object")
   click_at(tab, x_of(tab, name) + offset * pixel, low)
   expect selected(tab) == name
+}
+
+// The candle, two lenses, two openings and the screen, each up to 2.5 cm from the one before.
+fn huddle(edit rng: Rng) -> Bench {
+  var shapes: List<Shape> = [:screen], placed = List<(Position, Shape)>(), position = 200
+  for _ in 0..2 {
+    shapes.push(:opening(1 + rng.below(30)))
+    shapes.push(:lens((20 + rng.below(30)) * (1 - 2 * rng.below(2)), 1 + rng.below(30)))
+  }
+
+  rng.shuffle(edit shapes)
+  for shape in shapes {
+    position += 1 + rng.below(1 + rng.below(25))
+    placed.push((position, shape))
+  }
+
+  rng.shuffle(edit placed)
+  object = Object { position: 200, height: 1 + rng.below(20) }
+  if rng.chance(0.5) {
+    short_bench(placed, object: object)
+  } else {
+    bench_of(placed, object: object)
+  }
+}
+
+// A shape by which a handle can be taken, where the browser has drawn it.
+data Drawn { owner: Text, label: Text, box: BoundingBox }
+
+const handle_names: List<Text> = [
+  "position", "height", "upper rim", "lower rim", "focal point F", "focal point F′",
+]
+
+fn drawn_shapes(tab: BrowserTab, owners: [Text]) -> List<Drawn> {
+  var found = List<Drawn>()
+  for owner in owners {
+    for name in handle_names {
+      label = "{owner} {name}"
+      shapes = css("[aria-label='{label}'] :is(.target, .letter-target)")
+      if tab.count(shapes) == 0 { continue }
+      for box in tab.bounding_boxes(shapes) { found.push(Drawn { owner, label, box }) }
+    }
+  }
+
+  found
+}
+
+fn Drawn.is_part(self) -> Bool { @label.ends_with("position") }
+
+// In pixels. This is none if the point is out of reach.
+fn Drawn.distance(self, x: F64, y: F64) -> F64? {
+  (across, down) = (x - @box.x - @box.width / 2.0, y - @box.y - @box.height / 2.0)
+  distance = if @is_part() { across.abs() } else { across.hypot(down) }
+  if distance <= @box.width / 2.0 and down.abs() <= @box.height / 2.0 { distance } else { none }
+}
+
+// The rule in README.md. There are several answers only if they tie.
+fn may_take(shapes: [Drawn], x: F64, y: F64, chosen: Str) -> List<Text> {
+  var left = shapes.filter_map(shape => shape.distance(x, y).map(distance => (shape, distance)))
+  if left.any(it => not it.0.is_part()) { left.retain(it => not it.0.is_part()) }
+  if left.any(it => it.0.owner == chosen and it.1 <= 4.0) {
+    left.retain(it => it.0.owner == chosen)
+  }
+
+  left.filter(it => left.all(other => it.1 <= other.1 + 0.01)).map(it => it.0.label)
+}
+
+test "in a huddle, a mouse or a finger takes what the rule says, in a window of any width" {
+  set_time_limit(120s)
+  seed = each(0..6)
+  var rng = random.new(seed)
+  bench = huddle(edit rng)
+  tab = open_bench(bench)
+  tab.resize([1280, 700, 1600][seed % 3], 1000)
+  owners = bench.parts.map(part => part.name()) + ["Object"]
+  (drawing, shapes) = (tab.bounding_box(css("#bench")), drawn_shapes(tab, owners))
+  units = 1200.0 / drawing.width
+  for _ in 0..16 {
+    // The press is at a whole pixel near some shape's middle.
+    aim = shapes[rng.below(shapes.size)]
+    x = (aim.box.x + aim.box.width / 2.0).round() + F64(rng.below(9) - 4)
+    y = (aim.box.y + aim.box.height * (0.25 + rng.float() / 2.0)).round()
+    (across, down) = ((x - drawing.x) * units, (y - drawing.y) * units)
+
+    chosen = owners[rng.below(owners.size)]
+    tab.focus("{chosen} position")
+    allowed = may_take(shapes, x, y, chosen)
+    if rng.chance(0.5) {
+      tab.finger_down(css("#bench"), across, down)
+      tab.finger_move(css("#bench"), across + 20.0, down)
+      expect allowed.any(label => tab.count(css(".held[aria-label='{label}']")) == 1)
+      tab.cancel_touch()
+    } else {
+      click_at(tab, across, down)
+      taken = tab.name_of(css(":focus"))
+      expect allowed.has(taken) and taken.starts_with(selected(tab))
+    }
+  }
 }
