@@ -1,10 +1,8 @@
 // Turns the pointer's moves and the arrow keys into changes of a dial.
 import ./rules/dials { Dial }
 import ./rules/frame
+import ./rules/reach { Pull }
 import ./session
-
-// The way that a handle is pulled to make its dial's value larger.
-pub type Pull = right | left | up | down
 
 // `x` and `y` are where the press was. Once it has become a drag, `from` is the dial's first value.
 type Grip { dial: Dial, pull: Pull, pointer: Int, x: F64, y: F64, from: Int? = none }

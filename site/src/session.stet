@@ -11,6 +11,7 @@ import ./rules/focusing
 import ./rules/frame { Frame }
 import ./rules/images
 import ./rules/parts { Id, Part }
+import ./rules/reach
 
 // `origin` is the demonstration that the bench began as.
 data Setup { bench: Bench, origin: Demo? }
@@ -53,6 +54,8 @@ pub live demo: Demo? = if @saved.value.origin is some(origin)
 
 // While no part is selected, the object is.
 pub live selected: Part? = if @chosen is some(id) { @bench.part(id) } else { none }
+
+pub live handles = reach.handles(@bench, @scale, @selected?.id())
 
 // Where what's selected could stand to be in focus. That doesn't depend on where it stands now, so
 // it's parked at the left, and sliding it doesn't start the search again.
