@@ -24,6 +24,10 @@ been tried only in Chromium.
 - **Drag** the candle, a lens, an opening or the screen. Drag F or F′ to change a focal length, and
   through its lens to make that diverge. The small arrows change a diameter or the candle's height.
   Tab and the arrow keys work too, and Shift gives single millimeters.
+- **Where parts stand close,** a press or a finger takes the nearest one in reach, the candle among
+  them. But the selected one wins if the press is within 4 pixels of it, so select any of several
+  lenses in contact, and then drag it. Arrows and focal points come before parts, and the same rule
+  chooses among them. Focal points that coincide can be taken by their letters.
 - **Delete** removes the selected part, unless the keyboard is in a field, an open menu or the box.
 - **Type in your own lenses** in the first panel. It also says where the selected thing should stand
   to focus the screen, or with no screen, to send the image to infinity. Those places are the green
@@ -150,6 +154,14 @@ the screen would be "Sharp".**
   for an unchanged demonstration (`Earlier.keep`).
 - Only tested: telling which benches those are, and that the page adds each one and saves the list.
 
+**A press on a part, clear of arrows and focal points, never takes a farther one, unless that's
+selected and within 4 pixels.**
+- Proved: given where the handles are, a press on a part always takes something, and never a part
+  that's farther along the rail, with that exception. Arrows and focal points that are in reach come
+  first, and the same rule chooses among them (`reach.taken`).
+- Only tested: where the handles are, where the press is, and how far that is from an arrow, a focal
+  point or its letter. Presses in huddles of parts are compared with the shapes that Chromium draws.
+
 **A field takes the number that she entered or refuses it, and never takes a different one.**
 - Only tested: every entry of up to five keys, out of ten that include each mark and minus sign, is
   compared with a slow model, and every length reads back as the report writes it. Each kind of field
@@ -158,7 +170,7 @@ the screen would be "Sharp".**
 A bench from storage or a link is checked when it's opened, and refused if it breaks one of
 `Bench`'s claims, as when two parts share a place.
 
-Everything else is only tested: dragging, Delete, undo, saving, links, the drawing's scale, the
+Everything else is only tested: what a drag then does, Delete, undo, saving, links, the drawing's scale, the
 exact places in the advice, and that each field shows its whole number in windows from 360 to 1500
 pixels wide.
 
@@ -182,6 +194,9 @@ lenses on the 2 m rail, or 1.7 s with the screen kept, and the page waits for it
     whole keyboard, which has a minus sign.
   - It shows its whole number in any window that's at least 360 pixels wide.
 - Nothing can share a place or pass the object, so lenses "in contact" are 1 mm apart.
+- A press's distance from a part is measured along the rail, to the part's position, which is the
+  screen's front face. A tie goes to the selected one, and then to the one that's drawn on top. What
+  lights up under the mouse is what a press would take.
 - Each lens is set in an opaque plate, so a ray that misses the glass stops. One that grazes a rim,
   to within a picometer, gets through.
 - An image that's more than 20 m from its lens is "almost at infinity". Like one at infinity, its

@@ -1,11 +1,12 @@
 // Turns the pointer's moves and the arrow keys into changes of a dial.
+import page
 import ./rules/dials { Dial }
 import ./rules/frame
-import ./rules/reach { Pull }
+import ./rules/reach { Handle, Press, Pull }
 import ./session
 
 // `x` and `y` are where the press was. Once it has become a drag, `from` is the dial's first value.
-type Grip { dial: Dial, pull: Pull, pointer: Int, x: F64, y: F64, from: Int? = none }
+type Grip { handle: Handle, pointer: Int, x: F64, y: F64, from: Int? = none }
 
 // A press that wanders by fewer pixels than this is a click, and moves nothing.
 const click_slack = 3.0
@@ -18,41 +19,74 @@ const magnet_reach = 6.0
 
 var grip: Grip? = none
 
+// Where the mouse is, while it's over the drawing.
+var mouse: Press? = none
+
 // Anything that ends the session's draft ends the drag too.
-pub live held: Dial? = if session.has_draft { @grip?.dial } else { none }
+pub live held: Dial? = if session.has_draft { @grip?.handle.dial } else { none }
 
-pub fn grab(dial: Dial, pull: Pull, event: PointerEvent) {
+// The handle that's held, or that a press would take where the mouse is.
+pub live aimed: Handle? = if @held is not none {
+  @grip?.handle
+} else if @mouse is some(place) {
+  taken_at(place)
+} else {
+  none
+}
+
+// The browser gives a press to the handle that's drawn on top, which is `hit`. It may stretch a
+// finger's reach a little, and then that one is taken if no other is in reach.
+pub fn grab(hit: Handle, event: PointerEvent) {
   is_second_finger = @held is not none and @grip?.pointer != event.id
-  if event.button != 0 or is_second_finger { return }
+  if is_second_finger { return }
 
-  @grip = Grip { dial, pull, pointer: event.id, x: event.client_x, y: event.client_y }
+  handle = taken_at(press_at(event)) else hit
+  if event.touch {
+    // A finger doesn't take the focus as a mouse does, so what's typed in a field would be lost.
+    Window.focus("bench")
+  } else if handle.label() != hit.label() {
+    // The browser would focus the other one, and so select it.
+    event.prevent_default()
+    Window.focus(id_of(handle))
+  }
 
-  // A finger doesn't take the focus as a mouse does, so what's typed in a field would be lost.
-  if event.touch { Window.focus("bench") }
+  if event.button != 0 { return }
+  @grip = Grip { handle, pointer: event.id, x: event.client_x, y: event.client_y }
+}
+
+pub fn id_of(handle: Handle) -> HtmlName { "handle-{handle.label().replace(" ", "-")}" }
+
+fn taken_at(place: Press) -> Handle? { reach.taken(session.handles, place, session.selected?.id()) }
+
+fn press_at(event: PointerEvent) -> Press {
+  drawing = page.rect("#bench") else panic("the pointer is on the drawing")
+  pixel = frame.width / drawing.width
+  Press { x: (event.client_x - drawing.x) * pixel, y: (event.client_y - drawing.y) * pixel, pixel }
 }
 
 // The event has to be the whole drawing's, whose width gives the scale.
 pub fn move(event: PointerEvent) {
+  @mouse = if event.touch { none } else { press_at(event) }
   press = grip_of(event) else return
   (right, up) = (event.client_x - press.x, press.y - event.client_y)
   if press.from is none and right.hypot(up) < click_slack { return }
 
-  from = press.from else (press.dial.reading(session.bench) else return)
+  from = press.from else (press.handle.dial.reading(session.bench) else return)
   @grip = Grip { ..press, from }
-  session.select(press.dial.owner())
+  session.select(press.handle.dial.owner())
 
   units_per_pixel = frame.width / event.width
-  moved = pulled(press.pull, right * units_per_pixel, up * units_per_pixel)
+  moved = pulled(press.handle.pull, right * units_per_pixel, up * units_per_pixel)
   turn(press, from, moved, event.shift)
 }
 
 fn turn(press: Grip, from: Int, moved: F64, is_fine: Bool) {
-  dial = press.dial
+  dial = press.handle.dial
 
   // Both rims move, so a diameter changes by twice as much as the one that's held.
   wanted = F64(from) + if dial is :diameter(_) { 2.0 * moved } else { moved }
   magnet = if is_fine { none } else { spot_near(wanted, dial) }
-  value = magnet else nearest(wanted, step_for(press.pull, is_fine))
+  value = magnet else nearest(wanted, step_for(press.handle.pull, is_fine))
 
   // A focal point stays on the pointer's side of its lens, and a part stops short of another.
   goes_up = if dial is :focal(_) { wanted >= 0.0 } else { value < from }
@@ -68,12 +102,13 @@ fn spot_near(wanted: F64, dial: Dial) -> Int? {
 
 pub fn release(event: PointerEvent) {
   press = grip_of(event) else return
-  session.select(press.dial.owner())
+  session.select(press.handle.dial.owner())
   session.commit(session.bench)
   @grip = none
 }
 
 pub fn cancel(event: PointerEvent) {
+  @mouse = none
   if grip_of(event) is none { return }
   session.drop_draft()
   @grip = none

@@ -6,7 +6,7 @@
 .column { cursor: grab; }
 .held .column { cursor: grabbing; }
 .selected .column { fill-opacity: 0.07; }
-.handle:is(:hover, .held) .target { fill-opacity: 0.13; }
+.handle:is(.aimed, .held) .target { fill-opacity: 0.13; }
 .handle:focus-visible .target { stroke: var(--ink); stroke-width: 1.5; }
 
 .knob, .focus, text {
@@ -21,7 +21,7 @@
 
 text { font-size: 13px; font-weight: 600; pointer-events: none; }
 .reading { display: none; fill: var(--ink); }
-.handle:is(:hover, :focus-visible, .held) .reading { display: inline; }
+.handle:is(.aimed, :focus-visible, .held) .reading { display: inline; }
 
 @media print {
   .target, .knob { display: none; }

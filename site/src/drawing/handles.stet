@@ -29,7 +29,10 @@ view Slider(handle: Handle) {
   (low, high) = dial.limits(session.bench)
 
   <g
-    class="handle pull-{pull.name}"
+    id={dragging.id_of(handle)}
+    // The cursor is for the handle that a press would take, which may be under this one.
+    class="handle pull-{(dragging.aimed?.pull else pull).name}"
+    class.aimed={dragging.aimed == handle}
     class.selected={session.selected?.id() == dial.owner()}
     class.held={dragging.held == dial}
     transform="translate({handle.x} {handle.y})"
@@ -42,13 +45,13 @@ view Slider(handle: Handle) {
     aria-valuetext={cm(reading)}
     on.focus={session.select(dial.owner())}
     on.keydown={dragging.press_key(dial, pull, event)}
-    on.pointerdown={dragging.grab(dial, pull, event)}
+    on.pointerdown={dragging.grab(handle, event)}
     on.pointermove={}
     // Browsers ignore touch-action inside an <svg>, and the rest of the drawing has to scroll.
     on.touchstart.prevent={}
   >
     match dial {
-      :object_position | :position(_) => <Column top={handle.y}/>
+      :object_position | :position(_) => <Column handle={handle}/>
       :focal(id) => if session.bench.part(id) is some(lens) {
         <FocalPoint handle={handle} lens={lens} reading={cm(reading)}/>
       }
@@ -57,13 +60,15 @@ view Slider(handle: Handle) {
   </g>
 }
 
-view Column(top: F64) {
+view Column(handle: Handle) {
+  (top, bottom) = handle.column_span()
+
   <rect
     class="target column"
     x={-reach.of_column}
-    y="-2"
+    y={top - handle.y}
     width={2.0 * reach.of_column}
-    height={rail_y - top + 3.0}
+    height={bottom - top}
     rx="7"
   />
 }

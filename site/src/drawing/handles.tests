@@ -196,3 +196,54 @@ test "in a huddle, a mouse or a finger takes what the rule says, in a window of 
     }
   }
 }
+
+test "the handle that lights up under the mouse is the one that a press would take" {
+  tab = iris_near_its_lens()
+  for name in ["Opening 1", "Lens A"] {
+    tab.point_at(css("#bench"), x_of(tab, name), low)
+    expect tab.name_of(css(".aimed")) == "{name} position"
+  }
+
+  tab.point_at(css("#bench"), 400.0, low)
+  expect tab.count(css(".aimed")) == 0
+  tab.hover("Screen position")
+  expect tab.count(css(".aimed")) == 1
+  tab.hover("Help")
+  expect tab.count(css(".aimed")) == 0
+}
+
+test "a press on a part that's under another takes the keyboard from a field or the box" {
+  tab = iris_near_its_lens()
+  tab.click("Adjust Lens A")
+  is_typing = each(true, false)
+  if is_typing { tab.type("Focal length", "12") } else { tab.focus(css("#box")) }
+  click_at(tab, x_of(tab, "Opening 1"), low)
+  expect tab.is_focused("Opening 1 position") and selected(tab) == "Opening 1"
+  expect reading(tab, "Lens A focal point F") == if is_typing { "12.0 cm" } else { "15.0 cm" }
+}
+
+test "of two focal points that coincide, each is taken by its letter, and the selected one by its dot" {
+  tab = open_tab("/")
+  choose_demo(tab, "Kepler's telescope")
+  (x, y) = place_of(tab, "Lens A focal point F′")
+  for (lens, label) in [("Lens A", "Lens A focal point F′"), ("Lens B", "Lens B focal point F")] {
+    for (across, down, taken) in [
+      (0.0, 0.0, label),
+      (-8.0, -19.0, "Lens A focal point F′"),
+      (8.0, 19.0, "Lens B focal point F"),
+    ] {
+      tab.click("Adjust {lens}")
+      click_at(tab, x + across, y + down)
+      expect tab.is_focused(taken)
+    }
+  }
+}
+
+test "a press takes the arrows that she saw, though her entry then changes the scale" {
+  // With f = 5.0, the image is 10 cm tall, and heights shrink.
+  tab = open_bench(short_bench([(160, :lens(200, 40)), (700, :opening(80))]))
+  (x, y) = place_of(tab, "Opening 1 upper rim")
+  tab.type("Focal length", "5")
+  pull(tab, (x, y), (x, y + 13.4), by_finger: each(false, true))
+  expect reading(tab, "Opening 1 upper rim") == "6.0 cm"
+}
