@@ -1,4 +1,5 @@
 // Turns the pointer's moves and the arrow keys into changes of a dial.
+import browser
 import page
 import ./rules/dials { Dial }
 import ./rules/frame
@@ -18,6 +19,7 @@ const coarse_step = 5
 const magnet_reach = 6.0
 
 var grip: Grip? = none
+var drawing: SVGElement? = none
 
 // Where the mouse is, while it's over the drawing.
 var mouse: Press? = none
@@ -34,6 +36,8 @@ pub live aimed: Handle? = if @held is not none {
   none
 }
 
+pub fn attach(element: SVGElement) { @drawing = element }
+
 // The browser gives a press to the handle that's drawn on top, which is `hit`. It may stretch a
 // finger's reach a little, and then that one is taken if no other is in reach.
 pub fn grab(hit: Handle, event: PointerEvent) {
@@ -47,21 +51,24 @@ pub fn grab(hit: Handle, event: PointerEvent) {
   } else if handle.label() != hit.label() {
     // The browser would focus the other one, and so select it.
     event.prevent_default()
-    Window.focus(id_of(handle))
+    focus_in_place(handle)
   }
 
   if event.button != 0 { return }
   @grip = Grip { handle, pointer: event.id, x: event.client_x, y: event.client_y }
 }
 
-pub fn id_of(handle: Handle) -> HtmlName { "handle-{handle.label().replace(" ", "-")}" }
+// `Window.focus` would scroll the page under her pointer, to show the whole handle.
+fn focus_in_place(handle: Handle) {
+  @drawing?.query_selector("[aria-label='{handle.label()}']")?.focus(prevent_scroll: true)
+}
 
 fn taken_at(place: Press) -> Handle? { reach.taken(session.handles, place, session.selected?.id()) }
 
 fn press_at(event: PointerEvent) -> Press {
-  drawing = page.rect("#bench") else panic("the pointer is on the drawing")
-  pixel = frame.width / drawing.width
-  Press { x: (event.client_x - drawing.x) * pixel, y: (event.client_y - drawing.y) * pixel, pixel }
+  box = page.rect("#bench") else panic("the pointer is on the drawing")
+  pixel = frame.width / box.width
+  Press { x: (event.client_x - box.x) * pixel, y: (event.client_y - box.y) * pixel, pixel }
 }
 
 // The event has to be the whole drawing's, whose width gives the scale.

@@ -1,4 +1,5 @@
 // The whole drawing, from back to front.
+import browser
 import ../dragging
 import ../rules/frame
 import ../session
@@ -15,6 +16,7 @@ pub view Diagram() {
     tabindex="-1"
     role="group"
     aria-label="The bench"
+    on.mount={dragging.attach(element)}
     on.pointermove={dragging.move(event)}
     on.pointerup={dragging.release(event)}
     on.pointercancel={dragging.cancel(event)}

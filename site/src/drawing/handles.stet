@@ -29,7 +29,6 @@ view Slider(handle: Handle) {
   (low, high) = dial.limits(session.bench)
 
   <g
-    id={dragging.id_of(handle)}
     // The cursor is for the handle that a press would take, which may be under this one.
     class="handle pull-{(dragging.aimed?.pull else pull).name}"
     class.aimed={dragging.aimed == handle}

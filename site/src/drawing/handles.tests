@@ -247,3 +247,14 @@ test "a press takes the arrows that she saw, though her entry then changes the s
   pull(tab, (x, y), (x, y + 13.4), by_finger: each(false, true))
   expect reading(tab, "Opening 1 upper rim") == "6.0 cm"
 }
+
+test "a press doesn't scroll the page, though the part that it takes is partly out of sight" {
+  tab = iris_near_its_lens()
+  tab.resize(1280, 300)
+  name = each("Opening 1", "Lens A")
+  tab.point_at(css("#bench"), x_of(tab, name), low)
+  before = tab.bounding_box(css("#bench"))
+  expect tab.bounding_box("{name} position").y < 0.0
+  tab.pointer_down()
+  expect tab.is_focused("{name} position") and tab.bounding_box(css("#bench")) == before
+}
