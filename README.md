@@ -10,15 +10,6 @@ been tried only in Chromium.
     stet test           # runs the tests, some of them in Chromium
     stet release        # writes the site to site/dist
 
-## Open questions
-
-- With the screen kept, how sharp must a cut-off picture be, to count for "Some would, but they cut
-  off part of the object."? For now its blur is compared with the whole picture's height, as the
-  rest of that sentence goes. The panel compares it with the part that shows, so it might call such
-  a picture "A little soft".
-- Should the switch turn itself off when the screen is removed? For now it stays on, disabled. So an
-  entry that then adds a screen takes the list away, since the other entries would move that screen.
-
 ## Using it
 
 - **Drag** the candle, a lens, an opening or the screen. Drag F or F′ to change a focal length, and
@@ -213,13 +204,15 @@ lenses on the 2 m rail, or 1.7 s with the screen kept, and the page waits for it
   which any light reaches the screen. The picture's height is that part's, and the sketch frames it
   and shows no more. If that isn't the whole object, the panel gives it to the nearest percent, from
   "Under 1%" to 99%. The drawing, its captions, the summary and the report go by the whole object.
-- A picture is "Sharp" if the screen is on the image, or if its blur is at most 3% of its height.
-  It's "A little soft" up to 15%, "Blurred" up to 100%, and then "Only a glow", which has no size.
-  The sketch's brightness and fading edges are rough. There's no diffraction or aberration.
+- A picture is "Sharp" if the screen is on the image, however small the picture, or if its blur is at
+  most 3% of its height. It's "A little soft" up to 15%, "Blurred" up to 100%, and then "Only a
+  glow", which has no size. The sketch's brightness and fading edges are rough. There's no
+  diffraction or aberration.
 - "Sharp enough from" is the free millimeter in front of the screen with the narrowest blur, of
   those from which the panel would say "Sharp". Blurs within a billionth of each other tie, and the
   leftmost wins. With no lens, that's offered for the object if a pinhole allows it, and otherwise
   there's no advice.
+- The advice on infinity offers no near miss, even from a place that would give "almost at infinity".
 - A boxed lens keeps its letter and counts toward the six. It bends no light, and isn't in the
   drawing, the report, a printout or an earlier bench's title. It's put back where a new lens would
   go. The box is part of its bench, and is empty in a demonstration and in an older bench or link.
@@ -245,7 +238,11 @@ lenses on the 2 m rail, or 1.7 s with the screen kept, and the page waits for it
   - After fewer lenses, and before a nearer height, a narrower blur is better. A screen that's on
     the image, as the report rounds it, has none. Blurs within a billionth of each other tie.
   - "No layout of one or two lenses gives that picture" ends "with the screen where it is."
-  - The list also hides when the screen is moved, added or removed.
+  - For "Some would, but they cut off part of the object.", a cut-off picture's blur is compared with
+    the whole picture's height. The panel goes by the part that shows, so it might call that picture
+    "A little soft".
+  - The list also hides when the screen is moved, added or removed. The switch stays on, disabled,
+    when the screen is removed, so an entry that then adds a screen takes the list away.
 - Pressing a layout is one step to undo. It adds a screen if there's none, and boxes the other
   lenses. The list shows only while the object, the rail, the openings and her set of lenses are as
   they were when she asked, so an undo can bring it back. Moving or boxing a lens, or moving the
@@ -256,8 +253,13 @@ lenses on the 2 m rail, or 1.7 s with the screen kept, and the page waits for it
   such image just clears the carriers. The scale changes when a drag ends, and not during it. As
   heights shrink, the small arrows stand further from what they move, to keep clear of the focal
   points.
-- A browser that's killed may lose its last changes.
-- Earlier benches have no names and aren't deleted, so their menu only grows.
+- Undo goes back 1,000 steps.
+- A browser that's killed may lose its last changes. With storage full or blocked, the page says
+  "Your changes couldn't be saved on this device."
+- A saved bench that can't be read gives way to the first demonstration.
+- Earlier benches have no names and aren't deleted, so their menu only grows. A bench that's already
+  in "Earlier benches" keeps its place.
+- In a short window, Help opens scrolled down.
 
 ## Stet's parts
 
