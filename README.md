@@ -161,9 +161,9 @@ selected and within 4 pixels.**
 A bench from storage or a link is checked when it's opened, and refused if it breaks one of
 `Bench`'s claims, as when two parts share a place.
 
-Everything else is only tested: what a drag then does, Delete, undo, saving, links, the drawing's scale, the
-exact places in the advice, and that each field shows its whole number in windows from 360 to 1500
-pixels wide.
+Everything else is only tested: what a drag does to its handle, Delete, undo, saving, links, the
+drawing's scale, the exact places in the advice, and that each field shows its whole number in
+windows from 360 to 1500 pixels wide.
 
 Links from a page that's served in a folder were tried by hand, since the tests can't serve one.
 Speed was measured by hand too, for a drag and a search. The slowest search took 1.2 s for six
@@ -174,8 +174,8 @@ lenses on the 2 m rail, or 1.7 s with the screen kept, and the page waits for it
 - Lengths are whole millimeters. There can be six lenses, four openings and one screen, on a rail of
   up to 2 m. Focal lengths are 2 to 100 cm of either sign, and diameters are 0.1 to 10 cm.
 - Every field, "Picture height" among them, goes by all that's left in it, in any browser:
-  - "−" and "–" are minus signs. The field's own unit may follow the number, as "cm", or as "degrees"
-    or "°". Spaces around the number and the unit are ignored, but not one after the sign.
+  - "−" and "–" are minus signs. The field's own unit may follow the number, as "cm", or as
+    "degrees" or "°". Spaces around the number and the unit are ignored, but not one after the sign.
   - A comma is the decimal point if the number has no other point or comma, and just one digit
     follows it. Any other comma or stray character gets "Focal length takes a plain number, such as
     7.5.", under that field's name.
