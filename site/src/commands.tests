@@ -1,7 +1,6 @@
 import test_tabs { BrowserTab, css, open_tab, role }
-import ./steps {
-  box_lens, boxed, carrier, choose_demo, hold, lens_rows, lenses_on_rail, point, reading,
-}
+import ./pointing { hold, let_go, point_at }
+import ./steps { box_lens, boxed, choose_demo, lens_rows, lenses_on_rail, reading }
 
 with test_tabs
 
@@ -100,13 +99,13 @@ test "the other shortcuts work from the box, where the keyboard stays once that'
 
 test "a part that's removed in the middle of a drag comes back to where it stood" {
   tab = open_tab("/")
-  hold(tab, (620.0, carrier), (700.0, carrier))
+  hold(tab, :carrier(620.0), :carrier(700.0))
   tab.press("delete")
-  point(tab, 780.0, carrier)
-  tab.pointer_up()
+  point_at(tab, :carrier(780.0))
+  let_go(tab)
   expect lens_rows(tab).size == 1
   tab.press("ctrl+z")
-  point(tab, 800.0, carrier)
+  point_at(tab, :carrier(800.0))
   expect reading(tab, "Lens B position") == "62.0 cm"
 }
 

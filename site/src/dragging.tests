@@ -1,14 +1,13 @@
 import test_tabs { css, open_tab, wait }
+import ./pointing { Place, drag, hold, let_go, place_of, point_at }
 import ./rules/helpers { short_bench }
-import ./steps {
-  carrier, choose_demo, drag, hold, lens_rows, open_bench, place_of, point, reading, slide,
-}
+import ./steps { choose_demo, lens_rows, open_bench, reading }
 
 with test_tabs
 
 test "a lens that's dragged past another changes places with it in the report" {
   tab = open_tab("/")
-  slide(tab, 620.0, 221.0)
+  drag(tab, :carrier(620.0), :carrier(221.0))
   expect reading(tab, "Lens B position") == "22.0 cm"
 
   // For Lens A, 1/v = 1/10 + 1/16, so v = 6.15 and the image is 6.15/16 of 4 cm tall.
@@ -22,7 +21,7 @@ test "a lens that's dragged past another changes places with it in the report" {
 
 test "a focal point that's dragged onto the object sends the image to infinity" {
   tab = open_tab("/")
-  drag(tab, (200.0, 0.0), (101.0, 3.0))
+  drag(tab, :point(200.0, 0.0), :point(101.0, 3.0))
   expect lens_rows(tab)[0]
     == "Lens A 20.0 cm 20.0 cm infinite at infinity upright 5.7° tall – No, the rays leave parallel"
   expect tab.is_visible("Image A at infinity →") and tab.count(css(".image")) == 1
@@ -30,7 +29,7 @@ test "a focal point that's dragged onto the object sends the image to infinity" 
 
 test "a focal point that's dragged through its lens makes it diverge" {
   tab = open_tab("/")
-  drag(tab, (400.0, 0.0), (100.0, 0.0))
+  drag(tab, :point(400.0, 0.0), :point(100.0, 0.0))
   expect reading(tab, "Lens A focal point F′") == "−20.0 cm"
 
   // Dashed lines lead back to the tip of a virtual image, which is 1 cm tall at 20 cm.
@@ -39,17 +38,17 @@ test "a focal point that's dragged through its lens makes it diverge" {
 
 test "a focal point can be dragged out of the drawing and back" {
   tab = open_tab("/")
-  hold(tab, (200.0, 0.0), (-70.0, 0.0))
+  hold(tab, :point(200.0, 0.0), :point(-70.0, 0.0))
   expect reading(tab, "Lens A focal point F") == "37.0 cm"
-  point(tab, 150.0, 0.0)
-  tab.pointer_up()
+  point_at(tab, :point(150.0, 0.0))
+  let_go(tab)
   expect reading(tab, "Lens A focal point F") == "15.0 cm"
 }
 
 test "either of two coinciding focal points can be picked up by its letter" {
   tab = open_tab("/")
   choose_demo(tab, "Kepler's telescope")
-  drag(tab, (593.0, 8.0), (543.0, 8.0))
+  drag(tab, :point(593.0, 8.0), :point(543.0, 8.0))
   expect reading(tab, "Lens A focal point F′") == "35.0 cm"
   expect reading(tab, "Lens B focal point F") == "10.0 cm"
 }
@@ -57,37 +56,34 @@ test "either of two coinciding focal points can be picked up by its letter" {
 test "a rim and the object's tip stay under the pointer" {
   tab = open_tab("/")
   side = each(1.0, -1.0)
-  drag(tab, (360.0, 18.0 * side), (360.0, 28.0 * side))
+  drag(tab, :point(360.0, 18.0 * side), :point(360.0, 28.0 * side))
   expect reading(tab, "Opening 1 upper rim") == "5.0 cm"
-  drag(tab, (100.0, 25.0), (100.0, 35.0))
+  drag(tab, :point(100.0, 25.0), :point(100.0, 35.0))
   expect reading(tab, "Object height") == "3.0 cm"
 }
 
 test "the object and a part can't pass each other" {
   tab = open_tab("/")
-  slide(tab, 100.0, 500.0)
+  drag(tab, :carrier(100.0), :carrier(500.0))
   expect reading(tab, "Object position") == "29.9 cm"
-  slide(tab, 620.0, -20.0)
+  drag(tab, :carrier(620.0), :carrier(-20.0))
   expect reading(tab, "Lens B position") == "30.1 cm"
 }
 
 test "Escape gives up a drag" {
   tab = open_tab("/")
-  hold(tab, (620.0, carrier), (700.0, carrier))
+  hold(tab, :carrier(620.0), :carrier(700.0))
   expect reading(tab, "Lens B position") == "70.0 cm"
   tab.press("escape")
-  point(tab, 750.0, carrier)
-  tab.pointer_up()
+  point_at(tab, :carrier(750.0))
+  let_go(tab)
   expect reading(tab, "Lens B position") == "62.0 cm"
 }
 
 test "a second finger is ignored, and an interrupted touch changes nothing" {
   tab = open_tab("/")
-  tab.finger_down(css("#bench"), 730.0, 336.0)
-  tab.finger_move(css("#bench"), 838.0, 336.0)
-  tab.finger_down(css("#bench"), 384.0, 336.0, finger: 2)
-  tab.finger_move(css("#bench"), 300.0, 336.0, finger: 2)
-  tab.finger_up(finger: 2)
+  hold(tab, :carrier(620.0), :carrier(720.0), using: :finger)
+  drag(tab, :carrier(300.0), :carrier(222.0), using: :second_finger)
   expect reading(tab, "Lens B position") == "72.0 cm"
     and reading(tab, "Lens A position") == "30.0 cm"
   tab.cancel_touch()
@@ -98,32 +94,32 @@ test "the arrow keys move a handle, and a click doesn't" {
   tab = open_tab("/")
   tab.press_in("Lens B position", "right")
   tab.press("shift+left")
-  slide(tab, 624.0, 625.0)
+  drag(tab, :carrier(624.0), :carrier(625.0))
   expect reading(tab, "Lens B position") == "62.4 cm"
 }
 
 test "the report, the captions and the rays keep up in the middle of a drag" {
   tab = open_tab("/")
-  hold(tab, (620.0, carrier), (180.0, carrier))
+  hold(tab, :carrier(620.0), :carrier(180.0))
   expect tab.texts(css("#lenses tbody strong")) == ["Lens B", "Lens A"]
   expect tab.texts(css(".image-labels .title")) == ["Image A at 40.0 cm", "Image B at infinity →"]
   expect tab.count(css("g.foot .ray[points*=' 254.4,']")) == tab.count(css("g.foot .ray"))
 
   // This near to Image A, the beam is too narrow for the opening to limit it.
   tab.press("escape")
-  tab.pointer_up()
-  hold(tab, (360.0, carrier), (480.0, carrier))
+  let_go(tab)
+  hold(tab, :carrier(360.0), :carrier(480.0))
   expect tab.texts(css(".limiting")) == ["A"] and tab.is_visible("Lens A limits the light")
 }
 
 test "a part that's removed while it's pressed doesn't come back stuck to the mouse" {
   tab = open_tab("/")
-  hold(tab, (620.0, carrier), (620.0, carrier))
+  hold(tab, :carrier(620.0), :carrier(620.0))
   tab.press("delete")
   tab.point_at(css("h1"), 5.0, 5.0)
-  tab.pointer_up()
+  let_go(tab)
   tab.press("ctrl+z")
-  point(tab, 700.0, carrier)
+  point_at(tab, :carrier(700.0))
   expect reading(tab, "Lens B position") == "62.0 cm"
 }
 
@@ -132,20 +128,20 @@ test "once the button is up, the mouse moves nothing, and what shows is what's s
 
   // These are a press, a drag, and a drag whose handle shows only while its lens is selected.
   (from, to) = each(
-    ((620.0, carrier), (620.0, carrier)),
-    ((620.0, carrier), (660.0, carrier)),
-    ((200.0, 0.0), (-50.0, 0.0)),
+    (Place.carrier(620.0), Place.carrier(620.0)),
+    (Place.carrier(620.0), Place.carrier(660.0)),
+    (Place.point(200.0, 0.0), Place.point(-50.0, 0.0)),
   )
   key = each("delete", "tab", "ctrl+z", "escape", "right")
   tab = open_tab("/")
   hold(tab, from, to)
   for _ in 0..2 { tab.press(key) }
   tab.point_at(css("h1"), 5.0, 5.0)
-  tab.pointer_up()
+  let_go(tab)
   if key == "delete" { tab.press("ctrl+z") }
 
   settled = tab.texts(css("#positions tbody tr"))
-  point(tab, 800.0, carrier)
+  point_at(tab, :carrier(800.0))
   expect tab.texts(css("#positions tbody tr")) == settled
   tab.reload()
   expect tab.texts(css("#positions tbody tr")) == settled
@@ -154,17 +150,16 @@ test "once the button is up, the mouse moves nothing, and what shows is what's s
 test "a drag goes on outside the drawing, and can be let go there" {
   tab = open_tab("/")
   if each(true, false) {
-    hold(tab, (200.0, 0.0), (150.0, 100.0))
+    hold(tab, :point(200.0, 0.0), :point(150.0, 100.0))
     wait(1s)
-    point(tab, -50.0, 100.0)
+    point_at(tab, :point(-50.0, 100.0))
     wait(1s)
-    tab.pointer_up()
+    let_go(tab)
   } else {
-    tab.finger_down(css("#bench"), 276.0, 190.0)
-    tab.finger_move(css("#bench"), 222.0, -70.0)
-    tab.finger_move(css("#bench"), 6.0, -70.0)
+    hold(tab, :point(200.0, 0.0), :point(150.0, 100.0), using: :finger)
+    point_at(tab, :point(-50.0, 100.0), using: :finger)
     wait(1s)
-    tab.finger_up()
+    let_go(tab, using: :finger)
   }
 
   tab.reload()
@@ -173,12 +168,12 @@ test "a drag goes on outside the drawing, and can be let go there" {
 
 test "the scale holds still during a drag, and fits the image once that's over" {
   tab = open_bench(short_bench([(300, :lens(50, 40))]))
-  hold(tab, (300.0, carrier), (160.0, carrier))
+  hold(tab, :carrier(300.0), :carrier(160.0))
   expect tab.is_visible("real, inverted, 10.0 cm tall")
   expect tab.attribute(css(".plate"), "d") == "M232.8 46V138M232.8 242V334"
-  tab.pointer_up()
+  let_go(tab)
   expect tab.attribute(css(".plate"), "d") == "M232.8 46V163.2M232.8 216.8V334"
-  hold(tab, (160.0, carrier), (300.0, carrier))
+  hold(tab, :carrier(160.0), :carrier(300.0))
   expect tab.attribute(css(".plate"), "d") == "M384 46V163.2M384 216.8V334"
 }
 
@@ -195,15 +190,13 @@ test "at the smallest scale, each knob can be picked up and stays under the poin
     ("Opening 1 lower rim", 6.7, "2.2 cm"),
   )
   (x, y) = place_of(tab, knob)
-  tab.point_at(css("#bench"), x, y)
-  tab.pointer_down()
-  tab.point_at(css("#bench"), x, y + down)
+  hold(tab, :units(x, y), :units(x, y + down))
   expect reading(tab, knob) == expected and (place_of(tab, knob).1 - y - down).abs() < 0.02
 }
 
 test "at the smallest scale, no knob covers a focal point" {
   tab = open_bench(short_bench([(155, :lens(50, 40)), (205, :opening(2))]))
   (from, to) = each((205.0, 255.0), (105.0, 55.0))
-  drag(tab, (from, 0.0), (to, 0.0))
+  drag(tab, :point(from, 0.0), :point(to, 0.0))
   expect reading(tab, "Lens A focal point F") == "10.0 cm"
 }

@@ -1,17 +1,18 @@
 import random
 import test_tabs { BrowserTab, css, open_tab, role }
+import ./pointing { drag, hold, let_go, point_at }
 import ./rules/helpers { bench_of }
-import ./steps { carrier, choose_demo, fill_in, hold, link_to, open_bench, point, reading, slide }
+import ./steps { choose_demo, fill_in, link_to, open_bench, reading }
 
 with test_tabs
 
 test "a whole drag is one step to undo, and a click is none" {
   tab = open_tab("/")
-  slide(tab, 620.0, 620.0)
+  drag(tab, :carrier(620.0), :carrier(620.0))
   expect tab.is_disabled("Undo")
-  hold(tab, (620.0, carrier), (660.0, carrier))
-  point(tab, 700.0, carrier)
-  tab.pointer_up()
+  hold(tab, :carrier(620.0), :carrier(660.0))
+  point_at(tab, :carrier(700.0))
+  let_go(tab)
   tab.click("Undo")
   expect reading(tab, "Lens B position") == "62.0 cm" and tab.is_disabled("Undo")
   tab.click("Redo")

@@ -1,4 +1,4 @@
-// Steps and questions that the page tests share.
+// Steps and questions that the page tests share. Presses in the drawing are in pointing.tests.
 import json
 import test_tabs { BrowserTab, css, open_tab }
 import ./rules/bench { Bench }
@@ -7,35 +7,7 @@ pub fn link_to(bench: Bench) -> Text { "/#bench={json.encode(bench).percent_enco
 
 pub fn open_bench(bench: Bench) -> BrowserTab { open_tab(link_to(bench)) }
 
-// Points at a place on the 1 m rail, given in millimeters along it and above the axis.
-pub fn point(tab: BrowserTab, along: F64, above: F64) {
-  tab.point_at(css("#bench"), 60.0 + along * 1.08, 190.0 - above * 2.6)
-}
-
-pub fn hold(tab: BrowserTab, from: (F64, F64), to: (F64, F64)) {
-  point(tab, from.0, from.1)
-  tab.pointer_down()
-  point(tab, to.0, to.1)
-}
-
-pub fn drag(tab: BrowserTab, from: (F64, F64), to: (F64, F64)) {
-  hold(tab, from, to)
-  tab.pointer_up()
-}
-
-// The carriers are this far above the axis.
-pub const carrier = -56.0
-
-pub fn slide(tab: BrowserTab, from: F64, to: F64) { drag(tab, (from, carrier), (to, carrier)) }
-
 pub fn reading(tab: BrowserTab, handle: Str) -> Text? { tab.attribute(handle, "aria-valuetext") }
-
-// Where a handle is, in the drawing's units.
-pub fn place_of(tab: BrowserTab, handle: Str) -> (F64, F64) {
-  transform = tab.attribute(handle, "transform") else panic("a handle has a place")
-  (x, y) = transform.replace("translate(", "").replace(")", "").cut(' ')
-  (x.to_float() else panic("no x"), y?.to_float() else panic("no y"))
-}
 
 pub fn lens_rows(tab: BrowserTab) -> List<Text> { tab.texts(css("#lenses tbody tr")) }
 

@@ -1,9 +1,10 @@
 import random { Rng }
 import test_tabs { BoundingBox, BrowserTab, css, open_tab }
+import ../pointing { Place, Pointer, at_pixel, click_at, drag, hold, place_of, point_at }
 import ../rules/bench { Bench }
 import ../rules/helpers { bench_of, short_bench }
 import ../rules/parts { Object, Position, Shape }
-import ../steps { choose_demo, fill_in, lenses_on_rail, open_bench, place_of, reading }
+import ../steps { choose_demo, fill_in, lenses_on_rail, open_bench, reading }
 
 with test_tabs
 
@@ -13,27 +14,14 @@ const pixel = 1200.0 / 1230.0
 // A height at which a plate or a post is clear of the arrows and the focal points.
 const low = 322.0
 
-fn pull(tab: BrowserTab, from: (F64, F64), to: (F64, F64), by_finger: Bool = false) {
-  if by_finger {
-    tab.finger_down(css("#bench"), from.0, from.1)
-    tab.finger_move(css("#bench"), to.0, to.1)
-    tab.finger_up()
-  } else {
-    tab.point_at(css("#bench"), from.0, from.1)
-    tab.pointer_down()
-    tab.point_at(css("#bench"), to.0, to.1)
-    tab.pointer_up()
-  }
+// On the plate or the post of the part with this name, or some pixels to the right of it.
+fn low_on(tab: BrowserTab, name: Str, pixels: F64 = 0.0) -> Place {
+  :units(place_of(tab, "{name} position").0 + pixels * pixel, low)
 }
 
-fn x_of(tab: BrowserTab, name: Str) -> F64 { place_of(tab, "{name} position").0 }
-
-fn pull_left(tab: BrowserTab, name: Str, by_finger: Bool = false) {
-  x = x_of(tab, name)
-  pull(tab, (x, low), (x - 60.0 * pixel, low), by_finger: by_finger)
+fn drag_left(tab: BrowserTab, name: Str, using: Pointer = :mouse) {
+  drag(tab, low_on(tab, name), low_on(tab, name, pixels: -60.0), using: using)
 }
-
-fn click_at(tab: BrowserTab, x: F64, y: F64) { pull(tab, (x, y), (x, y)) }
 
 fn selected(tab: BrowserTab) -> Text { tab.texts(css("#inspector h2")).join("") }
 
@@ -48,7 +36,7 @@ test "an iris that's near its lens is dragged by its plate, whichever was select
   set_time_limit(120s)
   tab = iris_near_its_lens()
   tab.click(each("Adjust Opening 1", "Adjust Lens A"))
-  pull_left(tab, "Opening 1", by_finger: each(false, true))
+  drag_left(tab, "Opening 1", using: each(Pointer.mouse, Pointer.finger))
   expect reading(tab, "Opening 1 position") == "53.5 cm"
   expect reading(tab, "Lens A position") == "60.0 cm"
 }
@@ -56,7 +44,7 @@ test "an iris that's near its lens is dragged by its plate, whichever was select
 test "after a click on that plate, the arrow keys and Delete go to the iris" {
   tab = iris_near_its_lens()
   tab.focus(each("Adjust Opening 1", "Lens A position"))
-  click_at(tab, x_of(tab, "Opening 1"), low)
+  click_at(tab, low_on(tab, "Opening 1"))
   tab.press("left")
   expect reading(tab, "Opening 1 position") == "58.5 cm"
   tab.press("delete")
@@ -68,14 +56,14 @@ test "the iris is narrowed by its own arrows, beside a lens that's as wide" {
   tab.click("Adjust Lens A")
   fill_in(tab, "Diameter", "3")
   (x, y) = place_of(tab, "Opening 1 upper rim")
-  pull(tab, (x, y), (x, y + 20.0 * pixel))
+  drag(tab, :units(x, y), :units(x, y + 20.0 * pixel))
   expect reading(tab, "Opening 1 upper rim") == "1.5 cm"
   expect reading(tab, "Lens A upper rim") == "3.0 cm"
 }
 
 test "the candle is dragged by its post, beside a selected lens" {
   tab = open_bench(bench_of([(125, :lens(100, 40))], object: Object {}))
-  pull_left(tab, "Object")
+  drag_left(tab, "Object")
   expect reading(tab, "Object position") == "0.0 cm"
   expect reading(tab, "Lens A position") == "12.5 cm"
 }
@@ -88,7 +76,7 @@ test "of two lenses in contact, the selected one is dragged" {
   (name, a, b) = each(("Lens A", "34.5 cm", "40.1 cm"), ("Lens B", "40.0 cm", "34.5 cm"))
   tab = lenses_in_contact()
   tab.click("Adjust {name}")
-  pull_left(tab, "Lens A")
+  drag_left(tab, "Lens A")
   expect reading(tab, "Lens A position") == a and reading(tab, "Lens B position") == b
 }
 
@@ -96,7 +84,7 @@ test "a click beside two lenses in contact selects the one on that side" {
   (name, offset) = each(("Lens A", -8.0), ("Lens B", 8.0))
   tab = lenses_in_contact()
   tab.click("Adjust the object")
-  click_at(tab, x_of(tab, name) + offset * pixel, low)
+  click_at(tab, low_on(tab, name, pixels: offset))
   expect selected(tab) == name
 }
 
@@ -173,24 +161,22 @@ test "in a huddle, a mouse or a finger takes what the rule says, in a window of 
   tab.resize([1280, 700, 1600][seed % 3], 1000)
   owners = bench.parts.map(part => part.name()) + ["Object"]
   (drawing, shapes) = (tab.bounding_box(css("#bench")), drawn_shapes(tab, owners))
-  units = 1200.0 / drawing.width
   for _ in 0..16 {
     // The press is at a whole pixel near some shape's middle.
     aim = shapes[rng.below(shapes.size)]
     x = (aim.box.x + aim.box.width / 2.0).round() + F64(rng.below(9) - 4)
     y = (aim.box.y + aim.box.height * (0.25 + rng.float() / 2.0)).round()
-    (across, down) = ((x - drawing.x) * units, (y - drawing.y) * units)
+    place = at_pixel(x, y, drawing)
 
     chosen = owners[rng.below(owners.size)]
     tab.focus("{chosen} position")
     allowed = may_take(shapes, x, y, chosen)
     if rng.chance(0.5) {
-      tab.finger_down(css("#bench"), across, down)
-      tab.finger_move(css("#bench"), across + 20.0, down)
+      hold(tab, place, at_pixel(x + 20.0, y, drawing), using: :finger)
       expect allowed.any(label => tab.count(css(".held[aria-label='{label}']")) == 1)
       tab.cancel_touch()
     } else {
-      click_at(tab, across, down)
+      click_at(tab, place)
       taken = tab.name_of(css(":focus"))
       expect allowed.has(taken) and taken.starts_with(selected(tab))
     }
@@ -200,11 +186,11 @@ test "in a huddle, a mouse or a finger takes what the rule says, in a window of 
 test "the handle that lights up under the mouse is the one that a press would take" {
   tab = iris_near_its_lens()
   for name in ["Opening 1", "Lens A"] {
-    tab.point_at(css("#bench"), x_of(tab, name), low)
+    point_at(tab, low_on(tab, name))
     expect tab.name_of(css(".aimed")) == "{name} position"
   }
 
-  tab.point_at(css("#bench"), 400.0, low)
+  point_at(tab, :units(400.0, low))
   expect tab.count(css(".aimed")) == 0
   tab.hover("Screen position")
   expect tab.count(css(".aimed")) == 1
@@ -217,7 +203,7 @@ test "a press on a part that's under another takes the keyboard from a field or 
   tab.click("Adjust Lens A")
   is_typing = each(true, false)
   if is_typing { tab.type("Focal length", "12") } else { tab.focus(css("#box")) }
-  click_at(tab, x_of(tab, "Opening 1"), low)
+  click_at(tab, low_on(tab, "Opening 1"))
   expect tab.is_focused("Opening 1 position") and selected(tab) == "Opening 1"
   expect reading(tab, "Lens A focal point F") == if is_typing { "12.0 cm" } else { "15.0 cm" }
 }
@@ -233,7 +219,7 @@ test "of two focal points that coincide, each is taken by its letter, and the se
       (8.0, 19.0, "Lens B focal point F"),
     ] {
       tab.click("Adjust {lens}")
-      click_at(tab, x + across, y + down)
+      click_at(tab, :units(x + across, y + down))
       expect tab.is_focused(taken)
     }
   }
@@ -244,7 +230,7 @@ test "a press takes the arrows that she saw, though her entry then changes the s
   tab = open_bench(short_bench([(160, :lens(200, 40)), (700, :opening(80))]))
   (x, y) = place_of(tab, "Opening 1 upper rim")
   tab.type("Focal length", "5")
-  pull(tab, (x, y), (x, y + 13.4), by_finger: each(false, true))
+  drag(tab, :units(x, y), :units(x, y + 13.4), using: each(Pointer.mouse, Pointer.finger))
   expect reading(tab, "Opening 1 upper rim") == "6.0 cm"
 }
 
@@ -252,7 +238,7 @@ test "a press doesn't scroll the page, though the part that it takes is partly o
   tab = iris_near_its_lens()
   tab.resize(1280, 300)
   name = each("Opening 1", "Lens A")
-  tab.point_at(css("#bench"), x_of(tab, name), low)
+  point_at(tab, low_on(tab, name))
   before = tab.bounding_box(css("#bench"))
   expect tab.bounding_box("{name} position").y < 0.0
   tab.pointer_down()

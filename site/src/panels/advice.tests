@@ -1,7 +1,8 @@
 import test_tabs { BrowserTab, css, open_tab }
+import ../pointing { drag, hold, point_at }
 import ../rules/helpers { bench_of }
 import ../rules/parts { Object }
-import ../steps { carrier, choose_demo, fill_in, hold, open_bench, point, reading, slide }
+import ../steps { choose_demo, fill_in, open_bench, reading }
 
 with test_tabs
 
@@ -21,10 +22,10 @@ test "a drag clicks into a place that's in focus, unless Shift is held" {
 
   // The image is now 20 × 9 / 11 = 16.36 cm beyond the lens.
   fill_in(tab, "Focal length", "9")
-  slide(tab, 860.0, 467.0)
+  drag(tab, :carrier(860.0), :carrier(467.0))
   expect reading(tab, "Screen position") == "46.4 cm"
   tab.key_down("shift")
-  slide(tab, 464.0, 468.0)
+  drag(tab, :carrier(464.0), :carrier(468.0))
   expect reading(tab, "Screen position") == "46.8 cm"
 }
 
@@ -84,9 +85,8 @@ test "the advice follows a drag of eleven parts on the long rail" {
     (2000, :screen),
   ]))
 
-  // The steps point at a 1 m rail, so these are half of the positions on this one.
-  hold(tab, (100.0, carrier), (110.0, carrier))
-  for along in 120..=250 by 10 { point(tab, F64(along), carrier) }
+  hold(tab, :carrier(200.0), :carrier(220.0))
+  for along in 240..=500 by 20 { point_at(tab, :carrier(F64(along))) }
   expect reading(tab, "Lens A position") == "50.0 cm"
   expect advice_in(tab) == ["Sharp enough from", "0.1 cm"]
 }

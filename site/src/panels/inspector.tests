@@ -1,6 +1,7 @@
 import test_tabs { css, open_blank_tab, open_tab }
+import ../pointing { Pointer, at_pixel, click_at, drag }
 import ../rules/helpers { bench_of }
-import ../steps { choose_demo, fill_in, lens_rows, link_to, reading, slide }
+import ../steps { choose_demo, fill_in, lens_rows, link_to, reading }
 
 with test_tabs
 
@@ -96,7 +97,7 @@ test "a field that's left empty changes nothing" {
 test "an entry goes to its own part when another is picked up" {
   tab = open_tab("/")
   tab.type("Focal length", "12")
-  slide(tab, 620.0, 650.0)
+  drag(tab, :carrier(620.0), :carrier(650.0))
   expect reading(tab, "Lens A focal point F") == "12.0 cm"
   expect (tab.value("Position"), tab.value("Focal length")) == ("65.0", "8.0")
 }
@@ -104,9 +105,7 @@ test "an entry goes to its own part when another is picked up" {
 test "an entry isn't lost when a finger picks up another part" {
   tab = open_tab("/")
   tab.type("Focal length", "12")
-  tab.finger_down(css("#bench"), 730.0, 336.0)
-  tab.finger_move(css("#bench"), 838.0, 336.0)
-  tab.finger_up()
+  drag(tab, :carrier(620.0), :carrier(720.0), using: :finger)
   expect reading(tab, "Lens A focal point F") == "12.0 cm" and tab.value("Position") == "72.0"
 }
 
@@ -114,32 +113,22 @@ test "an entry isn't lost when a finger taps the distant tree" {
   tab = open_tab("/")
   choose_demo(tab, "Kepler's telescope")
   tab.type("Focal length", "33")
-  tab.finger_down(css("#bench"), 20.0, 355.0)
-  tab.finger_up()
+  click_at(tab, :units(20.0, 355.0), using: :finger)
   expect reading(tab, "Lens A focal point F′") == "33.0 cm" and tab.is_visible("Angular height")
 }
 
 test "an entry is kept, whatever is pressed next in the drawing" {
   set_time_limit(120s)
-  (demo, by_finger) = (each("Camera and its iris", "Kepler's telescope"), each(true, false))
+  (demo, pointer) =
+    (each("Camera and its iris", "Kepler's telescope"), each(Pointer.finger, Pointer.mouse))
   tab = open_tab("/")
   choose_demo(tab, demo)
   for i in 0..tab.count(css("#bench .target")) {
     tab.click("Adjust Lens A")
     tab.type("Diameter", tenths(30 + i))
     (drawing, box) = (tab.bounding_box(css("#bench")), tab.bounding_boxes(css("#bench .target"))[i])
-    scale = 1200.0 / drawing.width
-    x = (box.x + box.width / 2.0 - drawing.x) * scale
-    y = (box.y + box.height / 2.0 - drawing.y) * scale
-    if by_finger {
-      tab.finger_down(css("#bench"), x, y)
-      tab.finger_up()
-    } else {
-      tab.point_at(css("#bench"), x, y)
-      tab.pointer_down()
-      tab.pointer_up()
-    }
-
+    middle = at_pixel(box.x + box.width / 2.0, box.y + box.height / 2.0, drawing)
+    click_at(tab, middle, using: pointer)
     expect reading(tab, "Lens A upper rim") == cm(30 + i)
   }
 }
