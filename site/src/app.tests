@@ -6,7 +6,7 @@ import ./rules/helpers { crowded_bench }
 import ./rules/images
 import ./rules/report
 import ./rules/summary
-import ./steps { choose_demo, open_bench }
+import ./steps { choose_demo, findings_in, open_bench }
 
 with test_tabs
 
@@ -44,7 +44,7 @@ test "the page shows what the rules say of a crowded bench, and no huge number" 
   expect tab.texts(css("#positions tbody :is(th, td)"))
     == report.position_rows(bench)
       .flat_map(row => [row.name, row.position, row.gap, row.details, row.beam])
-  expect tab.texts(css("#findings :is(h2, p)"))
+  expect findings_in(tab)
     == [summary.final_image(bench), summary.light(bench)].flat_map(finding => [
       finding.headline,
       finding.sentences.join(" "),

@@ -1,7 +1,7 @@
 import test_tabs { css, open_tab, wait }
 import ./pointing { Place, drag, hold, let_go, place_of, point_at }
 import ./rules/helpers { short_bench }
-import ./steps { choose_demo, lens_rows, open_bench, reading }
+import ./steps { choose_demo, lens_rows, lenses_on_rail, open_bench, position_rows, reading }
 
 with test_tabs
 
@@ -101,7 +101,7 @@ test "the arrow keys move a handle, and a click doesn't" {
 test "the report, the captions and the rays keep up in the middle of a drag" {
   tab = open_tab("/")
   hold(tab, :carrier(620.0), :carrier(180.0))
-  expect tab.texts(css("#lenses tbody strong")) == ["Lens B", "Lens A"]
+  expect lenses_on_rail(tab) == ["Lens B", "Lens A"]
   expect tab.texts(css(".image-labels .title")) == ["Image A at 40.0 cm", "Image B at infinity →"]
   expect tab.count(css("g.foot .ray[points*=' 254.4,']")) == tab.count(css("g.foot .ray"))
 
@@ -140,11 +140,11 @@ test "once the button is up, the mouse moves nothing, and what shows is what's s
   let_go(tab)
   if key == "delete" { tab.press("ctrl+z") }
 
-  settled = tab.texts(css("#positions tbody tr"))
+  settled = position_rows(tab)
   point_at(tab, :carrier(800.0))
-  expect tab.texts(css("#positions tbody tr")) == settled
+  expect position_rows(tab) == settled
   tab.reload()
-  expect tab.texts(css("#positions tbody tr")) == settled
+  expect position_rows(tab) == settled
 }
 
 test "a drag goes on outside the drawing, and can be let go there" {

@@ -2,7 +2,7 @@ import random
 import test_tabs { BrowserTab, css, open_tab, role }
 import ./pointing { drag, hold, let_go, point_at }
 import ./rules/helpers { bench_of }
-import ./steps { choose_demo, fill_in, link_to, open_bench, reading }
+import ./steps { choose_demo, fill_in, link_to, open_bench, position_rows, reading }
 
 with test_tabs
 
@@ -113,8 +113,6 @@ fn session_from(seed: Int) -> List<Step> {
   steps
 }
 
-fn bench_in(tab: BrowserTab) -> Text { tab.texts(css("#positions tbody tr")).join(" | ") }
-
 fn listed_benches(tab: BrowserTab) -> List<Text> {
   if not tab.is_visible("Earlier benches") { return [] }
   tab.click("Earlier benches")
@@ -131,9 +129,9 @@ fn go_back_to(tab: BrowserTab, index: Int) {
 test "every bench that was replaced can be had again, whatever two tabs do next" {
   set_time_limit(120s)
   steps = session_from(each(0..10))
-  var tab = open_tab("/"), other = open_tab("/"), replaced = List<Text>()
+  var tab = open_tab("/"), other = open_tab("/"), replaced = List<List<Text>>()
   for step in steps {
-    before = bench_in(tab)
+    before = position_rows(tab)
     match step {
       :adjust => if tab.is_enabled("Add opening") { tab.click("Add opening") }
       :undo => tab.press("ctrl+z")
@@ -145,23 +143,23 @@ test "every bench that was replaced can be had again, whatever two tabs do next"
     }
 
     opens_another = step is :demonstrate(_) | :follow_link(_) | :go_back
-    if opens_another and bench_in(tab) != before { replaced.push(before) }
+    if opens_another and position_rows(tab) != before { replaced.push(before) }
   }
 
   tab.reload()
-  replaced.retain(lost => lost != bench_in(tab))
+  replaced.retain(lost => lost != position_rows(tab))
 
   // This puts the last bench away, so that the list stays still while it's gone through.
   choose_demo(tab, "Empty bench")
   for index in 0..listed_benches(tab).size {
     go_back_to(tab, index)
-    replaced.retain(lost => lost != bench_in(tab))
+    replaced.retain(lost => lost != position_rows(tab))
   }
 
   for shown in Demo.all {
     if shown != :relay and not steps.has(:demonstrate(shown)) { continue }
     choose_demo(tab, shown.title)
-    replaced.retain(lost => lost != bench_in(tab))
+    replaced.retain(lost => lost != position_rows(tab))
   }
 
   expect replaced == []

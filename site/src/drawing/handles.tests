@@ -4,7 +4,7 @@ import ../pointing { Place, Pointer, at_pixel, click_at, drag, hold, place_of, p
 import ../rules/bench { Bench }
 import ../rules/helpers { bench_of, short_bench }
 import ../rules/parts { Object, Position, Shape }
-import ../steps { choose_demo, fill_in, lenses_on_rail, open_bench, reading }
+import ../steps { choose_demo, fill_in, lenses_on_rail, open_bench, reading, selected_name }
 
 with test_tabs
 
@@ -22,8 +22,6 @@ fn low_on(tab: BrowserTab, name: Str, pixels: F64 = 0.0) -> Place {
 fn drag_left(tab: BrowserTab, name: Str, using: Pointer = :mouse) {
   drag(tab, low_on(tab, name), low_on(tab, name, pixels: -60.0), using: using)
 }
-
-fn selected(tab: BrowserTab) -> Text { tab.texts(css("#inspector h2")).join("") }
 
 fn iris_near_its_lens() -> BrowserTab {
   tab = open_tab("/")
@@ -85,7 +83,7 @@ test "a click beside two lenses in contact selects the one on that side" {
   tab = lenses_in_contact()
   tab.click("Adjust the object")
   click_at(tab, low_on(tab, name, pixels: offset))
-  expect selected(tab) == name
+  expect selected_name(tab) == name
 }
 
 // The candle, two lenses, two openings and the screen, each up to 2.5 cm from the one before.
@@ -178,7 +176,7 @@ test "in a huddle, a mouse or a finger takes what the rule says, in a window of 
     } else {
       click_at(tab, place)
       taken = tab.name_of(css(":focus"))
-      expect allowed.has(taken) and taken.starts_with(selected(tab))
+      expect allowed.has(taken) and taken.starts_with(selected_name(tab))
     }
   }
 }
@@ -204,7 +202,7 @@ test "a press on a part that's under another takes the keyboard from a field or 
   is_typing = each(true, false)
   if is_typing { tab.type("Focal length", "12") } else { tab.focus(css("#box")) }
   click_at(tab, low_on(tab, "Opening 1"))
-  expect tab.is_focused("Opening 1 position") and selected(tab) == "Opening 1"
+  expect tab.is_focused("Opening 1 position") and selected_name(tab) == "Opening 1"
   expect reading(tab, "Lens A focal point F") == if is_typing { "12.0 cm" } else { "15.0 cm" }
 }
 

@@ -2,7 +2,7 @@ import test_tabs { BrowserTab, css, open_tab }
 import ../pointing { drag, hold, point_at }
 import ../rules/helpers { bench_of }
 import ../rules/parts { Object }
-import ../steps { choose_demo, fill_in, open_bench, reading }
+import ../steps { advice_in, choose_demo, fill_in, open_bench, reading, verdict }
 
 with test_tabs
 
@@ -11,10 +11,10 @@ test "a lens's other place gives a sharp picture of another size" {
   tab.click("Adjust Lens B")
 
   // Image A is 36 cm from the screen, and 1/12 + 1/24 = 1/8 either way round.
-  expect tab.texts(css("#advice button")) == ["62.0 cm", "74.0 cm"]
+  expect advice_in(tab) == ["Best focus on the screen from", "62.0 cm", "74.0 cm"]
   expect tab.attribute(css(".spot:last-child"), "cx") == "859.2"
   tab.click("Move to 74.0 cm")
-  expect tab.texts(css("#screen :is(.badge, p)")) == ["Sharp", "Upright, 1.0 cm tall."]
+  expect verdict(tab) == ["Sharp", "Upright, 1.0 cm tall."]
 }
 
 test "a drag clicks into a place that's in focus, unless Shift is held" {
@@ -35,7 +35,7 @@ test "the microscope's objective is offered the place where it suits a relaxed e
 
   // Image A has to be at Lens B's F, so u (260 - u) = 48 × 260, and u is 63.52 or 196.48 mm.
   // Or Lens A can be the eyepiece, 48 mm beyond an image at 895.4.
-  expect tab.texts(css("#advice button")) == ["40.4 cm", "53.6 cm", "94.3 cm"]
+  expect advice_in(tab) == ["Best focus at infinity from", "40.4 cm", "53.6 cm", "94.3 cm"]
 }
 
 test "a short eyepiece has a place, though that falls between two millimeters" {
@@ -50,13 +50,11 @@ fn open_projector(screen: Int) -> BrowserTab {
   open_bench(bench_of([(300, :lens(150, 40)), (screen, :screen)], object: Object {}))
 }
 
-fn advice_in(tab: BrowserTab) -> List<Text> { tab.texts(css("#advice :is(span, button)")) }
-
 test "with no exact focus, a place that's sharp enough is offered" {
   tab = open_projector(699)
   expect advice_in(tab) == ["Sharp enough from", "40.0 cm"]
   expect tab.count(css(".spot")) == 1 and tab.attribute(css(".spot"), "cx") == "276"
-  expect tab.texts(css("#screen .badge")) == ["Blurred"]
+  expect verdict(tab)[0] == "Blurred"
   tab.click("Move to 40.0 cm")
   expect tab.is_visible("Sharp") and tab.attribute("Move to 40.0 cm", "aria-pressed") == "true"
 }

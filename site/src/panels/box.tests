@@ -1,7 +1,9 @@
 import test_tabs { css, open_tab, role }
 import ../rules/helpers { bench_of, three_lenses }
 import ../rules/parts { Object }
-import ../steps { box_lens, boxed, choose_demo, lenses_on_rail, link_to, open_bench, reading }
+import ../steps {
+  box_lens, boxed, choose_demo, lenses_on_rail, link_to, open_bench, reading, selected_name,
+}
 
 with test_tabs
 
@@ -23,20 +25,20 @@ test "a boxed lens keeps its letter, and counts toward the six" {
   tab = open_bench(three_lenses())
   box_lens(tab, "Lens A")
   tab.click("Add converging lens")
-  expect tab.texts(css("#inspector h2")) == ["Lens D"]
+  expect selected_name(tab) == "Lens D"
   for _ in 0..2 { tab.click("Add diverging lens") }
   expect tab.is_disabled("Add converging lens") and tab.is_disabled("Add diverging lens")
 
   tab.click("Remove Lens A from the box")
   tab.click("Add converging lens")
-  expect boxed(tab) == [] and tab.texts(css("#inspector h2")) == ["Lens A"]
+  expect boxed(tab) == [] and selected_name(tab) == "Lens A"
 }
 
 test "a lens is put back as it was, where a new one would go, and each step can be undone" {
   tab = open_bench(three_lenses())
   box_lens(tab, "Lens C")
   tab.click("Put back Lens C")
-  expect boxed(tab) == [] and tab.texts(css("#inspector h2")) == ["Lens C"]
+  expect boxed(tab) == [] and selected_name(tab) == "Lens C"
   expect ["Position", "Focal length", "Diameter"].map(field => tab.value(field))
     == ["70.0", "-10.0", "4.0"]
 

@@ -1,7 +1,7 @@
 import random { Rng }
 import test_tabs { BrowserTab, css, open_blank_tab, open_tab }
 import ../rules/helpers { short_bench }
-import ../steps { choose_demo, fill_in, open_bench, reading }
+import ../steps { choose_demo, fill_in, layouts_listed, open_bench, position_rows, reading }
 
 with test_tabs
 
@@ -70,13 +70,12 @@ test "a picture's height may have a decimal comma, but not beside a point" {
   tab = open_bench(short_bench([(300, :lens(100, 40))]))
   tab.click("Dismiss")
   fill_in(tab, "Picture height", "1,5")
-  expect tab.texts(css("#finder li"))
-    == ["Lens A at 33.0, screen at 50.7 cm. Inverted, 1.5 cm tall."]
+  expect layouts_listed(tab) == ["Lens A at 33.0, screen at 50.7 cm. Inverted, 1.5 cm tall."]
 
   tab.type("Picture height", "4.0")
   retype_start(tab, "Picture height", 1, "1,5")
   expect warnings(tab) == ["Picture height takes a plain number, such as 7.5."]
-  expect tab.count(css("#finder li")) == 0
+  expect layouts_listed(tab) == []
 }
 
 // Opens a bench that has one of the fields, in a browser whose decimal mark may be a comma. The
@@ -111,7 +110,7 @@ fn enter_somehow(tab: BrowserTab, field: Str, text: Str, edit rng: Rng) {
 fn outcome(tab: BrowserTab) -> (List<Text>, List<Text>, List<Text>) {
   warned = warnings(tab)
   for _ in warned { tab.click("Dismiss") }
-  (tab.texts(css("#positions tbody tr")), tab.texts(css("#finder li")), warned)
+  (position_rows(tab), layouts_listed(tab), warned)
 }
 
 test "in every field, a number does the same however it's written and entered" {
@@ -212,9 +211,9 @@ test "a field follows its dial again after an entry that she took back" {
 test "a step in the picture's height takes the list away" {
   tab = open_bench(short_bench([(300, :lens(100, 40))]))
   fill_in(tab, "Picture height", "4")
-  expect tab.count(css("#finder li")) == 1
+  expect layouts_listed(tab).size == 1
   tab.press("down")
-  expect tab.count(css("#finder li")) == 0 and tab.value("Picture height") == "3.9"
+  expect layouts_listed(tab) == [] and tab.value("Picture height") == "3.9"
 }
 
 test "no field asks a phone for a keypad, which may have no minus sign" {

@@ -1,7 +1,10 @@
 import test_tabs { BrowserTab, css, open_tab }
 import ../rules/helpers { bench_of, short_bench, three_lenses }
 import ../rules/parts { Object, Position }
-import ../steps { box_lens, boxed, choose_demo, fill_in, lenses_on_rail, open_bench, reading }
+import ../steps {
+  box_lens, boxed, choose_demo, fill_in, finder_status, layouts_listed, lenses_on_rail, open_bench,
+  reading, verdict,
+}
 
 with test_tabs
 
@@ -27,23 +30,17 @@ fn ask_for(tab: BrowserTab, height: Str, way_up: Str = "Either") {
   tab.click("Find layouts")
 }
 
-fn listed(tab: BrowserTab) -> List<Text> { tab.texts(css("#finder li")) }
-
-fn status(tab: BrowserTab) -> Text { tab.texts(css("#finder [role=status]")).join(" ") }
-
-fn on_screen(tab: BrowserTab) -> List<Text> { tab.texts(css("#screen :is(.badge, p)")) }
-
 fn one_lens() -> BrowserTab { open_bench(short_bench([(300, :lens(100, 40))])) }
 
 test "asking changes nothing, and pressing an entry adds the screen, as one step to undo" {
   tab = one_lens()
   tab.reload()
   ask_for(tab, "4.0", way_up: "Inverted")
-  expect listed(tab) == [only_a] and tab.is_disabled("Undo")
+  expect layouts_listed(tab) == [only_a] and tab.is_disabled("Undo")
   expect reading(tab, "Lens A position") == "30.0 cm" and tab.is_enabled("Add screen")
 
   for _ in 0..2 { tab.click(only_a) }
-  expect on_screen(tab) == ["Sharp", "Inverted, 4.0 cm tall."]
+  expect verdict(tab) == ["Sharp", "Inverted, 4.0 cm tall."]
   expect reading(tab, "Screen position") == "55.0 cm"
   expect tab.attribute(only_a, "aria-pressed") == "true"
 
@@ -55,16 +52,16 @@ test "asking changes nothing, and pressing an entry adds the screen, as one step
 test "with no layout the page says so, and says if only a rim is in the way" {
   tab = one_lens()
   ask_for(tab, "4.0", way_up: "Upright")
-  expect status(tab) == nothing and listed(tab) == []
+  expect finder_status(tab) == nothing and layouts_listed(tab) == []
 
   cropping = open_bench(short_bench([(400, :lens(100, 40)), (500, :opening(10))]))
   ask_for(cropping, "4.0")
-  expect status(cropping) == "{nothing} Some would, but they cut off part of the object."
+  expect finder_status(cropping) == "{nothing} Some would, but they cut off part of the object."
 
   // That stops being true once the opening is wider.
   cropping.click("Adjust Opening 1")
   fill_in(cropping, "Diameter", "10")
-  expect not status(cropping).contains("No layout")
+  expect not finder_status(cropping).contains("No layout")
 }
 
 test "a height that won't do is explained, and finds nothing" {
@@ -79,42 +76,42 @@ test "a height that won't do is explained, and finds nothing" {
   )
   tab = one_lens()
   ask_for(tab, "4.00")
-  expect listed(tab) == [only_a]
+  expect layouts_listed(tab) == [only_a]
   ask_for(tab, text)
-  expect tab.is_visible(message) and listed(tab) == [] and status(tab) != nothing
+  expect tab.is_visible(message) and layouts_listed(tab) == [] and finder_status(tab) != nothing
   tab.click("Find layouts")
-  expect listed(tab) == []
+  expect layouts_listed(tab) == []
   ask_for(tab, "4")
-  expect listed(tab) == [only_a]
+  expect layouts_listed(tab) == [only_a]
 }
 
 test "the least and the greatest heights are taken" {
   tab = one_lens()
   ask_for(tab, each("0.1", "100.0"))
-  expect status(tab) == nothing
+  expect finder_status(tab) == nothing
 }
 
 test "the list stays while its entries are tried, and the unused lenses go in the box" {
   tab = open_bench(three_lenses())
   ask_for(tab, "10.0")
-  expect listed(tab) == five
+  expect layouts_listed(tab) == five
   tab.click(five[0])
   expect lenses_on_rail(tab) == ["Lens B"]
   expect boxed(tab) == ["Lens A 10.0 cm 4.0 cm", "Lens C −10.0 cm 4.0 cm"]
   tab.click(five[2])
   expect lenses_on_rail(tab) == ["Lens C", "Lens B"] and boxed(tab) == ["Lens A 10.0 cm 4.0 cm"]
   tab.click("Find layouts")
-  expect listed(tab) == five
+  expect layouts_listed(tab) == five
 
   for entry in five {
     tab.click(entry)
-    expect on_screen(tab) == ["Sharp", "Inverted, 10.0 cm tall."]
+    expect verdict(tab) == ["Sharp", "Inverted, 10.0 cm tall."]
     expect lenses_on_rail(tab).size + boxed(tab).size == 3
   }
 
   tab.click("Adjust the object")
   fill_in(tab, "Height", "3.0")
-  expect listed(tab) == []
+  expect layouts_listed(tab) == []
 }
 
 type Change =
@@ -159,7 +156,8 @@ test "the list goes at any change that could make it untrue, and at no other" {
     :turn_over => tab.type("Way up", "Upright")
   }
 
-  expect listed(tab) == if change is :slide_lens | :box_a_lens | :remove_screen { five } else { [] }
+  expect layouts_listed(tab)
+    == if change is :slide_lens | :box_a_lens | :remove_screen { five } else { [] }
 }
 
 test "an entry that's tapped while a new focal length is waiting sets nothing up" {
@@ -167,7 +165,7 @@ test "an entry that's tapped while a new focal length is waiting sets nothing up
   ask_for(tab, "10")
   tab.type("Focal length", "12")
   if each(true, false) { tab.tap(five[1]) } else { tab.click(five[1]) }
-  expect reading(tab, "Lens A focal point F") == "12.0 cm" and listed(tab) == []
+  expect reading(tab, "Lens A focal point F") == "12.0 cm" and layouts_listed(tab) == []
   expect reading(tab, "Lens A position") == "30.0 cm"
 }
 
@@ -191,7 +189,7 @@ test "the longest entries and a full box fit a phone" {
   tab.resize(320, 640)
   ask_for(tab, "10", way_up: "Upright")
   tab.tap(css("#finder li:first-child button"))
-  expect listed(tab).size == 5 and boxed(tab).size == 4
+  expect layouts_listed(tab).size == 5 and boxed(tab).size == 4
   expect not tab.overflows_horizontally(css("html"))
     and not tab.overflows_horizontally(css("#finder"))
   tab.tap("Put back Lens A")
@@ -206,7 +204,7 @@ test "six lenses on the 2 m rail get the five best of all their layouts" {
     (800, :lens(300, 50)), (1000, :lens(-100, 40)), (1200, :lens(-200, 100)),
   ]))
   ask_for(tab, "15", way_up: "Upright")
-  expect listed(tab) == [
+  expect layouts_listed(tab) == [
     "Lens C at 48.1, Lens A at 75.2, screen at 162.9 cm. Upright, 15.0 cm tall.",
     "Lens B at 33.7, Lens A at 53.2, screen at 147.3 cm. Upright, 15.0 cm tall.",
     "Lens A at 10.3, Lens C at 36.9, screen at 171.4 cm. Upright, 15.0 cm tall.",
@@ -224,12 +222,12 @@ test "with the screen kept, pressing an entry moves only the lens, as one step t
   tab.reload()
   tab.click(keep)
   ask_for(tab, "10.0")
-  expect listed(tab) == ["Lens A at 22.0, screen at 82.0 cm. Inverted, 10.0 cm tall."]
+  expect layouts_listed(tab) == ["Lens A at 22.0, screen at 82.0 cm. Inverted, 10.0 cm tall."]
 
   small = "Lens A at 70.0, screen at 82.0 cm. Inverted, 0.40 cm tall."
   ask_for(tab, "0.4")
   tab.click(small)
-  expect listed(tab) == [small] and reading(tab, "Lens A position") == "70.0 cm"
+  expect layouts_listed(tab) == [small] and reading(tab, "Lens A position") == "70.0 cm"
   expect reading(tab, "Screen position") == "82.0 cm"
   tab.click("Undo")
   expect reading(tab, "Lens A position") == "30.0 cm" and tab.is_disabled("Undo")
@@ -240,24 +238,25 @@ test "a kept screen may be a little off the image, and still sharp" {
   tab = with_screen_at(900)
   tab.click(keep)
   ask_for(tab, "11.5")
-  expect listed(tab) == ["Lens A at 21.7, screen at 90.0 cm. Inverted, 11.7 cm tall."]
+  expect layouts_listed(tab) == ["Lens A at 21.7, screen at 90.0 cm. Inverted, 11.7 cm tall."]
   tab.click(css("#finder li button"))
-  expect on_screen(tab) == ["Sharp", "Inverted, 11.7 cm tall."]
+  expect verdict(tab) == ["Sharp", "Inverted, 11.7 cm tall."]
   expect tab.is_visible("The final image is at 90.5 cm")
 }
 
 test "turning the switch either way takes the answer away" {
   tab = with_screen_at(820)
   ask_for(tab, "4.0")
-  expect listed(tab) == [only_a]
+  expect layouts_listed(tab) == [only_a]
   tab.click(keep)
-  expect listed(tab) == [] and status(tab) == "Find where one or two of your lenses should stand."
+  expect layouts_listed(tab) == []
+    and finder_status(tab) == "Find where one or two of your lenses should stand."
   tab.click("Find layouts")
-  expect listed(tab) == [] and status(tab) == nothing_there
+  expect layouts_listed(tab) == [] and finder_status(tab) == nothing_there
   tab.click(keep)
-  expect status(tab) == "Find where one or two of your lenses, and the screen, should stand."
+  expect finder_status(tab) == "Find where one or two of your lenses, and the screen, should stand."
   tab.click("Find layouts")
-  expect listed(tab) == [only_a]
+  expect layouts_listed(tab) == [only_a]
 }
 
 test "with the switch on, the list goes when the screen is moved or removed, but not a lens" {
@@ -265,11 +264,11 @@ test "with the switch on, the list goes when the screen is moved or removed, but
   tab.click(keep)
   ask_for(tab, "10.0")
   tab.press_in("Lens A position", "right")
-  expect listed(tab).size == 1
+  expect layouts_listed(tab).size == 1
   tab.press_in("Screen position", each("right", "delete"))
-  expect listed(tab) == []
+  expect layouts_listed(tab) == []
   tab.click("Undo")
-  expect listed(tab).size == 1
+  expect layouts_listed(tab).size == 1
 }
 
 test "with no screen the switch is disabled, and has no effect until there's one" {
@@ -279,11 +278,11 @@ test "with no screen the switch is disabled, and has no effect until there's one
   tab.click(keep)
   tab.press_in("Screen position", "delete")
   ask_for(tab, "10.0")
-  expect tab.is_disabled(keep) and listed(tab) == five
+  expect tab.is_disabled(keep) and layouts_listed(tab) == five
 
   // The other entries would move the screen that this one adds.
   tab.press_in(five[0], "enter")
-  expect reading(tab, "Screen position") == "46.0 cm" and listed(tab) == []
+  expect reading(tab, "Screen position") == "46.0 cm" and layouts_listed(tab) == []
   expect tab.is_enabled(keep) and tab.is_checked(keep) and tab.is_focused(css("#finder"))
 }
 
@@ -305,7 +304,7 @@ test "the switch works by keyboard" {
   for _ in 0..2 { tab.press("tab") }
   expect tab.is_focused(keep)
   for key in ["space", "tab", "enter"] { tab.press(key) }
-  expect tab.is_checked(keep) and status(tab) == nothing_there
+  expect tab.is_checked(keep) and finder_status(tab) == nothing_there
 }
 
 test "the switch fits a phone, and takes a tap" {
@@ -313,7 +312,7 @@ test "the switch fits a phone, and takes a tap" {
   tab.resize(320, 640)
   tab.tap(keep)
   ask_for(tab, "4")
-  expect status(tab) == nothing_there
+  expect finder_status(tab) == nothing_there
   expect not tab.overflows_horizontally(css("html"))
     and not tab.overflows_horizontally(css("#finder"))
 }

@@ -1,10 +1,10 @@
 import test_tabs { css, open_tab }
 import ../rules/helpers { bench_of }
-import ../steps { fill_in, open_bench }
+import ../steps { fill_in, findings_in, open_bench }
 
 test "the limit passes to another rim just where the page says that it will" with test_tabs {
   tab = open_tab("/")
-  expect tab.texts(css("#findings :is(h2, p)")) == [
+  expect findings_in(tab) == [
     "The final image is at 86.0 cm",
     "It's real, upright and 4.0 cm tall (2.00×). Could a screen catch it? Yes.",
     "Opening 1 limits the light",
@@ -50,6 +50,6 @@ test "the final image loses its position once it's over 20 m away, on either sid
     ),
   )
   tab = open_bench(bench_of([(300, :lens(focal, 50))]))
-  expect tab.texts(css("#findings :is(h2, p)"))[..2]
+  expect findings_in(tab)[..2]
     == ["The final image is {place}", "It's {description}. Could a screen catch it? {catching}."]
 }

@@ -1,7 +1,7 @@
 import test_tabs { css, open_blank_tab, open_tab }
 import ../pointing { Pointer, at_pixel, click_at, drag }
 import ../rules/helpers { bench_of }
-import ../steps { choose_demo, fill_in, lens_rows, link_to, reading }
+import ../steps { choose_demo, fill_in, lens_rows, link_to, position_rows, reading }
 
 with test_tabs
 
@@ -152,5 +152,5 @@ test "every part can be removed" {
   }
 
   expect tab.is_visible("Add a lens, and its image will be listed here.")
-  expect tab.count(css("#positions tbody tr")) == 1
+  expect position_rows(tab).size == 1
 }

@@ -2,29 +2,27 @@ import test_tabs { BrowserTab, css, open_tab }
 import ../rules/bench { Bench }
 import ../rules/helpers { bench_of, is_near }
 import ../rules/parts { Object }
-import ../steps { choose_demo, fill_in, lens_rows, open_bench }
+import ../steps { choose_demo, fill_in, lens_rows, open_bench, verdict }
 
 test "the picture follows the screen along the rail" with test_tabs {
   tab = open_tab("/")
-  verdict = css("#screen :is(.badge, p)")
-  expect tab.texts(verdict) == ["Sharp", "Upright, 4.0 cm tall."]
+  expect verdict(tab) == ["Sharp", "Upright, 4.0 cm tall."]
 
   tab.click("Adjust Screen")
   fill_in(tab, "Position", "50")
-  expect tab.texts(verdict) == ["Sharp", "Inverted, 2.0 cm tall."]
+  expect verdict(tab) == ["Sharp", "Inverted, 2.0 cm tall."]
   expect tab.attribute(css("#screen .figure"), "transform") == "translate(0 0) scale(0.2 -0.2)"
 
   // The cone is 3 cm wide at the opening, and this is a fifth of the way back to that.
   fill_in(tab, "Position", "47.2")
-  expect tab.texts(verdict)
-    == ["Blurred", "Inverted, 1.6 cm tall. Each point is a patch 0.60 cm wide."]
+  expect verdict(tab) == ["Blurred", "Inverted, 1.6 cm tall. Each point is a patch 0.60 cm wide."]
 
   fill_in(tab, "Position", "20")
-  expect tab.texts(verdict) == ["It's evenly lit. Put a lens or a small opening in front of it."]
+  expect verdict(tab) == ["It's evenly lit. Put a lens or a small opening in front of it."]
   tab.click("Remove Screen")
-  expect tab.texts(verdict) == ["Add a screen to see what it would catch."]
+  expect verdict(tab) == ["Add a screen to see what it would catch."]
   tab.click("Add screen")
-  expect tab.texts(verdict) == ["Sharp", "Upright, 4.0 cm tall."]
+  expect verdict(tab) == ["Sharp", "Upright, 4.0 cm tall."]
 }
 
 test "a second lens that's too small crops the picture" with test_tabs {
@@ -51,15 +49,11 @@ test "two small holes make a smudge, and not a large, sharp picture" with test_t
       height: 50,
     })
   )
-  expect tab.texts(css("#screen :is(.badge, p)")) == [
+  expect verdict(tab) == [
     "Blurred",
     "Inverted, 0.45 cm tall. Only the lowest 3% of the object shows. "
       + "Each point is a patch 0.40 cm wide.",
   ]
-}
-
-fn verdict_on(bench: Bench) -> Text {
-  open_bench(bench).texts(css("#screen :is(.badge, p)")).join(": ")
 }
 
 fn relay(second_diameter: Int, screen: Int) -> Bench {
@@ -68,18 +62,20 @@ fn relay(second_diameter: Int, screen: Int) -> Bench {
 
 test "the panel goes by the lit part, and the rest of the page by the whole object" with test_tabs {
   tab = open_bench(relay(20, 800))
-  expect tab.texts(css("#screen :is(.badge, p)"))
-    == ["Sharp", "Upright, 1.5 cm tall. Only the lowest 75% of the object shows."]
+  expect verdict(tab) == ["Sharp", "Upright, 1.5 cm tall. Only the lowest 75% of the object shows."]
   expect lens_rows(tab)[1].contains(" 2.0 cm tall")
     and tab.has_text(css("#findings"), " 2.0 cm tall")
-  expect verdict_on(relay(20, 805))
-    == "A little soft: Upright, 1.5 cm tall. Only the lowest 75% of the object shows. "
-      + "Each point is a patch 0.05 cm wide."
-  expect verdict_on(relay(20, 650)) == "Only a glow: Each point is a patch 1.5 cm wide."
+  expect verdict(open_bench(relay(20, 805))) == [
+    "A little soft",
+    "Upright, 1.5 cm tall. Only the lowest 75% of the object shows. "
+      + "Each point is a patch 0.05 cm wide.",
+  ]
+  expect verdict(open_bench(relay(20, 650)))
+    == ["Only a glow", "Each point is a patch 1.5 cm wide."]
 }
 
 test "a picture is whole if one ray from the tip grazes through" with test_tabs {
-  expect verdict_on(relay(40, 800)) == "Sharp: Upright, 2.0 cm tall."
+  expect verdict(open_bench(relay(40, 800))) == ["Sharp", "Upright, 2.0 cm tall."]
 }
 
 test "a distant object is cropped too" with test_tabs {
@@ -88,16 +84,18 @@ test "a distant object is cropped too" with test_tabs {
     [(200, :lens(400, 60)), (600, :opening(10)), (800, :lens(100, 50)), (1000, :screen)],
     object: tree,
   )
-  expect verdict_on(bench)
-    == "Sharp: Upright, 0.50 cm tall. Only the lowest 36% of the object shows."
+  expect verdict(open_bench(bench))
+    == ["Sharp", "Upright, 0.50 cm tall. Only the lowest 36% of the object shows."]
 }
 
 test "a sliver is under 1% of the object" with test_tabs {
   candle = Object { height: 50 }
   bench = bench_of([(300, :lens(150, 40)), (900, :opening(1)), (905, :screen)], object: candle)
-  expect verdict_on(bench)
-    == "Blurred: Inverted, 0.05 cm tall. Under 1% of the object shows. "
-      + "Each point is a patch 0.03 cm wide."
+  expect verdict(open_bench(bench)) == [
+    "Blurred",
+    "Inverted, 0.05 cm tall. Under 1% of the object shows. "
+      + "Each point is a patch 0.03 cm wide.",
+  ]
 }
 
 test "a cropped picture is never 0% or 100% of the object" {

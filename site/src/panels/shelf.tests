@@ -1,13 +1,12 @@
 import test_tabs { css, open_tab }
-import ../steps { fill_in }
+import ../steps { fill_in, lenses_on_rail }
 
 with test_tabs
 
 test "new lenses go in the widest gaps, until there are six" {
   tab = open_tab("/")
   for _ in 0..4 { tab.click("Add diverging lens") }
-  expect tab.texts(css("#lenses tbody strong"))
-    == ["Lens E", "Lens A", "Lens F", "Lens C", "Lens B", "Lens D"]
+  expect lenses_on_rail(tab) == ["Lens E", "Lens A", "Lens F", "Lens C", "Lens B", "Lens D"]
   expect (tab.value("Position"), tab.value("Focal length")) == ("42.0", "-15.0")
   expect tab.is_disabled("Add converging lens") and tab.is_enabled("Add opening")
 }
