@@ -1,7 +1,9 @@
 import random { Rng }
 import test_tabs { BrowserTab, css, open_blank_tab, open_tab }
-import ../rules/helpers { short_bench }
-import ../steps { choose_demo, fill_in, layouts_listed, open_bench, position_rows, reading }
+import ../rules/helpers { bench_of, short_bench }
+import ../steps {
+  choose_demo, fill_in, layouts_listed, lens_rows, link_to, open_bench, position_rows, reading,
+}
 
 with test_tabs
 
@@ -25,6 +27,48 @@ fn retype_start(tab: BrowserTab, field: Str, count: Int, text: Str) {
   for _ in 0..count { tab.press("delete") }
   for key in text.chars { tab.press("{key}") }
   tab.press("enter")
+}
+
+test "typed numbers are used exactly" {
+  tab = open_tab("/")
+  fill_in(tab, "Position", "25.3")
+  fill_in(tab, "Focal length", "-5.1")
+  fill_in(tab, "Diameter", "7")
+  expect tab.is_visible("diverging, f = −5.1 cm, 7.0 cm across")
+  expect lens_rows(tab)[0]
+    == "Lens A −5.1 cm 15.3 cm −3.8 cm at 21.5 cm virtual, upright 0.50 cm tall 0.25× "
+      + "No, the rays only seem to come from it"
+}
+
+test "a number may have trailing zeros" {
+  tab = open_tab("/")
+  fill_in(tab, "Focal length", "2.50")
+  expect tab.is_visible("converging, f = 2.5 cm, 6.0 cm across")
+  fill_in(tab, "Focal length", "-12.500")
+  fill_in(tab, "Diameter", "0.20")
+  expect tab.is_visible("diverging, f = −12.5 cm, 0.2 cm across")
+}
+
+test "a number that won't do is explained, and the field goes back" {
+  (field, typed, kept, message) = each(
+    ("Position", "36", "30.0", "Something else is already standing there."),
+    ("Position", "5", "30.0", "Position has to be from 10.1 to 100.0 cm."),
+    ("Focal length", "0", "10.0", "A focal point has to be at least 2.0 cm from its lens."),
+    ("Focal length", "2.55", "10.0", "Focal length goes in steps of 0.1."),
+    ("Focal length", "3,50", "10.0", "Focal length takes a plain number, such as 7.5."),
+    ("Focal length", "1e20", "10.0", "Focal length has to be from −100.0 to 100.0 cm."),
+    ("Diameter", "0", "6.0", "Diameter has to be from 0.1 to 10.0 cm."),
+  )
+  tab = open_tab("/")
+  fill_in(tab, field, typed)
+  expect tab.is_visible(message) and tab.value(field) == kept
+}
+
+test "a field that's left empty changes nothing" {
+  tab = open_tab("/")
+  tab.type("Position", "")
+  tab.focus("Diameter")
+  expect reading(tab, "Lens A position") == "30.0 cm" and tab.value("Position") == "30.0"
 }
 
 test "a focal length that's pasted from the report keeps its minus sign" {
@@ -87,7 +131,11 @@ fn open_each_field() -> (BrowserTab, Text, Text, Int) {
     ("Kepler's telescope", "the object", "Angular height", "degrees", 4),
     ("Two-lens relay", "Lens A", "Position", "cm", 20),
     ("Two-lens relay", "Lens A", "Focal length", "cm", 7),
+    ("Two-lens relay", "Lens A", "Focal length", "cm", -30),
+    ("Two-lens relay", "Lens A", "Diameter", "cm", 5),
+    ("Two-lens relay", "Opening 1", "Position", "cm", 40),
     ("Two-lens relay", "Opening 1", "Diameter", "cm", 1),
+    ("Two-lens relay", "Screen", "Position", "cm", 90),
     ("Projector", "Lens A", "Picture height", "cm", 1),
   )
   tab = open_blank_tab()
@@ -113,9 +161,28 @@ fn outcome(tab: BrowserTab) -> (List<Text>, List<Text>, List<Text>) {
   (position_rows(tab), layouts_listed(tab), warned)
 }
 
+test "every field goes by a number's value, however many zeros follow it" {
+  set_time_limit(120s)
+  (tab, field, _, whole) = open_each_field()
+  for tenth, zeros in [1, 0, 2, 30] {
+    fill_in(tab, field, "{whole}.{tenth}{"0".repeat(zeros)}")
+    tab.focus("Help")
+    expect tab.value(field).to_float() == "{whole}.{tenth}".to_float()
+  }
+
+  // A refusal clears the picture's height, and puts any other field back.
+  left = if field == "Picture height" { "" } else { "{whole}.3" }
+  for finer in ["55", "050", "5{"0".repeat(30)}1"] {
+    fill_in(tab, field, "{whole}.{finer}")
+    expect tab.is_visible("{field} goes in steps of 0.1.") and tab.value(field) == left
+    tab.click("Dismiss")
+  }
+}
+
 test "in every field, a number does the same however it's written and entered" {
   set_time_limit(120s)
-  (tab, field, unit, whole) = open_each_field()
+  (tab, field, unit, signed) = open_each_field()
+  whole = signed.abs()
   var rng = random.new(whole)
   for tenth, sign in ["", "-", "−", "–", "+", ""] {
     (before, between, after) = (
@@ -216,9 +283,25 @@ test "a step in the picture's height takes the list away" {
   expect layouts_listed(tab) == [] and tab.value("Picture height") == "3.9"
 }
 
-test "no field asks a phone for a keypad, which may have no minus sign" {
-  tab = open_tab("/")
-  for field in ["Position", "Focal length", "Diameter", "Picture height"] {
-    expect tab.attribute(field, "inputmode") is none and tab.attribute(field, "type") is none
+test "each field shows its whole number, in a window of any width" {
+  set_time_limit(120s)
+  tab = open_blank_tab()
+  if each(false, true) { tab.add_touch_screen() }
+  tab.visit(link_to(bench_of([(1402, :lens(-1000, 100))])))
+  tab.type("Picture height", "100.0")
+  expect ["Position", "Focal length", "Diameter"].map(field => tab.value(field))
+    == ["140.2", "-100.0", "10.0"]
+
+  var widths: List<Int> = [360, 700, 768, 1024, 1100, 1280]
+  for width in 370..1500 by 15 { widths.push(width) }
+
+  for width in widths {
+    tab.resize(width, 800)
+    expect not tab.overflows_horizontally(css("input[role=spinbutton]"))
   }
+}
+
+test "no field asks a phone for a keypad, which may have no minus sign" {
+  (tab, field, _, _) = open_each_field()
+  expect tab.attribute(field, "inputmode") is none and tab.attribute(field, "type") is none
 }

@@ -1,10 +1,7 @@
 import test_tabs { BrowserTab, css, open_tab }
 import ../rules/helpers { bench_of, short_bench, three_lenses }
 import ../rules/parts { Object, Position }
-import ../steps {
-  box_lens, boxed, choose_demo, fill_in, finder_status, layouts_listed, lenses_on_rail, open_bench,
-  reading, verdict,
-}
+import ../steps { box_lens, boxed, choose_demo, fill_in, finder_status, layouts_listed, lenses_on_rail, open_bench, reading, verdict }
 
 with test_tabs
 
