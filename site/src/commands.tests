@@ -88,7 +88,7 @@ test "Delete does nothing on any item of any menu, until that's closed" {
   expect lenses_on_rail(tab) == []
 }
 
-test "the other shortcuts work from the box, where the keyboard stays once that's empty" {
+test "the keyboard stays in a box that's been emptied, where undo works and Delete doesn't" {
   tab = with_box_and_both_menus()
   tab.press_in("Remove Lens B from the box", "enter")
   tab.press("delete")

@@ -39,7 +39,7 @@ test "an iris that's near its lens is dragged by its plate, whichever was select
   expect reading(tab, "Lens A position") == "60.0 cm"
 }
 
-test "after a click on that plate, the arrow keys and Delete go to the iris" {
+test "after a click on an iris that's near its lens, the arrow keys and Delete go to the iris" {
   tab = iris_near_its_lens()
   tab.focus(each("Adjust Opening 1", "Lens A position"))
   click_at(tab, low_on(tab, "Opening 1"))

@@ -1,7 +1,9 @@
 import test_tabs { css, open_tab, role }
 import ../rules/helpers { bench_of, three_lenses }
 import ../rules/parts { Object }
-import ../steps { box_lens, boxed, choose_demo, lenses_on_rail, link_to, open_bench, reading, selected_name }
+import ../steps {
+  box_lens, boxed, choose_demo, lenses_on_rail, link_to, open_bench, reading, selected_name,
+}
 
 with test_tabs
 

@@ -1,7 +1,10 @@
 import test_tabs { BrowserTab, css, open_tab }
 import ../rules/helpers { bench_of, short_bench, three_lenses }
 import ../rules/parts { Object, Position }
-import ../steps { box_lens, boxed, choose_demo, fill_in, finder_status, layouts_listed, lenses_on_rail, open_bench, reading, verdict }
+import ../steps {
+  box_lens, boxed, choose_demo, fill_in, finder_status, layouts_listed, lenses_on_rail, open_bench,
+  reading, verdict,
+}
 
 with test_tabs
 
@@ -166,7 +169,7 @@ test "an entry that's tapped while a new focal length is waiting sets nothing up
   expect reading(tab, "Lens A position") == "30.0 cm"
 }
 
-test "it all works by keyboard" {
+test "layouts can be found and set up by keyboard" {
   tab = open_bench(three_lenses())
   fill_in(tab, "Picture height", "10")
   for _ in 0..5 { tab.press("tab") }
@@ -241,7 +244,7 @@ test "a kept screen may be a little off the image, and still sharp" {
   expect tab.is_visible("The final image is at 90.5 cm")
 }
 
-test "turning the switch either way takes the answer away" {
+test "turning the switch that keeps the screen, either way, takes the answer away" {
   tab = with_screen_at(820)
   ask_for(tab, "4.0")
   expect layouts_listed(tab) == [only_a]
@@ -256,7 +259,7 @@ test "turning the switch either way takes the answer away" {
   expect layouts_listed(tab) == [only_a]
 }
 
-test "with the switch on, the list goes when the screen is moved or removed, but not a lens" {
+test "with the screen kept, the list goes when the screen is moved or removed, but not a lens" {
   tab = with_screen_at(820)
   tab.click(keep)
   ask_for(tab, "10.0")
@@ -268,7 +271,7 @@ test "with the switch on, the list goes when the screen is moved or removed, but
   expect layouts_listed(tab).size == 1
 }
 
-test "with no screen the switch is disabled, and has no effect until there's one" {
+test "with no screen the switch that keeps it is disabled, and has no effect until there's one" {
   expect one_lens().is_disabled(keep)
 
   tab = open_bench(three_lenses())
@@ -283,7 +286,7 @@ test "with no screen the switch is disabled, and has no effect until there's one
   expect tab.is_enabled(keep) and tab.is_checked(keep) and tab.is_focused(css("#finder"))
 }
 
-test "the switch is off when the page opens, and isn't saved or linked" {
+test "the switch that keeps the screen is off when the page opens, and isn't saved or linked" {
   tab = with_screen_at(820)
   expect not tab.is_checked(keep)
   tab.click(keep)
@@ -295,7 +298,7 @@ test "the switch is off when the page opens, and isn't saved or linked" {
   expect not tab.is_checked(keep)
 }
 
-test "the switch works by keyboard" {
+test "the switch that keeps the screen works by keyboard" {
   tab = with_screen_at(820)
   tab.type("Picture height", "4")
   for _ in 0..2 { tab.press("tab") }
@@ -304,7 +307,7 @@ test "the switch works by keyboard" {
   expect tab.is_checked(keep) and finder_status(tab) == nothing_there
 }
 
-test "the switch fits a phone, and takes a tap" {
+test "the switch that keeps the screen fits a phone, and takes a tap" {
   tab = with_screen_at(820)
   tab.resize(320, 640)
   tab.tap(keep)

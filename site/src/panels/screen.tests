@@ -78,7 +78,7 @@ test "a picture is whole if one ray from the tip grazes through" with test_tabs 
   expect verdict(open_bench(relay(40, 800))) == ["Sharp", "Upright, 2.0 cm tall."]
 }
 
-test "a distant object is cropped too" with test_tabs {
+test "an opening crops a distant object's picture" with test_tabs {
   tree = Object { is_distant: true, angle: 20 }
   bench = bench_of(
     [(200, :lens(400, 60)), (600, :opening(10)), (800, :lens(100, 50)), (1000, :screen)],

@@ -29,7 +29,9 @@ test "five of a fan's rays get through if its beam does, and otherwise none" (
   expect_fans_agree_with_beams(bench_of(placed, object: object))
 }
 
-test "on a crowded bench too, and no ray gets past a rim that cuts its beam off" (seed: Int) {
+test "on a crowded bench, fans agree with beams, and no ray passes a rim that cuts its beam off" (
+  seed: Int,
+) {
   bench = crowded_bench(seed)
   expect_fans_agree_with_beams(bench)
   beam = from_point(rays.tip, bench, 2000)

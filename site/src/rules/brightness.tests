@@ -41,7 +41,7 @@ test "traced rays get through up to the widest aim, and then hit the stop" (
   expect_rays_find_the_stop(bench_of(placed, object: object))
 }
 
-test "on a crowded bench they do too, and fill each rim by its share" (seed: Int) {
+test "on a crowded bench, traced rays find the stop, and fill each rim by its share" (seed: Int) {
   bench = crowded_bench(seed)
   expect_rays_find_the_stop(bench)
   found = limit(bench) else return

@@ -9,7 +9,9 @@ test "a caption says which side traced rays meet on, and which way up, however f
   expect_captions_follow_rays(crowded_bench(seed))
 }
 
-test "so does that of a lens whose object is near its focal point" (focal: Focal) {
+test "a caption agrees with traced rays when the object is near its lens's focal point" (
+  focal: Focal,
+) {
   expect_captions_follow_rays(bench_of([(focal.abs() + each(-3..=3), :lens(focal, 50))]))
 }
 

@@ -45,7 +45,7 @@ test "the images are those that the lens equation gives, one lens at a time" (
   expect_textbook_images(bench_of(placed))
 }
 
-test "so are those of a crowded bench" (seed: Int) {
+test "a crowded bench's images are those that the lens equation gives" (seed: Int) {
   bench = crowded_bench(seed)
   if not bench.object.is_distant { expect_textbook_images(bench) }
 }

@@ -149,7 +149,7 @@ test "the list is what comes of putting every layout to the panel" (seed: Int) {
   expect_the_models_list(cramped_bench(3, edit rng), false, edit rng)
 }
 
-test "so is the list for a screen that's kept" (seed: Int) {
+test "the list for a kept screen is what comes of putting every layout to the panel" (seed: Int) {
   set_time_limit(120s)
   var rng = random.new(seed)
   expect_the_models_list(with_screen(cramped_bench(3, edit rng), edit rng), true, edit rng)

@@ -30,7 +30,7 @@ test "each ray from the tip heads for the tip of each image" (
   expect_ray_finds_each_tip(bench_of(placed, object: object), aim)
 }
 
-test "on a crowded bench too, and it leaves at the angle of an image at infinity" (
+test "on a crowded bench, a ray from the tip heads for each image's tip, even at infinity" (
   seed: Int,
   aim: i8,
 ) {

@@ -19,7 +19,7 @@ test "every rim in a tie is named" {
   }
 }
 
-test "a rim that crops the picture is named too" {
+test "the summary names a rim that crops the picture" {
   found = light(bench_of([(200, :lens(100, 40)), (400, :opening(30))]))
   expect found.headline == "Lens A limits the light"
   expect found.sentences[1..] == ["No light from the object's tip gets past Opening 1."]

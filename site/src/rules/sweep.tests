@@ -17,7 +17,7 @@ test "a holder needs 3.0 cm, and no more, from an opening" {
   expect places(40, short_bench([(400, :lens(100, 40)), (opening, :opening(50))])) == expected
 }
 
-test "the screen needs room too, even from an opening that's behind it" {
+test "a layout's screen needs 3.0 cm from an opening, even one that's behind it" {
   expect places(40, short_bench([(400, :lens(100, 40)), (580, :opening(50))])) == [250, 550]
   expect places(40, short_bench([(400, :lens(100, 40)), (579, :opening(50))])) == [251, 547]
 }
@@ -69,7 +69,7 @@ test "two lenses get the layout that's best when each one is put to the panel" (
   expect_as_the_model(lenses_of(bench), bench, edit rng)
 }
 
-test "so do two lenses with a distant object, whose first ties with an opening" {
+test "two lenses get the best layout for a distant object, when the first ties with an opening" {
   set_time_limit(120s)
   var rng = random.new(1)
   bench = short_bench(
@@ -79,7 +79,9 @@ test "so do two lenses with a distant object, whose first ties with an opening" 
   expect_as_the_model(lenses_of(bench), bench, edit rng)
 }
 
-test "so does one lens, on any rail and with any object" (seed: Int) {
+test "one lens gets the layout that's best by the panel, on any rail and with any object" (
+  seed: Int,
+) {
   set_time_limit(120s)
   var rng = random.new(seed)
   bench = crowded_bench(seed)
@@ -167,7 +169,7 @@ test "with the screen kept, two lenses get the layout that's best by the panel" 
   expect_as_the_model(lenses_of(bench), bench, edit rng, keeps_screen: true)
 }
 
-test "so do two lenses with a distant object, and a screen that's kept near the rail's zero" (
+test "two lenses get the best layout for a distant object and a screen kept near the rail's zero" (
   seed: Int,
 ) {
   set_time_limit(120s)
@@ -180,14 +182,16 @@ test "so do two lenses with a distant object, and a screen that's kept near the 
   expect_as_the_model(lenses_of(bench), bench, edit rng, keeps_screen: true)
 }
 
-test "so does one lens with a kept screen, on any rail and with any object" (seed: Int) {
+test "one lens gets the best layout for a kept screen, on any rail and with any object" (
+  seed: Int,
+) {
   set_time_limit(120s)
   var rng = random.new(seed)
   bench = with_screen(crowded_bench(seed), edit rng)
   expect_as_the_model(lenses_of(bench)[..1], bench, edit rng, keeps_screen: true)
 }
 
-test "so does one lens, when a pinhole just in front of the kept screen is the stop" {
+test "one lens gets the best layout when a pinhole just in front of a kept screen is the stop" {
   var rng = random.new(1)
   screen = each(220..260)
   bench = short_bench(
@@ -197,7 +201,7 @@ test "so does one lens, when a pinhole just in front of the kept screen is the s
   expect_as_the_model(lenses_of(bench), bench, edit rng, keeps_screen: true)
 }
 
-test "so does one lens that ties with an opening, and can't focus on the kept screen" {
+test "one lens gets the best layout when it ties with an opening and can't focus on a kept screen" {
   var rng = random.new(1)
   bench = short_bench(
     [(10, :opening(2)), (500, :lens(each(600, -1000), 2)), (560, :screen)],
@@ -206,7 +210,7 @@ test "so does one lens that ties with an opening, and can't focus on the kept sc
   expect_as_the_model(lenses_of(bench), bench, edit rng, keeps_screen: true)
 }
 
-test "with a kept screen too, a layout that's picked at random is never missed" (seed: Int) {
+test "with a kept screen, a layout that's picked at random is never missed" (seed: Int) {
   set_time_limit(120s)
   var rng = random.new(seed)
   expect_none_missed(with_screen(crowded_bench(seed), edit rng), 40, true, edit rng)
