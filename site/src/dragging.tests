@@ -98,6 +98,24 @@ test "the arrow keys move a handle, and a click doesn't" {
   expect reading(tab, "Lens B position") == "62.4 cm"
 }
 
+test "an arrow key moves nothing while Ctrl is held" {
+  tab = open_tab("/")
+  tab.press_in("Lens A position", "ctrl+right")
+  expect reading(tab, "Lens A position") == "30.0 cm"
+  tab.press("right")
+  expect reading(tab, "Lens A position") == "30.5 cm"
+}
+
+test "a drag goes by how far the pointer has moved in the window, though the drawing scrolls" {
+  // Here the drawing is 820 pixels wide, so 73.8 of them are 10 cm.
+  tab = open_tab("/")
+  tab.resize(600, 800)
+  hold(tab, :carrier(300.0), :carrier(320.0))
+  tab.scroll_by(css(".scroller"), 73.8, 0.0)
+  point_at(tab, :carrier(550.0))
+  expect reading(tab, "Lens A position") == "45.0 cm"
+}
+
 test "the report, the captions and the rays keep up in the middle of a drag" {
   tab = open_tab("/")
   hold(tab, :carrier(620.0), :carrier(180.0))

@@ -1,6 +1,6 @@
 import test_tabs { BrowserTab, css, open_tab }
 import ../pointing { drag, hold, point_at }
-import ../rules/helpers { bench_of }
+import ../rules/helpers { bench_of, short_bench }
 import ../rules/parts { Object }
 import ../steps { advice_in, choose_demo, fill_in, open_bench, reading, verdict }
 
@@ -15,6 +15,28 @@ test "a lens's other place gives a sharp picture of another size" {
   expect tab.attribute(css(".spot:last-child"), "cx") == "859.2"
   tab.click("Move to 74.0 cm")
   expect verdict(tab) == ["Sharp", "Upright, 1.0 cm tall."]
+}
+
+test "the screen is offered each image that it could catch" {
+  tab = open_tab("/")
+  tab.click("Adjust Screen")
+  expect advice_in(tab) == ["Catches an image at", "50.0 cm", "86.0 cm"]
+}
+
+test "a magnifying glass has a place for a relaxed eye, and no image for a screen to catch" {
+  tab = open_tab("/")
+  choose_demo(tab, "Magnifying glass")
+  tab.click("Adjust Lens A")
+  expect advice_in(tab) == ["Best focus at infinity from", "60.0 cm"]
+  tab.click("Add screen")
+  expect reading(tab, "Screen position") == "100.0 cm"
+  expect advice_in(tab) == ["There's no image to catch at a free place on the rail."]
+}
+
+test "a diverging lens alone has no place that sends the image to infinity" {
+  tab = open_bench(short_bench([(300, :lens(-100, 40))]))
+  tab.click("Adjust Lens A")
+  expect advice_in(tab) == ["Moving this alone won't send the image to infinity."]
 }
 
 test "a drag clicks into a place that's in focus, unless Shift is held" {

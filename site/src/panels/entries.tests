@@ -2,7 +2,8 @@ import random { Rng }
 import test_tabs { BrowserTab, css, open_blank_tab, open_tab }
 import ../rules/helpers { bench_of, short_bench }
 import ../steps {
-  choose_demo, fill_in, layouts_listed, lens_rows, link_to, open_bench, position_rows, reading,
+  choose_demo, fill_in, finder_status, layouts_listed, lens_rows, link_to, open_bench,
+  position_rows, reading,
 }
 
 with test_tabs
@@ -62,6 +63,15 @@ test "a number that won't do is explained, and the field goes back" {
   tab = open_tab("/")
   fill_in(tab, field, typed)
   expect tab.is_visible(message) and tab.value(field) == kept
+}
+
+test "an angle that's out of range is refused in degrees, and the field goes back" {
+  tab = open_tab("/")
+  choose_demo(tab, "Kepler's telescope")
+  tab.click("Adjust the object")
+  fill_in(tab, "Angular height", "10.1")
+  expect warnings(tab) == ["Angular height has to be from 0.1 to 10.0 degrees."]
+  expect tab.value("Angular height") == "2.5"
 }
 
 test "a field that's left empty changes nothing" {
@@ -268,6 +278,16 @@ test "a step that won't do is refused once, and the field goes back" {
   expect focal_length(tab) == "10.0 cm" and warnings(tab) == [message]
 }
 
+test "a field won't step a focal point too near its lens, but its handle hops to the other side" {
+  tab = open_tab("/")
+  fill_in(tab, "Focal length", "−2.0")
+  tab.press_in("Focal length", "up")
+  expect warnings(tab) == ["A focal point has to be at least 2.0 cm from its lens."]
+  expect focal_length(tab) == "−2.0 cm" and tab.value("Focal length") == "-2.0"
+  tab.press_in("Lens A focal point F′", "right")
+  expect focal_length(tab) == "2.0 cm" and tab.value("Focal length") == "2.0"
+}
+
 test "a field follows its dial again after an entry that she took back" {
   tab = open_tab("/")
   for key in ["end", "5", "backspace"] { tab.press_in("Position", key) }
@@ -281,6 +301,13 @@ test "a step in the picture's height takes the list away" {
   expect layouts_listed(tab).size == 1
   tab.press("down")
   expect layouts_listed(tab) == [] and tab.value("Picture height") == "3.9"
+}
+
+test "a step up in an empty picture's height gives 0.1, and starts no search" {
+  tab = open_tab("/")
+  tab.press_in("Picture height", "up")
+  expect tab.value("Picture height") == "0.1" and layouts_listed(tab) == [] and warnings(tab) == []
+  expect finder_status(tab) == "Find where one or two of your lenses, and the screen, should stand."
 }
 
 test "each field shows its whole number, in a window of any width" {

@@ -55,6 +55,17 @@ test "a distant object is imaged at the focal point, and comes back to where it 
   expect tab.value("Position") == "10.0"
 }
 
+test "an object comes back to the rail's zero if a part has since been moved behind its place" {
+  tab = open_tab("/")
+  tab.click("Adjust the object")
+  tab.click("Far away, like a tree outside the window")
+  tab.click("Adjust Lens A")
+  fill_in(tab, "Position", "5.0")
+  tab.click("Adjust the object")
+  tab.click("Far away, like a tree outside the window")
+  expect reading(tab, "Object position") == "0.0 cm" and reading(tab, "Lens A position") == "5.0 cm"
+}
+
 test "every part can be removed" {
   tab = open_tab("/")
   for name in ["Lens A", "Screen", "Lens B", "Opening 1"] {

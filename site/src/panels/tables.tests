@@ -1,5 +1,5 @@
 import test_tabs { css, open_tab }
-import ../rules/helpers { full_bench }
+import ../rules/helpers { full_bench, short_bench }
 import ../steps { lens_rows, open_bench, position_rows }
 
 test "the report gives each image and each position" with test_tabs {
@@ -34,6 +34,16 @@ test "six lenses are listed as light meets them, with words for each infinity" w
     "Lens E 30.1 cm 30.0 cm almost infinite almost at infinity virtual, upright 11.3° tall – "
       + "No, the rays leave almost parallel",
     "Lens C 40.0 cm almost infinite 40.2 cm at 160.2 cm real, inverted 8.0 cm tall 4.01× Yes",
+  ]
+}
+
+test "an image that's inside the next lens can't be caught, and nor can that lens's"
+    with test_tabs {
+  tab = open_bench(short_bench([(300, :lens(100, 40)), (500, :lens(50, 40))]))
+  expect lens_rows(tab) == [
+    "Lens A 10.0 cm 20.0 cm 20.0 cm at 50.0 cm real, inverted 2.0 cm tall 1.00× "
+      + "No, it's inside Lens B",
+    "Lens B 5.0 cm 0.0 cm 0.0 cm at 50.0 cm inverted 2.0 cm tall 1.00× No, it's inside Lens B",
   ]
 }
 
