@@ -1,8 +1,9 @@
 // The layouts that give the picture she wants, each as a bench that's ready to be set up.
+import ./arrangement { Layout, arrange, is_rearranged }
 import ./bench { Bench }
-import ./parts { Lens, Part }
+import ./parts { Lens }
 import ./picture
-import ./sweep { Layout }
+import ./sweep
 import ./units { cm, tenths }
 import ./wish { Wish }
 
@@ -17,16 +18,6 @@ spec fn keeps_promise(bench: Bench, entry: Str) -> Bool {
     and seen.sharpness == :sharp
     and seen.lit_share == 1.0
     and entry.ends_with(seen.caption())
-}
-
-// The two have the same lenses, unaltered, and differ only in where those and the screen are.
-spec fn is_rearranged(one: Bench, other: Bench) -> Bool {
-  one.rail == other.rail
-    and one.object == other.object
-    and (every lens: Lens { one.owns(lens) == other.owns(lens) })
-    and every part: Part {
-      part.shape is not :opening(_) or one.parts.has(part) == other.parts.has(part)
-    }
 }
 
 // `offers` has the best first.
@@ -102,22 +93,6 @@ fn offer(layout: Layout, wish: Wish, bench: Bench) -> Offer {
 
   places = layout.lenses.map(lens => "{lens.name()} at {tenths(lens.position)}").join(", ")
   Offer { bench: arranged, entry: "{places}, screen at {cm(layout.screen)}. {seen.caption()}" }
-}
-
-pub fn arrange(layout: Layout, bench: Bench) -> Bench {
-  claim is_rearranged(result, bench) and result.screen()?.position == layout.screen
-
-  var arranged = bench
-  for part in bench.parts { arranged.put_in_box(part.id()) }
-
-  if arranged.screen() is some(screen) { arranged.remove(screen.id()) }
-  for part in layout.lenses {
-    lens = part.lens() else panic("a layout places only lenses")
-    if not arranged.put_back(lens, part.position) { panic("her lens has room") }
-  }
-
-  _ = arranged.add(:screen, layout.screen) else panic("the screen has room")
-  arranged
 }
 
 // No layout depends on where the lenses are now, or on a screen that isn't kept, so moving those

@@ -2,7 +2,7 @@ import random
 import ./dials { Dial }
 import ./helpers { crowded_bench, short_bench, three_lenses }
 import ./layout_model { Tried, best_of, cramped_bench, every_layout, wish_near, with_screen }
-import ./parts { Id, Kind, Object }
+import ./parts { Id, Kind, Object, Part }
 import ./wish { WayUp }
 
 const nothing = "No layout of one or two lenses gives that picture."

@@ -1,8 +1,8 @@
 // Tries one or two lenses at every millimeter, to find their best layout. Six lenses have some 60
 // million layouts, so this carries the light along the rail in floats, and seldom makes a bench.
+import ./arrangement { Layout, arrange, is_wider }
 import ./beams { Span }
 import ./bench { Bench }
-import ./layouts
 import ./parts { Lens, Object, Part, Position }
 import ./picture { sharp_share }
 import ./rays
@@ -10,26 +10,6 @@ import ./wish { Wish }
 
 // The room that a holder needs, in millimeters.
 const clearance = 30
-
-// `blur` is 0 if the screen is on the image, `miss` is as `Wish.miss` gives it, and `beam` is how
-// wide a range of the tip's aims gets through.
-pub data Layout { lenses: List<Part>, screen: Position, blur: F64, miss: F64, beam: F64 }
-
-pub fn Layout.is_better_than(self, other: Layout) -> Bool {
-  if @lenses.size != other.lenses.size { return @lenses.size < other.lenses.size }
-  if max(@blur, other.blur) > min(@blur, other.blur) * (1.0 + 1e-9) { return @blur < other.blur }
-  if @miss != other.miss { return @miss < other.miss }
-  if is_wider(@beam, other.beam) or is_wider(other.beam, @beam) { return @beam > other.beam }
-  if @screen != other.screen { return @screen < other.screen }
-  for i, lens in @lenses {
-    if lens.position != other.lenses[i].position { return lens.position < other.lenses[i].position }
-  }
-
-  @lenses.map(lens => lens.number) < other.lenses.map(lens => lens.number)
-}
-
-// The last term is for beams that only graze a rim, whose widths are all rounding.
-fn is_wider(beam: F64, other: F64) -> Bool { beam - other > 1e-9 * beam + 1e-12 }
 
 // If there's no best layout, `was_any_cropped` says whether one would have done, but that a rim cut
 // off the object's tip.
@@ -256,7 +236,7 @@ fn Sweep.judge(
 
   // If a blur is just on the limit, only the panel knows which way its rounding goes.
   if blur > height.abs() * sharp_share * (1.0 - doubt)
-      and picture.on_screen(layouts.arrange(found, @bench))?.sharpness != :sharp {
+      and picture.on_screen(arrange(found, @bench))?.sharpness != :sharp {
     return
   }
 
