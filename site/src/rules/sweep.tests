@@ -1,5 +1,5 @@
 import random
-import ./parts { Shape }
+import ./parts { Object, Shape }
 import ./helpers { crowded_bench, is_near, short_bench }
 import ./layout_model { best_of, cramped_bench, every_layout, try_at, wish_near, with_screen }
 
