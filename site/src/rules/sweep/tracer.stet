@@ -7,6 +7,8 @@ import ../rays
 // The object's light as it leaves `position`, much as a Passage has it for a whole bench.
 pub data Light {
   position: Position,
+  // As `Object.extent` gives it.
+  extent: F64,
   // The foot's ray whose aim is 1, multiplied by `scale`. As in an AxialRay, that keeps it in whole
   // numbers, and for two lenses a float holds those exactly.
   foot_height: F64,
@@ -31,6 +33,7 @@ pub fn Light.new(object: Object) -> Light {
   (foot, tip) = (rays.launch(object, rays.foot, 1.0), rays.launch(object, rays.tip, 0.0))
   Light {
     position: object.start(),
+    extent: object.extent(),
     foot_height: foot.height,
     foot_slope: foot.slope,
     tip_height: tip.height,
@@ -90,4 +93,27 @@ fn Light.pass_hole(edit self, diameter: Int) {
 fn trim(edit span: Span, middle: F64, reach: F64) {
   span.low = max(span.low, middle - reach)
   span.high = min(span.high, middle + reach)
+}
+
+// The foot's ray as it would leave a lens, multiplied by the Light's scale and by the focal length.
+// This and `height_by_earlier_stop` rule out most of a lens's places, far more quickly than `pass`.
+pub data FootRay { height: F64, slope: F64 }
+
+// The lens is `run` further on.
+pub fn Light.foot_ray_past(self, focal: F64, run: F64) -> FootRay {
+  arriving = @foot_height + @foot_slope * run
+  FootRay { height: arriving * focal, slope: @foot_slope * focal - arriving }
+}
+
+// From the lens, to the nearest millimeter. The ray is in whole numbers, so an image that's just
+// halfway goes up, as it does in the report.
+pub fn FootRay.image_distance(self) -> F64 { (0.5 - @height / @slope).floor() }
+
+pub fn FootRay.height_after(self, throw: F64) -> F64 { @height + @slope * throw }
+
+// The height of the picture that's `throw` beyond a lens that's `run` further on, if the stop is a
+// hole that the light has already passed.
+pub fn Light.height_by_earlier_stop(self, focal: F64, run: F64, throw: F64) -> F64 {
+  at_lens = @chief_height + @chief_slope * run
+  at_lens + (@chief_slope - at_lens / focal) * throw
 }
