@@ -22,34 +22,39 @@ pub fn best_layout(lenses: [Lens], wish: Wish, bench: Bench) -> Outcome {
     best.screen == screen
   }
 
-  kept = wish.kept_screen(bench)
-  end = kept else bench.rail.length
-  var sweep = Sweep {
-    wish,
-    bench,
-    end,
-    is_screen_kept: kept is not none,
-    openings: bench.openings().filter(opening => opening.position <= end),
+  screen: Screen = match wish.kept_screen(bench) {
+    some(position) => :kept(position)
+    none => :free(bench.rail.length)
   }
 
+  openings = bench.openings().filter(opening => opening.position <= screen.farthest())
+  var sweep = Sweep { wish, bench, screen, openings }
   sweep.slide(lenses, [], Light(bench.object))
   sweep.outcome
+}
+
+// A free screen goes on the last lens's image, and a kept one stays where it is.
+type Screen = free(rail_end: Position) | kept(Position)
+
+// Nothing beyond this can matter to a layout.
+fn Screen.farthest(self) -> Position {
+  match self {
+    :free(position) | :kept(position) => position
+  }
 }
 
 type Sweep {
   wish: Wish,
   bench: Bench,
-  // Where the screen is if it's kept, and otherwise the rail's end.
-  end: Position,
-  is_screen_kept: Bool,
+  screen: Screen,
   openings: List<Part>,
   outcome: Outcome = Outcome {},
 }
-  claim if @is_screen_kept and @outcome.best is some(best) { best.screen == @end }
+  claim if @screen is :kept(kept) and @outcome.best is some(best) { best.screen == kept }
 
 // Slides the first of `lenses` along the rail beyond those that are placed, and the rest beyond it.
 fn Sweep.slide(edit self, lenses: [Lens], placed: [Part], leaving: Light) {
-  claim @is_screen_kept == old @is_screen_kept and @end == old @end
+  claim @screen == old @screen
 
   var light = copy leaving
   for opening in @openings.filter(it => it.position > light.position) {
@@ -57,20 +62,22 @@ fn Sweep.slide(edit self, lenses: [Lens], placed: [Part], leaving: Light) {
     light.pass(opening)
   }
 
-  @slide_up_to(@end, lenses, placed, light)
+  @slide_up_to(@screen.farthest(), lenses, placed, light)
 }
 
-// Does that for one empty stretch, from where the light is to the next opening or the end.
+// The places where a lens has room between two other parts.
+data Stretch { first: Position, last: Position }
+
+// Does as `slide` does for one stretch, from where the light is to the next opening or the end.
 fn Sweep.slide_up_to(edit self, next: Position, lenses: [Lens], placed: [Part], light: Light) {
   (first, last) = (light.position + clearance, next - clearance)
   if first > last or @can_skip(light.beam.width(), light.position) { return }
   if lenses.size == 1 {
     stretch = Stretch { first, last }
-    if @is_screen_kept {
-      return @slide_last_to_kept_screen(lenses[0], stretch, placed, light)
+    return match @screen {
+      :free(rail_end) => @slide_last_to_free_screen(rail_end, lenses[0], stretch, placed, light)
+      :kept(screen) => @slide_last_to_kept_screen(screen, lenses[0], stretch, placed, light)
     }
-
-    return @slide_last(lenses[0], stretch, placed, light)
   }
 
   for spot in first..=last {
@@ -80,9 +87,6 @@ fn Sweep.slide_up_to(edit self, next: Position, lenses: [Lens], placed: [Part], 
     @slide(lenses[1..], placed + [part], leaving)
   }
 }
-
-// The places where a lens has room between two other parts.
-data Stretch { first: Position, last: Position }
 
 // Whether a layout can be skipped if its beam is at most this wide, and its screen at least this
 // far along. A beam that has been cut off has a negative width, and the margin is for `Light.lit`.
@@ -94,12 +98,22 @@ fn Sweep.can_skip(self, beam: F64, screen: Int) -> Bool {
 }
 
 // Most of the time is spent here, so a few sums rule out most places before any is judged.
-fn Sweep.slide_last(edit self, lens: Lens, stretch: Stretch, placed: [Part], light: Light) {
-  proved require not @is_screen_kept
+fn Sweep.slide_last_to_free_screen(
+  edit self,
+  rail_end: Position,
+  lens: Lens,
+  stretch: Stretch,
+  placed: [Part],
+  light: Light,
+) {
+  proved require @screen is :free(_)
 
   (focal, wanted) = (F64(lens.focal), F64(@wish.height))
-  (room, image_times_slope) = (F64(@end - light.position), light.extent * light.scale * focal)
+  (room, image_times_slope) = (F64(rail_end - light.position), light.extent * light.scale * focal)
   leeway = min(@wish.leeway(), (@outcome.best?.miss else wanted) + 0.5) + 1e-6
+
+  // A stop that the light hasn't yet passed is 30 mm or more from the screen, which is within 0.5
+  // mm of the image. That leaves the picture within 1.8% of the image's height.
   image_leeway = leeway + (wanted + leeway) * 0.018
   for spot in stretch.first..=stretch.last {
     run = F64(spot - light.position)
@@ -107,9 +121,6 @@ fn Sweep.slide_last(edit self, lens: Lens, stretch: Stretch, placed: [Part], lig
     distance = foot.image_distance()
     if not (F64(clearance) <= distance <= room - run) { continue }
 
-    // Unless the stop is a hole that the light has passed, it's 30 mm or more from the screen.
-    // That's within 0.5 mm of the image, which leaves the picture within 1.8% of the image's
-    // height.
     image_height = image_times_slope / foot.slope
     if (light.height_by_earlier_stop(focal, run, distance).abs() - wanted).abs() > leeway
         and (image_height.abs() - wanted).abs() > image_leeway {
@@ -117,33 +128,42 @@ fn Sweep.slide_last(edit self, lens: Lens, stretch: Stretch, placed: [Part], lig
     }
 
     screen = spot + (distance.to_int() else panic("the screen is on the rail"))
-    if not @can_skip(light.beam_through(lens.diameter, run), screen) {
+    if not @can_skip(light.beam_through(lens.diameter, run), screen) and @has_room_at(screen) {
       @judge(placed, lens.at(spot), screen, 0.0, light)
     }
   }
 }
 
+// Only a free screen needs this, since a kept one may be as near an opening as she has put it.
+fn Sweep.has_room_at(self, screen: Int) -> Bool {
+  @openings.all(opening => (opening.position - screen).abs() >= clearance)
+}
+
 fn Sweep.slide_last_to_kept_screen(
   edit self,
+  screen: Position,
   lens: Lens,
   stretch: Stretch,
   placed: [Part],
   light: Light,
 ) {
+  proved require @screen == :kept(screen)
+
   beyond = @openings.filter(it => it.position > stretch.last)
-  projector = Projector(light, lens, beyond, @end)
+  projector = Projector(light, lens, beyond, screen)
   blur_to_beat = (@outcome.best?.blur else F64(@wish.height)) * (1.0 + doubt)
   for spot in projector.shortlist(stretch.first, stretch.last, @wish) {
     run = F64(spot - light.position)
     shown = projector.project(run)
     if shown.blur > blur_to_beat or not shown.may_be_sharp() { continue }
     if @wish.is_met_by(shown.height)
-        and not @can_skip(light.beam_through(lens.diameter, run), @end) {
-      @judge(placed, lens.at(spot), @end, shown.blur, light)
+        and not @can_skip(light.beam_through(lens.diameter, run), screen) {
+      @judge(placed, lens.at(spot), screen, shown.blur, light)
     }
   }
 }
 
+// Follows all the light through a layout that has passed the quick sums, and keeps it if it's best.
 fn Sweep.judge(
   edit self,
   placed: [Part],
@@ -152,12 +172,11 @@ fn Sweep.judge(
   blur: F64,
   arriving: Light,
 ) {
-  proved require not @is_screen_kept or screen == @end
+  proved require if @screen is :kept(kept) { screen == kept }
 
   var light = copy arriving
   light.pass(last)
   for opening in @openings {
-    if not @is_screen_kept and (opening.position - screen).abs() < clearance { return }
     if last.position < opening.position < screen { light.pass(opening) }
   }
 
