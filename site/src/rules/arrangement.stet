@@ -1,6 +1,7 @@
 // One layout: where its lenses and its screen stand, how it ranks, and the bench that it makes.
 import ./bench { Bench }
 import ./parts { Lens, Part, Position }
+import ./tolerances { is_blurrier, is_wider }
 
 // `blur` is 0 if the screen is on the image, `miss` is as `Wish.miss` gives it, and `beam` is how
 // wide a range of the tip's aims gets through.
@@ -8,7 +9,7 @@ pub data Layout { lenses: List<Part>, screen: Position, blur: F64, miss: F64, be
 
 pub fn Layout.is_better_than(self, other: Layout) -> Bool {
   if @lenses.size != other.lenses.size { return @lenses.size < other.lenses.size }
-  if max(@blur, other.blur) > min(@blur, other.blur) * (1.0 + 1e-9) { return @blur < other.blur }
+  if is_blurrier(@blur, other.blur) or is_blurrier(other.blur, @blur) { return @blur < other.blur }
   if @miss != other.miss { return @miss < other.miss }
   if is_wider(@beam, other.beam) or is_wider(other.beam, @beam) { return @beam > other.beam }
   if @screen != other.screen { return @screen < other.screen }
@@ -18,9 +19,6 @@ pub fn Layout.is_better_than(self, other: Layout) -> Bool {
 
   @lenses.map(lens => lens.number) < other.lenses.map(lens => lens.number)
 }
-
-// The last term is for beams that only graze a rim, whose widths are all rounding.
-pub fn is_wider(beam: F64, other: F64) -> Bool { beam - other > 1e-9 * beam + 1e-12 }
 
 // The two have the same lenses, unaltered, and differ only in where those and the screen are.
 pub spec fn is_rearranged(one: Bench, other: Bench) -> Bool {

@@ -2,6 +2,7 @@
 import ./bench { Bench }
 import ./parts { Part }
 import ./rays { Ray, launch }
+import ./tolerances { is_at_image }
 
 // A range of aims, as `rays.launch` takes them.
 pub data Span { low: F64, high: F64 }
@@ -58,7 +59,7 @@ pub fn Aiming.aim_for(self, height: F64) -> F64 { (height - @offset) / @gain }
 
 fn trimmed(span: Span, aiming: Aiming, radius: F64) -> Span? {
   // At an image every ray has the same height, so they all pass or none does.
-  if aiming.gain.abs() < 1e-9 {
+  if is_at_image(aiming.gain) {
     return if aiming.offset.abs() <= radius { span } else { none }
   }
 

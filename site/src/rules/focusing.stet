@@ -5,6 +5,7 @@ import ./images
 import ./passage
 import ./picture
 import ./rays
+import ./tolerances { is_blurrier, is_in_focus }
 
 // A screen can catch any image. Anything else is focused on the screen, or on infinity if there's
 // none, as a telescope is for a relaxed eye. Failing an exact focus, a picture may be sharp enough.
@@ -99,7 +100,7 @@ fn roots(tried: [Trial]) -> List<Int> {
   var found = List<Int>(), previous: (Int, F64)? = none
   for here in tried {
     // Where two places merge into one, the error touches zero without changing its sign.
-    error = if here.error.abs() < 1e-10 { 0.0 } else { here.error }
+    error = if is_in_focus(here.error) { 0.0 } else { here.error }
     if error == 0.0 {
       found.push(here.spot)
     } else if previous is some((last_spot, last_error)) and error * last_error < 0.0 {
@@ -121,7 +122,7 @@ fn sharpest_place(tried: [Trial], dial: Dial, bench: Bench) -> Int? {
   promising = tried.filter_map(it => Candidate { spot: it.spot, blur: try it.blur })
   best =
     try promising.sorted_by(it => it.blur).first_where(it => is_sharp_from(it.spot, dial, bench))
-  tied = promising.filter(it => it.spot < best.spot and it.blur <= best.blur * (1.0 + 1e-9))
+  tied = promising.filter(it => it.spot < best.spot and not is_blurrier(it.blur, best.blur))
   (tied.first_where(it => is_sharp_from(it.spot, dial, bench)) else best).spot
 }
 

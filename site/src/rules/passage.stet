@@ -3,6 +3,7 @@
 import ./beams { Aiming }
 import ./bench { Bench }
 import ./rays { launch }
+import ./tolerances { is_tighter }
 
 // The ray from `point` with this `aim` meets a hole at `point * offset + aim * gain`.
 data Hole { aiming: Aiming, diameter: Int }
@@ -52,7 +53,7 @@ fn Hole.tightness(self) -> F64 { @aiming.gain.abs() / F64(@diameter) }
 fn tightest(holes: [Hole]) -> Hole? {
   var found = try holes.first()
   for hole in holes {
-    if hole.tightness() > found.tightness() * (1.0 + 1e-10) { found = hole }
+    if is_tighter(hole.tightness(), found.tightness()) { found = hole }
   }
 
   found

@@ -4,6 +4,7 @@ import ./bench { Bench }
 import ./brightness
 import ./images
 import ./passage { Passage }
+import ./tolerances { doubt }
 import ./units
 
 pub table Sharpness | label: Str {
@@ -87,7 +88,7 @@ pub fn on_screen(bench: Bench) -> Picture? {
 // A quick look, which gives the picture's blur, or none if it can't be sharp. It leaves some room
 // for rounding, so only `on_screen` can say that a picture is.
 pub fn blur_if_promising(way: Passage) -> F64? {
-  miss = way.landing.gain.abs() * 0.999999
+  miss = way.landing.gain.abs() * (1.0 - doubt)
   blur = 2.0 * way.widest_aim * miss
   is_near_image = miss <= way.final_slope.abs() * 0.5
   if is_near_image or judge(blur, way.whole_height().abs() * way.lit_share()) == :sharp {

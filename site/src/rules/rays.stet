@@ -1,6 +1,7 @@
 // The rays that are drawn, each of which ends at the first thing that blocks it.
 import ./bench { Bench }
 import ./parts { Object, Part }
+import ./tolerances { picometer }
 
 pub data Ray { position: Int, height: F64, slope: F64 }
 
@@ -44,7 +45,7 @@ pub fn launch(object: Object, point: F64, aim: F64) -> Ray {
 
 // A hole is taken to be a picometer larger than it is. Otherwise, when an image's tip just touches
 // a rim, rounding would stop some of its rays and not others.
-pub fn clear_radius(diameter: Int) -> F64 { F64(diameter) / 2.0 + 1e-9 }
+pub fn clear_radius(diameter: Int) -> F64 { F64(diameter) / 2.0 + picometer }
 
 // A lens is mounted in an opaque plate, so no ray gets round one.
 fn blocks(part: Part, height: F64) -> Bool {

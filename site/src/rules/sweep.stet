@@ -1,11 +1,12 @@
 // Tries one or two lenses at every millimeter, to find their best layout. Six lenses have some 60
 // million layouts, so this carries the light along the rail in floats, and seldom makes a bench.
-import ./arrangement { Layout, arrange, is_wider }
+import ./arrangement { Layout, arrange }
 import ./bench { Bench }
 import ./parts { Lens, Part, Position }
 import ./picture { sharp_share }
-import ./sweep/kept_screen { Projector, doubt }
+import ./sweep/kept_screen { Projector }
 import ./sweep/tracer { Light }
+import ./tolerances { cut_off_width, doubt, height_doubt, is_wider }
 import ./wish { Wish }
 
 // The room that a holder needs, in millimeters.
@@ -89,9 +90,9 @@ fn Sweep.slide_up_to(edit self, next: Position, lenses: [Lens], placed: [Part], 
 }
 
 // Whether a layout can be skipped if its beam is at most this wide, and its screen at least this
-// far along. A beam that has been cut off has a negative width, and the margin is for `Light.lit`.
+// far along. A beam that has been cut off has a negative width.
 fn Sweep.can_skip(self, beam: F64, screen: Int) -> Bool {
-  is_cut_off = beam < -1e-5
+  is_cut_off = beam < cut_off_width
   best = @outcome.best else return is_cut_off and @outcome.was_any_cropped
   loses = is_wider(best.beam, beam) or (not is_wider(beam, best.beam) and best.screen < screen)
   is_cut_off or (best.blur == 0.0 and best.miss == 0.0 and loses)
@@ -110,7 +111,7 @@ fn Sweep.slide_last_to_free_screen(
 
   (focal, wanted) = (F64(lens.focal), F64(@wish.height))
   (room, image_times_slope) = (F64(rail_end - light.position), light.extent * light.scale * focal)
-  leeway = min(@wish.leeway(), (@outcome.best?.miss else wanted) + 0.5) + 1e-6
+  leeway = min(@wish.leeway(), (@outcome.best?.miss else wanted) + 0.5) + height_doubt
 
   // A stop that the light hasn't yet passed is 30 mm or more from the screen, which is within 0.5
   // mm of the image. That leaves the picture within 1.8% of the image's height.

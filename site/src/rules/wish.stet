@@ -1,6 +1,7 @@
 // The picture that she asks for.
 import ./bench { Bench }
 import ./parts { Position }
+import ./tolerances { picometer }
 
 pub const tallest_picture = 1000
 
@@ -18,9 +19,6 @@ pub data Wish { height: PictureHeight, way_up: WayUp, keeps_screen: Bool = false
 pub fn Wish.kept_screen(self, bench: Bench) -> Position? {
   if @keeps_screen { bench.screen()?.position } else { none }
 }
-
-// A height that's just on a limit could be rounded to either side of it.
-const picometer = 1e-9
 
 // How many millimeters taller or shorter than hers a picture may be.
 pub fn Wish.leeway(self) -> F64 { F64(@height) * 0.05 + picometer }

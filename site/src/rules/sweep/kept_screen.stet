@@ -2,11 +2,9 @@
 // be far from the image, where the blur and the height both depend on which hole is the stop.
 import ../parts { Lens, Part, Position }
 import ../picture { sharp_share }
+import ../tolerances { doubt, is_tighter }
 import ../wish { Wish }
 import ./tracer { FootRay, Light }
-
-// The panel's sums are rounded differently from these, but by far less than this part.
-pub const doubt = 1e-6
 
 // An opening between the lens and the screen, which is `gap` in front of the screen.
 data LaterOpening { gap: F64, diameter: F64 }
@@ -98,14 +96,14 @@ fn Projector.stop(self, foot: FootRay, run: F64) -> Stop {
   throw = @room - run
   var tightness = 0.5 * (@light.scale * @focal).abs() / @light.widest_aim
   var picture_height = @light.height_by_earlier_stop(@focal, run, throw)
-  if foot.height.abs() > tightness * @diameter * (1.0 + 1e-10) {
+  if is_tighter(foot.height.abs(), tightness * @diameter) {
     tightness = foot.height.abs() / @diameter
     picture_height = @height_by_stop(foot.height, throw)
   }
 
   for opening in @later_openings {
     at_opening = foot.height_after(throw) - foot.slope * opening.gap
-    if at_opening.abs() > tightness * opening.diameter * (1.0 + 1e-10) {
+    if is_tighter(at_opening.abs(), tightness * opening.diameter) {
       tightness = at_opening.abs() / opening.diameter
       picture_height = @height_by_stop(at_opening, opening.gap)
     }

@@ -3,6 +3,7 @@
 import ../beams { Span }
 import ../parts { Object, Part, Position }
 import ../rays
+import ../tolerances { is_tighter }
 
 // The object's light as it leaves `position`, much as a Passage has it for a whole bench.
 pub data Light {
@@ -82,8 +83,9 @@ fn Light.pass_hole(edit self, diameter: Int) {
   trim(edit @beam, central_aim, reach)
   trim(edit @lit, central_aim, rays.clear_radius(diameter) * aim_per_mm.abs())
 
-  // Of holes that tie, the first is the stop.
-  if reach * (1.0 + 1e-10) < @widest_aim {
+  // Of holes that tie, the first is the stop. A reach goes as one over the tightness, so these are
+  // the other way round.
+  if is_tighter(@widest_aim, reach) {
     @widest_aim = reach
     @chief_height = 0.0
     @chief_slope = @tip_slope + @foot_slope / @scale * central_aim
