@@ -5,7 +5,7 @@ import ./bench { Bench }
 import ./parts { Lens, Part, Position }
 import ./picture { sharp_share }
 import ./sweep/kept_screen { Projector }
-import ./sweep/tracer { Light }
+import ./sweep/tracer { Light, image_distance }
 import ./tolerances { cut_off_width, doubt, height_doubt, is_wider }
 import ./wish { Wish }
 
@@ -118,11 +118,11 @@ fn Sweep.slide_last_to_free_screen(
   image_leeway = leeway + (wanted + leeway) * 0.018
   for spot in stretch.first..=stretch.last {
     run = F64(spot - light.position)
-    foot = light.foot_ray_past(focal, run)
-    distance = foot.image_distance()
+    slope = light.foot_slope_past(focal, run)
+    distance = image_distance(light.foot_height_past(focal, run), slope)
     if not (F64(clearance) <= distance <= room - run) { continue }
 
-    image_height = image_times_slope / foot.slope
+    image_height = image_times_slope / slope
     if (light.height_by_earlier_stop(focal, run, distance).abs() - wanted).abs() > leeway
         and (image_height.abs() - wanted).abs() > image_leeway {
       continue

@@ -4,13 +4,13 @@ import ../parts { Lens, Part, Position }
 import ../picture { sharp_share }
 import ../tolerances { doubt, is_tighter }
 import ../wish { Wish }
-import ./tracer { FootRay, Light }
+import ./tracer { Light, image_distance }
 
 // An opening between the lens and the screen, which is `gap` in front of the screen.
 data LaterOpening { gap: F64, diameter: F64 }
 
 // What stays the same while the lens slides along one empty stretch of the rail. A `run` is from
-// the light to the lens, and the foot's ray is scaled as a FootRay is.
+// the light to the lens, and the foot's ray is scaled as `Light.foot_height_past` has it.
 pub type Projector {
   light: Light,
   focal: F64,
@@ -46,14 +46,15 @@ pub fn Projector.shortlist(self, first: Position, last: Position, wish: Wish) ->
   var spots = List<Position>()
   for spot in first..=last {
     run = F64(spot - light.position)
-    (foot, throw) = (light.foot_ray_past(focal, run), room - run)
-    (at_lens, landing) = (foot.height.abs(), foot.height_after(throw).abs())
+    throw = room - run
+    (at_lens, slope) = (light.foot_height_past(focal, run), light.foot_slope_past(focal, run))
+    landing = (at_lens + slope * throw).abs()
 
     // The test for the lens is of `height_by_stop`, multiplied out, since a division is slow.
     if (light.height_by_earlier_stop(focal, run, throw).abs() - wanted).abs() <= leeway
-        or (lagrange * throw - wanted * at_lens).abs() <= leeway * at_lens
+        or (lagrange * throw - wanted * at_lens.abs()).abs() <= leeway * at_lens.abs()
         or landing <= sharp_reach
-        or landing <= 0.5 * foot.slope.abs() {
+        or landing <= 0.5 * slope.abs() {
       spots.push(spot)
     }
   }
@@ -76,10 +77,11 @@ fn Projector.sharp_reach(self) -> F64 {
 pub data Projection { height: F64, blur: F64 }
 
 pub fn Projector.project(self, run: F64) -> Projection {
-  (foot, throw) = (@light.foot_ray_past(@focal, run), @room - run)
-  stop = @stop(foot, run)
-  is_on_image = foot.image_distance() == throw
-  blur = if is_on_image { 0.0 } else { foot.height_after(throw).abs() / stop.tightness }
+  (at_lens, slope) = (@light.foot_height_past(@focal, run), @light.foot_slope_past(@focal, run))
+  throw = @room - run
+  stop = @stop(run, at_lens, slope)
+  is_on_image = image_distance(at_lens, slope) == throw
+  blur = if is_on_image { 0.0 } else { (at_lens + slope * throw).abs() / stop.tightness }
   Projection { height: stop.picture_height, blur }
 }
 
@@ -91,18 +93,18 @@ pub fn Projection.may_be_sharp(self) -> Bool {
 // `tightness` is the foot's ray's height at the hole, over the hole's diameter.
 data Stop { tightness: F64, picture_height: F64 }
 
-// Of holes that tie, this is the first.
-fn Projector.stop(self, foot: FootRay, run: F64) -> Stop {
+// The foot's ray leaves the lens at this height and slope. Of holes that tie, this is the first.
+fn Projector.stop(self, run: F64, at_lens: F64, slope: F64) -> Stop {
   throw = @room - run
   var tightness = 0.5 * (@light.scale * @focal).abs() / @light.widest_aim
   var picture_height = @light.height_by_earlier_stop(@focal, run, throw)
-  if is_tighter(foot.height.abs(), tightness * @diameter) {
-    tightness = foot.height.abs() / @diameter
-    picture_height = @height_by_stop(foot.height, throw)
+  if is_tighter(at_lens.abs(), tightness * @diameter) {
+    tightness = at_lens.abs() / @diameter
+    picture_height = @height_by_stop(at_lens, throw)
   }
 
   for opening in @later_openings {
-    at_opening = foot.height_after(throw) - foot.slope * opening.gap
+    at_opening = at_lens + slope * throw - slope * opening.gap
     if is_tighter(at_opening.abs(), tightness * opening.diameter) {
       tightness = at_opening.abs() / opening.diameter
       picture_height = @height_by_stop(at_opening, opening.gap)

@@ -97,24 +97,25 @@ fn trim(edit span: Span, middle: F64, reach: F64) {
   span.high = min(span.high, middle + reach)
 }
 
-// The foot's ray as it would leave a lens, multiplied by the Light's scale and by the focal length.
-// This and `height_by_earlier_stop` rule out most of a lens's places, far more quickly than `pass`.
-pub data FootRay { height: F64, slope: F64 }
+// The rest of these say what would come of a lens that's `run` further on. They rule out most of
+// its places far more quickly than `pass` could, and give plain floats, since a record for each
+// place can double the time of a search. The foot's ray is multiplied by `scale` and by the focal
+// length, as it would be once past the lens.
 
-// The lens is `run` further on.
-pub fn Light.foot_ray_past(self, focal: F64, run: F64) -> FootRay {
-  arriving = @foot_height + @foot_slope * run
-  FootRay { height: arriving * focal, slope: @foot_slope * focal - arriving }
+pub fn Light.foot_height_past(self, focal: F64, run: F64) -> F64 {
+  (@foot_height + @foot_slope * run) * focal
 }
 
-// From the lens, to the nearest millimeter. The ray is in whole numbers, so an image that's just
-// halfway goes up, as it does in the report.
-pub fn FootRay.image_distance(self) -> F64 { (0.5 - @height / @slope).floor() }
+pub fn Light.foot_slope_past(self, focal: F64, run: F64) -> F64 {
+  @foot_slope * focal - (@foot_height + @foot_slope * run)
+}
 
-pub fn FootRay.height_after(self, throw: F64) -> F64 { @height + @slope * throw }
+// How far beyond the lens the foot's ray meets the axis, to the nearest millimeter. The ray is in
+// whole numbers, so an image that's just halfway goes up, as it does in the report.
+pub fn image_distance(height: F64, slope: F64) -> F64 { (0.5 - height / slope).floor() }
 
-// The height of the picture that's `throw` beyond a lens that's `run` further on, if the stop is a
-// hole that the light has already passed.
+// The height of the picture that's `throw` beyond the lens, if the stop is a hole that the light
+// has already passed.
 pub fn Light.height_by_earlier_stop(self, focal: F64, run: F64, throw: F64) -> F64 {
   at_lens = @chief_height + @chief_slope * run
   at_lens + (@chief_slope - at_lens / focal) * throw
