@@ -6,8 +6,16 @@ import ./rules/frame
 import ./rules/reach { Handle, Press, Pull }
 import ./session
 
-// `x` and `y` are where the press was. Once it has become a drag, `from` is the dial's first value.
-type Grip { handle: Handle, pointer: Int, x: F64, y: F64, from: Int? = none }
+// A handle that a pointer has hold of. Unlike a Press, its start is in the window's pixels, so that
+// a drawing that scrolls under the pointer doesn't add to the drag.
+type Grip {
+  handle: Handle,
+  pointer: Int,
+  start_client_x: F64,
+  start_client_y: F64,
+  // The dial's first value, once the press has become a drag.
+  from: Int? = none,
+}
 
 // A press that wanders by fewer pixels than this is a click, and moves nothing.
 const click_slack = 3.0
@@ -16,12 +24,12 @@ const click_slack = 3.0
 const coarse_step = 5
 
 // A drag clicks into a place that's in focus once it's this near, in the drawing's units.
-const magnet_reach = 6.0
+const magnet_units = 6.0
 
 var grip: Grip? = none
 var drawing: SVGElement? = none
 
-// Where the mouse is, while it's over the drawing.
+// The press that the mouse would make, while it's over the drawing.
 var mouse: Press? = none
 
 // Anything that ends the session's draft ends the drag too.
@@ -30,8 +38,8 @@ pub live held: Dial? = if session.has_draft { @grip?.handle.dial } else { none }
 // The handle that's held, or that a press would take where the mouse is.
 pub live aimed: Handle? = if @held is not none {
   @grip?.handle
-} else if @mouse is some(place) {
-  taken_at(place)
+} else if @mouse is some(press) {
+  taken_by(press)
 } else {
   none
 }
@@ -44,56 +52,60 @@ pub fn grab(hit: Handle, event: PointerEvent) {
   is_second_finger = @held is not none and @grip?.pointer != event.id
   if is_second_finger { return }
 
-  handle = taken_at(press_at(event)) else hit
+  handle = taken_by(press_at(event)) else hit
   if event.touch {
     // A finger doesn't take the focus as a mouse does, so what's typed in a field would be lost.
     Window.focus("bench")
-  } else if handle.label() != hit.label() {
+  } else if handle.id() != hit.id() {
     // The browser would focus the other one, and so select it.
     event.prevent_default()
     focus_in_place(handle)
   }
 
   if event.button != 0 { return }
-  @grip = Grip { handle, pointer: event.id, x: event.client_x, y: event.client_y }
+  @grip = Grip {
+    handle,
+    pointer: event.id,
+    start_client_x: event.client_x,
+    start_client_y: event.client_y,
+  }
 }
 
 // `Window.focus` would scroll the page under her pointer, to show the whole handle.
 fn focus_in_place(handle: Handle) {
-  @drawing?.query_selector("[aria-label='{handle.label()}']")?.focus(prevent_scroll: true)
+  @drawing?.query_selector("#handle-{handle.id()}")?.focus(prevent_scroll: true)
 }
 
-fn taken_at(place: Press) -> Handle? { reach.taken(session.handles, place, session.selected?.id()) }
+fn taken_by(press: Press) -> Handle? { reach.taken(session.handles, press, session.selected?.id()) }
 
+// This is the one place where the window's pixels are measured against the drawing's units.
 fn press_at(event: PointerEvent) -> Press {
   box = page.rect("#bench") else panic("the pointer is on the drawing")
   pixel = frame.width / box.width
   Press { x: (event.client_x - box.x) * pixel, y: (event.client_y - box.y) * pixel, pixel }
 }
 
-// The event has to be the whole drawing's, whose width gives the scale.
 pub fn move(event: PointerEvent) {
-  @mouse = if event.touch { none } else { press_at(event) }
-  press = grip_of(event) else return
-  (right, up) = (event.client_x - press.x, press.y - event.client_y)
-  if press.from is none and right.hypot(up) < click_slack { return }
+  press = press_at(event)
+  @mouse = if event.touch { none } else { press }
+  gripped = grip_of(event) else return
+  (right, up) = (event.client_x - gripped.start_client_x, gripped.start_client_y - event.client_y)
+  if gripped.from is none and right.hypot(up) < click_slack { return }
 
-  from = press.from else (press.handle.dial.reading(session.bench) else return)
-  @grip = Grip { ..press, from }
-  session.select(press.handle.dial.owner())
-
-  units_per_pixel = frame.width / event.width
-  moved = pulled(press.handle.pull, right * units_per_pixel, up * units_per_pixel)
-  turn(press, from, moved, event.shift)
+  handle = gripped.handle
+  from = gripped.from else (handle.dial.reading(session.bench) else return)
+  @grip = Grip { ..gripped, from }
+  session.select(handle.dial.owner())
+  turn(handle, from, pulled(handle.pull, right * press.pixel, up * press.pixel), event.shift)
 }
 
-fn turn(press: Grip, from: Int, moved: F64, is_fine: Bool) {
-  dial = press.handle.dial
+fn turn(handle: Handle, from: Int, moved: F64, is_fine: Bool) {
+  dial = handle.dial
 
   // Both rims move, so a diameter changes by twice as much as the one that's held.
   wanted = F64(from) + if dial is :diameter(_) { 2.0 * moved } else { moved }
   magnet = if is_fine { none } else { spot_near(wanted, dial) }
-  value = magnet else nearest(wanted, step_for(press.handle.pull, is_fine))
+  value = magnet else nearest(wanted, step_for(handle.pull, is_fine))
 
   // A focal point stays on the pointer's side of its lens, and a part stops short of another.
   goes_up = if dial is :focal(_) { wanted >= 0.0 } else { value < from }
@@ -103,13 +115,13 @@ fn turn(press: Grip, from: Int, moved: F64, is_fine: Bool) {
 fn spot_near(wanted: F64, dial: Dial) -> Int? {
   advice = try session.advice
   if advice.dial != dial { return none }
-  reach = magnet_reach / session.scale.units_per_mm()
-  advice.spots.first_where(spot => (F64(spot) - wanted).abs() <= reach)
+  magnet_mm = magnet_units / session.scale.units_per_mm()
+  advice.spots.first_where(spot => (F64(spot) - wanted).abs() <= magnet_mm)
 }
 
 pub fn release(event: PointerEvent) {
-  press = grip_of(event) else return
-  session.select(press.handle.dial.owner())
+  released = grip_of(event) else return
+  session.select(released.handle.dial.owner())
   session.commit(session.bench)
   @grip = none
 }
@@ -135,9 +147,9 @@ pub fn press_key(dial: Dial, pull: Pull, event: KeyEvent) {
 }
 
 fn grip_of(event: PointerEvent) -> Grip? {
-  press = try @grip
-  was_given_up = press.from is not none and not session.has_draft
-  if press.pointer == event.id and not was_given_up { press } else { none }
+  gripped = try @grip
+  was_given_up = gripped.from is not none and not session.has_draft
+  if gripped.pointer == event.id and not was_given_up { gripped } else { none }
 }
 
 // Converts a move in the drawing's units to millimeters on the dial.

@@ -19,7 +19,7 @@ pub view Handles() {
       on.click={session.select(none)}
     />
   }
-  for handle in session.handles key handle.label() { <Slider handle={handle}/> }
+  for handle in session.handles key handle.id() { <Slider handle={handle}/> }
 }
 
 // Where a dial has two handles, Tab stops only at the one that moves as the arrow keys point.
@@ -29,6 +29,7 @@ view Slider(handle: Handle) {
   (low, high) = dial.limits(session.bench)
 
   <g
+    id="handle-{handle.id()}"
     // The cursor is for the handle that a press would take, which may be under this one.
     class="handle pull-{(dragging.aimed?.pull else pull).name}"
     class.aimed={dragging.aimed == handle}
@@ -45,6 +46,7 @@ view Slider(handle: Handle) {
     on.focus={session.select(dial.owner())}
     on.keydown={dragging.press_key(dial, pull, event)}
     on.pointerdown={dragging.grab(handle, event)}
+    // With this too, the handle keeps the pointer wherever that goes. The drawing hears the moves.
     on.pointermove={}
     // Browsers ignore touch-action inside an <svg>, and the rest of the drawing has to scroll.
     on.touchstart.prevent={}

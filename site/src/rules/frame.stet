@@ -21,11 +21,8 @@ const too_tall = 200.5
 // An image that the drawing shrinks for is drawn this tall, so that no carrier hides its tip.
 const fitted_height = 134.0
 
-// A focal point and its letter can be pressed almost this far from the axis.
-const focal_reach = 32.0
-
 // A hundredth of a unit is too fine to see, and keeps the markup short.
-fn rounded(units: F64) -> F64 { (units * 100.0).round() / 100.0 }
+pub fn rounded(units: F64) -> F64 { (units * 100.0).round() / 100.0 }
 
 pub data Frame { rail: Rail, units_per_mm_up: F64 = usual_units_per_mm_up }
 
@@ -50,12 +47,8 @@ pub fn Frame.y(self, millimeters: F64) -> F64 { rounded(axis_y - millimeters * @
 // How tall something of this height is drawn.
 pub fn Frame.rise(self, millimeters: F64) -> F64 { rounded(millimeters * @units_per_mm_up) }
 
-// How far from the axis the knob for this height goes. That's usually `gap` beyond it. As heights
-// shrink, knobs close in on the focal points' reach and not on the axis, where they'd be covered.
-pub fn Frame.knob_reach(self, millimeters: F64, gap: F64) -> F64 {
-  shrinkage = 1.0 - @units_per_mm_up / usual_units_per_mm_up
-  rounded(millimeters * @units_per_mm_up + gap + (focal_reach - gap) * shrinkage)
-}
+// This is 0 at the usual scale, and nears 1 as heights shrink.
+pub fn Frame.shrinkage(self) -> F64 { 1.0 - @units_per_mm_up / usual_units_per_mm_up }
 
 pub fn Frame.units_per_mm(self) -> F64 { (width - 2.0 * margin) / F64(@rail.length) }
 

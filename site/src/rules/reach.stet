@@ -10,6 +10,12 @@ pub const of_column = 16.0
 pub const of_dot = 13.0
 pub const of_letter = 11.0
 
+// How far a focal point's letter is above or below the axis.
+const letter_rise = 19.0
+
+// A focal point's letter can be pressed almost this far from the axis.
+const clear_of_letters = letter_rise + of_letter + 2.0
+
 // The selected part wins within this many pixels, so that any of several in contact can be dragged.
 const favored_pixels = 4.0
 
@@ -39,7 +45,7 @@ pub fn handles(bench: Bench, scale: Frame, selected: Id?) -> List<Handle> {
   }
 
   if not object.is_distant {
-    y = axis_y - scale.knob_reach(height, 12.0)
+    y = axis_y - knob_rise(height, 12.0, scale)
     found.push(Handle { dial: :object_height, pull: :up, x, y })
   }
 
@@ -50,8 +56,15 @@ pub fn handles(bench: Bench, scale: Frame, selected: Id?) -> List<Handle> {
 fn rims(part: Part, scale: Frame) -> List<Handle> {
   diameter = part.diameter() else return []
   (dial, x) = (Dial.diameter(part.id()), scale.x(part.position))
-  out = min(scale.knob_reach(F64(diameter) / 2.0, 9.0), 128.0)
+  out = min(knob_rise(F64(diameter) / 2.0, 9.0, scale), 128.0)
   [Handle { dial, pull: :up, x, y: axis_y - out }, Handle { dial, pull: :down, x, y: axis_y + out }]
+}
+
+// How far from the axis the knob for this height goes. That's usually `gap` beyond it. As heights
+// shrink, knobs close in on the focal points' letters and not on the axis, where they'd be covered.
+fn knob_rise(millimeters: F64, gap: F64, scale: Frame) -> F64 {
+  extra = (clear_of_letters - gap) * scale.shrinkage()
+  frame.rounded(millimeters * scale.units_per_mm_up + gap + extra)
 }
 
 // If the selected lens's focal point is out of sight, its handle waits at the edge of the drawing.
@@ -81,9 +94,23 @@ pub fn Handle.symbol(self) -> Str {
 // Where a focal point's letter is, from its dot. In a telescope two focal points coincide, and each
 // can still be picked up by its letter.
 pub fn Handle.letter_offset(self) -> (F64, F64) {
-  if @pull == :right { (-8.0, -19.0) } else { (8.0, 19.0) }
+  if @pull == :right { (-8.0, -letter_rise) } else { (8.0, letter_rise) }
 }
 
+// What tells a handle from the others, wherever it is moved to.
+pub fn Handle.id(self) -> Text {
+  owner = @dial.owner()?.mark() else "object"
+  setting = match @dial {
+    :object_position | :position(_) => "position"
+    :object_height | :object_angle => "height"
+    :diameter(_) => "diameter"
+    :focal(_) => "focal"
+  }
+
+  "{owner}-{setting}-{@pull.name}"
+}
+
+// What a screen reader calls it.
 pub fn Handle.label(self) -> Text {
   owner = @dial.owner()?.name() else "Object"
   match @dial {
