@@ -1,5 +1,4 @@
 // The field in which a length or an angle is typed.
-import widgets/toasts
 import ../rules/typing { Entry, Unit }
 
 // It's a text field, since a number field drops some of what she types before the page can see it.
@@ -24,15 +23,4 @@ pub view NumberField(title: Str, unit: Unit, on.step: Entry, ...input) {
     />
     <span>{unit.label}</span>
   </span>
-}
-
-// Tells her why an entry won't do, under the field's title. `range` is the numbers that it takes.
-pub fn refuse(entry: Entry, title: Str, range: Str) {
-  reason = match entry {
-    :not_plain => "takes a plain number, such as 7.5"
-    :too_fine(_) => "goes in steps of 0.1"
-    :tenths(_) | :too_large | :blank => "has to be from {range}"
-  }
-
-  toasts.show("{title} {reason}.", kind: :warning)
 }

@@ -1,13 +1,19 @@
 // Asks what picture she wants, and lists the layouts that give it.
+import widgets/toasts
 import ../rules/bench { Bench }
 import ../rules/layouts { Answer }
+import ../rules/refusals { Field }
 import ../rules/typing { Entry }
-import ../rules/units { cm }
 import ../rules/wish { PictureHeight, WayUp, Wish }
 import ../session
 import ./entries { NumberField }
 
-const title = "Picture height"
+const height_field = Field {
+  title: "Picture height",
+  unit: :centimeters,
+  low: 1,
+  high: wish.tallest_picture,
+}
 
 var typed = ""
 var way_up = WayUp.either
@@ -23,10 +29,10 @@ pub view Finder() {
     <h2>"The picture that you want"</h2>
     <form novalidate on.submit={ask()}>
       <label>
-        {title}
+        {height_field.title}
         <NumberField
-          title={title}
-          unit={:centimeters}
+          title={height_field.title}
+          unit={height_field.unit}
           value={edit @typed}
           on.input={@found = none}
           on.step={step_to(value)}
@@ -83,7 +89,7 @@ fn stands_as(other: Bench) -> Bool { other.in_order() == session.bench.in_order(
 
 fn ask() {
   @found = none
-  entry = typing.read(@typed, :centimeters)
+  entry = typing.read(@typed, height_field.unit)
   if entry is :tenths(number) and PictureHeight.of(number) is some(height) {
     wanted = Wish { height, way_up: @way_up, keeps_screen: @keeps_screen }
     @found = layouts.find(wanted, session.bench)
@@ -98,7 +104,7 @@ fn step_to(entry: Entry) {
 }
 
 fn refuse(entry: Entry) {
-  entries.refuse(entry, title, "0.1 to {cm(wish.tallest_picture)}")
+  toasts.show(height_field.explain_entry(entry), kind: :warning)
   @typed = ""
 }
 

@@ -2,11 +2,11 @@
 import icons { Icon }
 import widgets/toasts
 import ../drawing/colors { tint }
-import ../rules/dials { Dial, Refusal }
+import ../rules/dials { Dial }
 import ../rules/editing
 import ../rules/parts { Part }
-import ../rules/typing { Entry, Unit }
-import ../rules/units { cm, tenths }
+import ../rules/refusals { Field }
+import ../rules/typing { Entry }
 import ../session
 import ./advice { FocusAdvice }
 import ./entries { NumberField }
@@ -52,10 +52,10 @@ view ObjectSettings() {
 
   <div class="fields">
     if @is_distant {
-      <Field dial={:object_angle}/>
+      <DialField dial={:object_angle}/>
     } else {
-      <Field dial={:object_position}/>
-      <Field dial={:object_height}/>
+      <DialField dial={:object_position}/>
+      <DialField dial={:object_height}/>
     }
   </div>
   <FocusAdvice/>
@@ -72,9 +72,9 @@ view ObjectSettings() {
 
 view PartSettings(part: Part) {
   <div class="fields">
-    <Field dial={:position(part.id())}/>
-    <Field dial={:focal(part.id())}/>
-    <Field dial={:diameter(part.id())}/>
+    <DialField dial={:position(part.id())}/>
+    <DialField dial={:focal(part.id())}/>
+    <DialField dial={:diameter(part.id())}/>
   </div>
   <FocusAdvice/>
   <div class="row actions">
@@ -98,7 +98,7 @@ fn put_in_box(lens: Part) {
 }
 
 // This draws nothing if the part has no such dial.
-view Field(dial: Dial) {
+view DialField(dial: Dial) {
   // Forgetting this puts the dial's reading back in the field, even if that hasn't changed.
   var typed: Text? = none
 
@@ -113,44 +113,28 @@ view Field(dial: Dial) {
     {dials.title(dial)}
     <NumberField
       title={dials.title(dial)}
-      unit={unit(dial)}
+      unit={dial.unit()}
       value={@typed else typing.write(reading)}
       on.input={@typed = value}
-      on.change={finish(typing.read(value, unit(dial)))}
+      on.change={finish(typing.read(value, dial.unit()))}
       on.step={finish(value)}
       on.blur={@typed = none}
     />
   </label>
 }
 
-fn unit(dial: Dial) -> Unit {
-  if dial is :object_angle { :degrees } else { :centimeters }
-}
-
 fn enter(dial: Dial, entry: Entry) {
   if entry is :blank { return }
+  field = Field.for_dial(dial, session.bench)
   :tenths(number) = entry else {
-    (low, high) = dial.limits(session.bench)
-    return entries.refuse(entry, dials.title(dial), range(low, high, dial))
+    toasts.show(field.explain_entry(entry), kind: :warning)
+    return
   }
 
   changed = dial.set_to(number, session.bench) catch refusal {
-    toasts.show(explain(refusal, dial), kind: :warning)
+    toasts.show(field.explain_refusal(refusal), kind: :warning)
     return
   }
 
   session.commit(changed)
-}
-
-fn range(low: Int, high: Int, dial: Dial) -> Text {
-  "{tenths(low)} to {tenths(high)} {unit(dial).label}"
-}
-
-fn explain(refusal: Refusal, dial: Dial) -> Text {
-  match refusal {
-    :outside(low, high) => "{dials.title(dial)} has to be from {range(low, high, dial)}."
-    :occupied => "Something else is already standing there."
-    :too_strong => "A focal point has to be at least {cm(parts.shortest_focal)} from its lens."
-    :missing => "That part is no longer on the bench."
-  }
 }

@@ -1,6 +1,7 @@
 // How a field reads what's typed is tested in entries.tests.
 import test_tabs { css, open_tab }
 import ../pointing { Pointer, at_pixel, click_at, drag }
+import ../rules/units { cm, tenths }
 import ../steps { choose_demo, fill_in, lens_rows, position_rows, reading }
 
 with test_tabs

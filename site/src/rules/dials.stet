@@ -2,6 +2,7 @@
 // go through here, so they all have the same limits.
 import ./bench { Bench }
 import ./parts { Focal, Id, Object, Part }
+import ./typing { Unit }
 
 pub type Dial =
   | object_position
@@ -27,6 +28,10 @@ pub table title(dial: Dial) -> Str {
   :object_angle                    => "Angular height"
   :diameter(_)                     => "Diameter"
   :focal(_)                        => "Focal length"
+}
+
+pub fn Dial.unit(self) -> Unit {
+  if self is :object_angle { :degrees } else { :centimeters }
 }
 
 // This is none if the bench has no such dial.

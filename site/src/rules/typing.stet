@@ -1,5 +1,6 @@
 // What the text in a field says. A field shows centimeters or degrees, and the rules count tenths.
 import unicode
+import ./units
 
 type Tenths = Decimal(1)
 
@@ -12,8 +13,9 @@ pub table Unit | label: Str | symbol: Str {
 // A number that's too fine lies between `tenths_below` and the next tenth.
 pub type Entry = tenths(Int) | too_fine(tenths_below: Int) | too_large | blank | not_plain
 
-// How a field shows a number.
-pub fn write(tenths: Int) -> Text { Tenths.units(tenths).text() }
+// A field shows a number as the report does, but with the keyboard's minus sign, since she edits
+// it.
+pub fn write(tenths: Int) -> Text { units.tenths(tenths).replace("−", "-") }
 
 pub fn read(typed: Str, unit: Unit) -> Entry {
   text = unicode.trim(typed)

@@ -1,5 +1,3 @@
-import ./units
-
 test read {
   " −15.0 cm ", :centimeters           => :tenths(-150)
   ",5", :centimeters                   => :tenths(5)
@@ -17,6 +15,8 @@ test read {
   "1e1,5", :centimeters                => :not_plain
   "inf", :centimeters                  => :not_plain
 }
+
+expect [write(0), write(305), write(-4)] == ["0.0", "30.5", "-0.4"]
 
 test "every length reads back as itself, from a field or from the report" {
   for tenths in -22_000..=22_000 {
