@@ -2,12 +2,11 @@
 import fields { Fields }
 import icons { Icon }
 import extra/data_table
-import ../rules/editing
-import ../rules/parts { Lens }
+import ../rules/parts { Lens, Part }
 import ../rules/units { cm }
 import ../session
-import ./shelf
-import ./tables { figures, words }
+import ./columns { figures, words }
+import ./placing { place_and_select }
 
 data Row { name: Text, focal: Text, diameter: Text, number: Int }
 
@@ -71,14 +70,24 @@ view Actions(lens: Lens) {
   </div>
 }
 
-fn put_back(lens: Lens) {
+// The button that's shown with a selected lens's settings.
+pub view PutInBox(lens: Part) {
+  <button class="small ghost" on.click={put_in_box(lens)}>
+    <Icon name={icons.archive}/>
+    "Put in the box"
+  </button>
+}
+
+fn put_in_box(lens: Part) {
   var changed = session.bench
-  place =
-    editing.place_for(:lens(lens.focal, lens.diameter), changed) else return shelf.warn_of_no_room()
-  if changed.put_back(lens, place) {
-    session.commit(changed)
-    session.select(lens.id())
-  }
+  changed.put_in_box(lens.id())
+  session.commit(changed)
+}
+
+fn put_back(lens: Lens) {
+  place_and_select(:lens(lens.focal, lens.diameter), (edit bench, place) => {
+    if bench.put_back(lens, place) { lens.id() } else { none }
+  })
 }
 
 fn remove(lens: Lens) {

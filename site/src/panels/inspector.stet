@@ -9,6 +9,7 @@ import ../rules/refusals { Field }
 import ../rules/typing { Entry }
 import ../session
 import ./advice { FocusAdvice }
+import ./box { PutInBox }
 import ./entries { NumberField }
 
 pub view Inspector() {
@@ -78,23 +79,12 @@ view PartSettings(part: Part) {
   </div>
   <FocusAdvice/>
   <div class="row actions">
-    if part.is_lens() {
-      <button class="small ghost" on.click={put_in_box(part)}>
-        <Icon name={icons.archive}/>
-        "Put in the box"
-      </button>
-    }
+    if part.is_lens() { <PutInBox lens={part}/> }
     <button class="small ghost" on.click={session.remove_selected()}>
       <Icon name={icons.trash_2}/>
       "Remove {part.name()}"
     </button>
   </div>
-}
-
-fn put_in_box(lens: Part) {
-  var changed = session.bench
-  changed.put_in_box(lens.id())
-  session.commit(changed)
 }
 
 // This draws nothing if the part has no such dial.

@@ -2,9 +2,9 @@
 import icons { Icon }
 import widgets/toasts
 import ../rules/bench { Rail }
-import ../rules/editing
 import ../rules/parts { Shape }
 import ../session
+import ./placing { place_and_select }
 
 pub view Shelf() {
   <div class="row">
@@ -31,17 +31,7 @@ view AddButton(label: Str, shape: Shape) {
 }
 
 fn add(shape: Shape) {
-  var changed = session.bench
-  if editing.place_for(shape, changed) is some(place) and changed.add(shape, place) is some(id) {
-    session.commit(changed)
-    session.select(id)
-  } else {
-    warn_of_no_room()
-  }
-}
-
-pub fn warn_of_no_room() {
-  toasts.show("There's no room beyond the object. Slide it to the left.", kind: :warning)
+  place_and_select(shape, (edit bench, place) => bench.add(shape, place))
 }
 
 fn choose_rail(rail: Rail) {

@@ -1,13 +1,8 @@
 // The report. Its rows are in the light's order, so no column can be sorted.
-import extra/data_table { Column }
+import extra/data_table
 import ../rules/report
 import ../session
-
-pub fn words(field: Str, label: Str) -> Column { data_table.column(field, label, sortable: false) }
-
-pub fn figures(field: Str, label: Str) -> Column {
-  data_table.column(field, label, sortable: false, numeric: true)
-}
+import ./columns { figures, words }
 
 pub view LensTable() {
   live columns = [
