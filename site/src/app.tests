@@ -6,9 +6,36 @@ import ./rules/helpers { crowded_bench }
 import ./rules/images
 import ./rules/report
 import ./rules/summary
-import ./steps { choose_demo, findings_in, open_bench }
+import ./steps {
+  choose_demo, fill_in, findings_in, layouts_listed, open_bench, position_rows, selected_name,
+  verdict,
+}
 
 with test_tabs
+
+test "the example in README.md runs as shown" {
+  tab = open_tab("/")
+  choose_demo(tab, "Empty bench")
+  expect position_rows(tab) == ["Object 10.0 cm – 2.0 cm tall starts here"]
+  tab.click(css("button", text: "Converging lens"))
+  expect selected_name(tab) == "Lens A"
+  fill_in(tab, "Focal length", "10")
+  fill_in(tab, "Diameter", "4")
+  tab.type("Picture height", "4")
+  tab.click("Find layouts")
+  entry = "Lens A at 25.0, screen at 55.0 cm. Inverted, 4.0 cm tall."
+  expect layouts_listed(tab) == [entry]
+
+  tab.click(entry)
+  expect tab.is_visible("The final image is at 55.0 cm")
+    and tab.is_visible("Lens A limits the light")
+  expect verdict(tab) == ["Sharp", "Inverted, 4.0 cm tall."]
+  expect position_rows(tab) == [
+    "Object 10.0 cm – 2.0 cm tall starts here",
+    "Lens A 25.0 cm 15.0 cm converging, f = 10.0 cm, 4.0 cm across fills it, and is limited by it",
+    "Screen 55.0 cm 30.0 cm white card ends here",
+  ]
+}
 
 test "a printout has the drawing and the report, and no controls" {
   tab = open_tab("/")
