@@ -1,6 +1,6 @@
 import test_tabs { BrowserTab, css, open_tab }
 import ../rules/helpers { bench_of, short_bench, three_lenses }
-import ../rules/parts { Object, Position }
+import ../rules/parts { Focal, Object, Position, Shape }
 import ../steps {
   box_lens, boxed, choose_demo, fill_in, finder_status, layouts_listed, lenses_on_rail, open_bench,
   reading, verdict,
@@ -315,4 +315,85 @@ test "the switch that keeps the screen fits a phone, and takes a tap" {
   expect finder_status(tab) == nothing_there
   expect not tab.overflows_horizontally(css("html"))
     and not tab.overflows_horizontally(css("#finder"))
+}
+
+// Six lenses on the 2 m rail, with a screen near its end. Searches are timed by hand on these.
+fn open_kit(
+  focals: [Focal] = [50, 100, 150, 200, -100, -200],
+  openings: [(Position, Shape)] = [],
+) -> BrowserTab {
+  var placed: List<(Position, Shape)> = [(1900, :screen)]
+  for i, focal in focals { placed.push((300 + 200 * i, :lens(focal, 40 + 5 * i))) }
+  open_bench(bench_of(placed + openings, object: Object {}))
+}
+
+const kit_kept: List<Text> = [
+  "Lens E at 30.9, Lens D at 47.4, screen at 190.0 cm. Inverted, 4.0 cm tall.",
+  "Lens A at 34.5, Lens C at 57.7, screen at 190.0 cm. Upright, 4.0 cm tall.",
+  "Lens D at 85.6, Lens B at 124.6, screen at 190.0 cm. Upright, 4.0 cm tall.",
+  "Lens C at 51.0, Lens D at 100.4, screen at 190.0 cm. Upright, 4.0 cm tall.",
+  "Lens C at 107.0, Lens A at 130.2, screen at 190.0 cm. Upright, 4.0 cm tall.",
+]
+
+const kit_free: List<Text> = [
+  "Lens A at 16.7, Lens E at 27.0, screen at 185.3 cm. Inverted, 99.0 cm tall.",
+  "Lens A at 16.0, Lens F at 28.1, screen at 198.6 cm. Inverted, 95.3 cm tall.",
+]
+
+fn ask_twice_and_turn_the_switch(tab: BrowserTab) {
+  ask_for(tab, "4.0")
+  ask_for(tab, "100.0")
+  tab.click(keep)
+}
+
+test "six lenses get the same list for a kept screen, whether or not it was free before" {
+  set_time_limit(120s)
+  tab = open_kit()
+  if each(true, false) { ask_twice_and_turn_the_switch(tab) } else { tab.click(keep) }
+  ask_for(tab, "4.0")
+  expect layouts_listed(tab) == kit_kept
+}
+
+test "six lenses get the same list for a free screen, whether or not it was kept before" {
+  set_time_limit(120s)
+  tab = open_kit()
+  if each(true, false) {
+    tab.click(keep)
+    ask_twice_and_turn_the_switch(tab)
+  } else {
+    ask_for(tab, "4.0")
+  }
+
+  ask_for(tab, "100.0")
+  expect layouts_listed(tab) == kit_free
+}
+
+test "six lenses and four openings get their list for a screen that was free and is now kept" {
+  set_time_limit(120s)
+  tab = open_kit(openings: [
+    (450, :opening(60)), (850, :opening(50)), (1250, :opening(80)), (1650, :opening(40)),
+  ])
+  ask_twice_and_turn_the_switch(tab)
+  ask_for(tab, "4.0")
+  expect layouts_listed(tab) == [
+    "Lens C at 107.0, Lens A at 130.2, screen at 190.0 cm. Upright, 4.0 cm tall.",
+    "Lens D at 69.1, Lens C at 118.3, screen at 190.0 cm. Upright, 3.9 cm tall.",
+    "Lens D at 113.5, Lens A at 143.9, screen at 190.0 cm. Upright, 3.9 cm tall.",
+    "Lens C at 52.1, Lens D at 101.2, screen at 190.0 cm. Upright, 3.8 cm tall.",
+    "Lens C at 79.1, Lens B at 109.7, screen at 190.0 cm. Upright, 3.9 cm tall.",
+  ]
+}
+
+test "six converging lenses get their list for a screen that was free and is now kept" {
+  set_time_limit(120s)
+  tab = open_kit(focals: [50, 75, 100, 150, 200, 300])
+  ask_twice_and_turn_the_switch(tab)
+  ask_for(tab, "4.0")
+  expect layouts_listed(tab) == [
+    "Lens B at 43.7, Lens D at 70.5, screen at 190.0 cm. Upright, 4.0 cm tall.",
+    "Lens F at 86.2, Lens C at 148.9, screen at 190.0 cm. Upright, 4.0 cm tall.",
+    "Lens A at 34.5, Lens D at 57.7, screen at 190.0 cm. Upright, 4.0 cm tall.",
+    "Lens D at 51.0, Lens E at 100.4, screen at 190.0 cm. Upright, 4.0 cm tall.",
+    "Lens E at 85.6, Lens C at 124.6, screen at 190.0 cm. Upright, 4.0 cm tall.",
+  ]
 }
