@@ -101,22 +101,25 @@ fn trim(edit span: Span, middle: F64, reach: F64) {
 // its places far more quickly than `pass` could, and give plain floats, since a record for each
 // place can double the time of a search. The foot's ray is multiplied by `scale` and by the focal
 // length, as it would be once past the lens.
+//
+// They're inline so that each loop has its own copy. Chromium tunes a function to the numbers that
+// it has met so far, and sharing these with a free screen's loop slows a kept one's by a third.
 
-pub fn Light.foot_height_past(self, focal: F64, run: F64) -> F64 {
+pub inline fn Light.foot_height_past(self, focal: F64, run: F64) -> F64 {
   (@foot_height + @foot_slope * run) * focal
 }
 
-pub fn Light.foot_slope_past(self, focal: F64, run: F64) -> F64 {
+pub inline fn Light.foot_slope_past(self, focal: F64, run: F64) -> F64 {
   @foot_slope * focal - (@foot_height + @foot_slope * run)
 }
 
 // How far beyond the lens the foot's ray meets the axis, to the nearest millimeter. The ray is in
 // whole numbers, so an image that's just halfway goes up, as it does in the report.
-pub fn image_distance(height: F64, slope: F64) -> F64 { (0.5 - height / slope).floor() }
+pub inline fn image_distance(height: F64, slope: F64) -> F64 { (0.5 - height / slope).floor() }
 
 // The height of the picture that's `throw` beyond the lens, if the stop is a hole that the light
 // has already passed.
-pub fn Light.height_by_earlier_stop(self, focal: F64, run: F64, throw: F64) -> F64 {
+pub inline fn Light.height_by_earlier_stop(self, focal: F64, run: F64, throw: F64) -> F64 {
   at_lens = @chief_height + @chief_slope * run
   at_lens + (@chief_slope - at_lens / focal) * throw
 }
