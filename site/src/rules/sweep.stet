@@ -153,12 +153,12 @@ fn Sweep.slide_last_to_kept_screen(
   beyond = @openings.filter(it => it.position > stretch.last)
   projector = Projector(light, lens, beyond, screen)
   blur_to_beat = (@outcome.best?.blur else F64(@wish.height)) * (1.0 + doubt)
-  for spot in projector.shortlist(stretch.first, stretch.last, @wish) {
+  for spot in projector.shortlist(stretch.first, stretch.last, @wish, blur_to_beat) {
     run = F64(spot - light.position)
+    if @can_skip(light.beam_through(lens.diameter, run), screen) { continue }
+
     shown = projector.project(run)
-    if shown.blur > blur_to_beat or not shown.may_be_sharp() { continue }
-    if @wish.is_met_by(shown.height)
-        and not @can_skip(light.beam_through(lens.diameter, run), screen) {
+    if shown.blur <= blur_to_beat and shown.may_be_sharp() and @wish.is_met_by(shown.height) {
       @judge(placed, lens.at(spot), screen, shown.blur, light)
     }
   }

@@ -1,5 +1,6 @@
 // The picture that the last lens of a layout throws on a screen that's kept where it is. That may
 // be far from the image, where the blur and the height both depend on which hole is the stop.
+// What runs for each place is inline, so that no record is made for it.
 import ../parts { Lens, Part, Position }
 import ../picture { sharp_share }
 import ../tolerances { doubt, is_tighter }
@@ -21,6 +22,8 @@ pub type Projector {
   // By Lagrange's invariant, this is the foot's ray's height at the stop, times the slope there of
   // the tip's ray through its center.
   lagrange: F64,
+  // As a Stop has it, for the tightest hole that the light has already passed.
+  earlier_tightness: F64,
 }
 
 // `beyond` has the openings between the stretch and the screen.
@@ -35,31 +38,64 @@ pub fn Projector.new(light: Light, lens: Lens, beyond: [Part], screen: Position)
       diameter: F64(it.diameter() else panic("an opening has a hole")),
     }),
     lagrange: -light.extent * (light.scale * F64(lens.focal)),
+    earlier_tightness: 0.5 * (light.scale * F64(lens.focal)).abs() / light.widest_aim,
   }
 }
 
-// The places in this range that are worth a closer look. Most won't do whether the stop is an
-// earlier hole, this lens or a later opening, and so there's no need to find out which it is.
-pub fn Projector.shortlist(self, first: Position, last: Position, wish: Wish) -> List<Position> {
-  (light, focal, room, lagrange) = (@light, @focal, @room, @lagrange.abs())
-  (wanted, leeway, sharp_reach) = (F64(wish.height), wish.leeway() * (1.0 + doubt), @sharp_reach())
+// The places in this range that are worth a closer look. They include all whose picture is sharp,
+// as tall as she wants, and no blurrier than `blur_to_beat`. The blur is tested before the height,
+// since it takes no division and rules out most places.
+pub fn Projector.shortlist(
+  self,
+  first: Position,
+  last: Position,
+  wish: Wish,
+  blur_to_beat: F64,
+) -> List<Position> {
+  (light, focal, room) = (@light, @focal, @room)
+  heights = Heights { wanted: F64(wish.height), leeway: wish.leeway() * (1.0 + doubt) }
+
+  // A blur is how far from the axis the foot's ray lands, over the stop's tightness.
+  widest_blur =
+    min(blur_to_beat, (heights.wanted + heights.leeway) * sharp_share) * (1.0 + 2.0 * doubt)
+  (earlier_reach, lens_share) = (widest_blur * @earlier_tightness, widest_blur / @diameter)
+  sharp_reach = @sharp_reach()
   var spots = List<Position>()
   for spot in first..=last {
     run = F64(spot - light.position)
     throw = room - run
     (at_lens, slope) = (light.foot_height_past(focal, run), light.foot_slope_past(focal, run))
-    landing = (at_lens + slope * throw).abs()
+    at_screen = at_lens + slope * throw
+    landing = at_screen.abs()
+    may_fit_by_lens_or_earlier = if @is_lens_tighter(at_lens) {
+      landing <= lens_share * at_lens.abs() and heights.has(@height_by_stop(at_lens, throw))
+    } else {
+      landing <= earlier_reach and heights.has(light.height_by_earlier_stop(focal, run, throw))
+    }
 
-    // The test for the lens is of `height_by_stop`, multiplied out, since a division is slow.
-    if (light.height_by_earlier_stop(focal, run, throw).abs() - wanted).abs() <= leeway
-        or (lagrange * throw - wanted * at_lens.abs()).abs() <= leeway * at_lens.abs()
-        or landing <= sharp_reach
+    if may_fit_by_lens_or_earlier
+        or (landing <= sharp_reach and @may_fit_by_opening(at_screen, slope, heights))
         or landing <= 0.5 * slope.abs() {
       spots.push(spot)
     }
   }
 
   spots
+}
+
+// The heights that may be near enough to hers, either way up.
+data Heights { wanted: F64, leeway: F64 }
+
+inline fn Heights.has(self, height: F64) -> Bool { (height.abs() - @wanted).abs() <= @leeway }
+
+// Whether some later opening would give one of these heights, if it were the stop. With `any` in
+// place of this loop, Chromium makes room for the closure at every place, and takes twice as long.
+inline fn Projector.may_fit_by_opening(self, at_screen: F64, slope: F64, heights: Heights) -> Bool {
+  for opening in @later_openings {
+    if heights.has(@height_by_stop(at_screen - slope * opening.gap, opening.gap)) { return true }
+  }
+
+  false
 }
 
 // If the stop is a later opening, the picture is sharp only when the foot's ray lands this near to
@@ -76,7 +112,7 @@ fn Projector.sharp_reach(self) -> F64 {
 // `blur` is 0 if the screen is on the image.
 pub data Projection { height: F64, blur: F64 }
 
-pub fn Projector.project(self, run: F64) -> Projection {
+pub inline fn Projector.project(self, run: F64) -> Projection {
   (at_lens, slope) = (@light.foot_height_past(@focal, run), @light.foot_slope_past(@focal, run))
   throw = @room - run
   stop = @stop(run, at_lens, slope)
@@ -86,7 +122,7 @@ pub fn Projector.project(self, run: F64) -> Projection {
 }
 
 // If its blur is just on the limit, only the panel can say whether it is.
-pub fn Projection.may_be_sharp(self) -> Bool {
+pub inline fn Projection.may_be_sharp(self) -> Bool {
   @blur <= @height.abs() * sharp_share * (1.0 + doubt)
 }
 
@@ -94,11 +130,11 @@ pub fn Projection.may_be_sharp(self) -> Bool {
 data Stop { tightness: F64, picture_height: F64 }
 
 // The foot's ray leaves the lens at this height and slope. Of holes that tie, this is the first.
-fn Projector.stop(self, run: F64, at_lens: F64, slope: F64) -> Stop {
+inline fn Projector.stop(self, run: F64, at_lens: F64, slope: F64) -> Stop {
   throw = @room - run
-  var tightness = 0.5 * (@light.scale * @focal).abs() / @light.widest_aim
+  var tightness = @earlier_tightness
   var picture_height = @light.height_by_earlier_stop(@focal, run, throw)
-  if is_tighter(at_lens.abs(), tightness * @diameter) {
+  if @is_lens_tighter(at_lens) {
     tightness = at_lens.abs() / @diameter
     picture_height = @height_by_stop(at_lens, throw)
   }
@@ -114,8 +150,13 @@ fn Projector.stop(self, run: F64, at_lens: F64, slope: F64) -> Stop {
   Stop { tightness, picture_height }
 }
 
+// Whether the lens is tighter than every earlier hole, if the foot's ray meets it at this height.
+inline fn Projector.is_lens_tighter(self, at_lens: F64) -> Bool {
+  is_tighter(at_lens.abs(), @earlier_tightness * @diameter)
+}
+
 // The picture's height, if the stop is `gap` in front of the screen with no lens between them, and
 // the foot's ray meets it at this height.
-fn Projector.height_by_stop(self, foot_height: F64, gap: F64) -> F64 {
+inline fn Projector.height_by_stop(self, foot_height: F64, gap: F64) -> F64 {
   @lagrange * gap / foot_height
 }

@@ -2,6 +2,8 @@ import random { Rng }
 import ../helpers { bench_of, crowded_bench }
 import ../parts { Object }
 
+const any_blur = 1000.0
+
 // With such small holes the picture is sharp from almost anywhere, so only its height rules a place
 // out. A place on the shortlist costs several times as much as one that isn't.
 test "through pinholes, the shortlist still leaves out the places that give another height" {
@@ -15,7 +17,7 @@ test "through pinholes, the shortlist still leaves out the places that give anot
     expect not wanted.is_met_by(projector.project(F64(spot - 100)).height)
   }
 
-  expect projector.shortlist(130, 1670, wanted).size < 15
+  expect projector.shortlist(130, 1670, wanted, any_blur).size < 15
 }
 
 // A stretch for the last lens to slide along, with the picture from each of its places.
@@ -55,8 +57,9 @@ test "the shortlist has every place that a closer look would take" (seed: Int) {
   slide = draw_slide(seed, edit rng)
   for i, shown in slide.shown {
     (spot, wanted) = (slide.first + i, wish_for(shown.height, edit rng))
-    if shown.will_do(wanted) {
-      expect slide.projector.shortlist(spot, spot, wanted) == [spot]
+    if not shown.will_do(wanted) { continue }
+    for blur_to_beat in [any_blur, shown.blur] {
+      expect slide.projector.shortlist(spot, spot, wanted, blur_to_beat) == [spot]
     }
   }
 }
@@ -66,7 +69,7 @@ test "the shortlists have few places that a closer look refuses" {
   for seed in 0..300 {
     slide = draw_slide(seed, edit rng)
     wanted = wish_for(slide.shown[rng.below(slide.shown.size)].height, edit rng)
-    listed = slide.projector.shortlist(slide.first, slide.last, wanted)
+    listed = slide.projector.shortlist(slide.first, slide.last, wanted, any_blur)
     places += slide.shown.size
     refused += listed.count(spot => not slide.shown[spot - slide.first].will_do(wanted))
   }
