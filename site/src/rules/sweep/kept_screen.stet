@@ -53,7 +53,7 @@ pub fn Projector.shortlist(
   blur_to_beat: F64,
 ) -> List<Position> {
   (light, focal, room) = (@light, @focal, @room)
-  heights = Heights { wanted: F64(wish.height), leeway: wish.leeway() * (1.0 + doubt) }
+  heights = Heights(wish)
 
   // A blur is how far from the axis the foot's ray lands, over the stop's tightness.
   widest_blur =
@@ -83,10 +83,22 @@ pub fn Projector.shortlist(
   spots
 }
 
-// The heights that may be near enough to hers, either way up.
-data Heights { wanted: F64, leeway: F64 }
+// The heights that may be near enough to hers. `sign` is theirs, or 0 if either way up will do.
+data Heights { wanted: F64, leeway: F64, sign: F64 }
 
-inline fn Heights.has(self, height: F64) -> Bool { (height.abs() - @wanted).abs() <= @leeway }
+inline fn Heights.new(wish: Wish) -> Heights {
+  sign = match wish.way_up {
+    :either => 0.0
+    :upright => 1.0
+    :inverted => -1.0
+  }
+
+  Heights { wanted: F64(wish.height), leeway: wish.leeway() * (1.0 + doubt), sign }
+}
+
+inline fn Heights.has(self, height: F64) -> Bool {
+  (height.abs() - @wanted).abs() <= @leeway and height * @sign >= 0.0
+}
 
 // Whether some later opening would give one of these heights, if it were the stop. With `any` in
 // place of this loop, Chromium makes room for the closure at every place, and takes twice as long.

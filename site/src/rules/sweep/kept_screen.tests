@@ -1,18 +1,20 @@
 import random { Rng }
 import ../helpers { bench_of, crowded_bench }
 import ../parts { Object }
+import ../wish { WayUp }
 
 const any_blur = 1000.0
 
-// With such small holes the picture is sharp from almost anywhere, so only its height rules a place
-// out. A place on the shortlist costs several times as much as one that isn't.
-test "through pinholes, the shortlist still leaves out the places that give another height" {
+// With such small holes the picture is sharp from almost anywhere, so only its height and its way
+// up rule a place out. A place on the shortlist costs several times as much as one that isn't.
+test "through pinholes, the shortlist still leaves out the places that give another picture" {
   object = Object { is_distant: true, angle: 100 }
   pinhole = bench_of([(1700, :opening(1))], object: object).openings()
   var light = Light(object)
   light.pass(Lens { number: 1, focal: 1000, diameter: 1 }.at(100))
   projector = Projector(light, Lens { number: 2, focal: 900, diameter: 1 }, pinhole, 1900)
-  wanted = Wish { height: 1000, way_up: :either, keeps_screen: true }
+  (height, way_up) = each((1000, WayUp.either), (170, WayUp.upright))
+  wanted = Wish { height, way_up, keeps_screen: true }
   for spot in 130..=1670 {
     expect not wanted.is_met_by(projector.project(F64(spot - 100)).height)
   }
@@ -44,10 +46,10 @@ fn draw_slide(seed: Int, edit rng: Rng) -> Slide {
   Slide { projector, first, last, shown }
 }
 
-// A height that's within about 5% of this one, and is often just too far from it.
+// Any way up, and a height that's within about 5% of this one, or just too far from it.
 fn wish_for(height: F64, edit rng: Rng) -> Wish {
   near = (height.abs() * (0.945 + 0.115 * rng.float())).to_int_clamped(1, 1000)
-  Wish { height: near, way_up: :either, keeps_screen: true }
+  Wish { height: near, way_up: WayUp.all[rng.below(3)], keeps_screen: true }
 }
 
 fn Projection.will_do(self, wanted: Wish) -> Bool { @may_be_sharp() and wanted.is_met_by(@height) }
