@@ -232,8 +232,14 @@ when she asked, so an undo can bring it back. Moving or boxing a lens leaves it.
 removing the screen leaves it only if the switch is off, so with that on, an entry that adds a
 screen takes the list away. Editing the question or turning the switch takes it away too.
 
-The page waits for a search. The slowest that was timed by hand took 1.2 s, for six lenses on the 2
-m rail, or 1.7 s with the screen kept.
+The page waits for a search. Six lenses on the 2 m rail usually take under half a second. The
+slowest that was timed by hand took 1.2 s, or 1.7 s with the screen kept.
+
+A search has to be as quick as it was at commit 6109fcf, with the switch on or off, whatever she has
+asked since the page was loaded. **That's only timed by hand,** by the median of nine runs of the
+released page in Chromium, with the two versions taking turns. Within 10% counts as the same. After
+a change to the sweep, time each kind of search on a fresh page and after the other kind. Use
+`open_kit`'s benches in finder.tests, a distant object, and 1 mm lenses with a pinhole.
 
 **It's proved** that:
 
@@ -257,6 +263,7 @@ enough in height (`layouts.find`).
   are compared with a slow model that tries every layout, with the screen kept and not. That's done
   for one lens on any rail, and for two mostly with the object near the rail's end. On long rails,
   layouts picked at random are never missed.
+- For a kept screen, the quick first look passes every place that will do, and few that won't.
 - The lenses and the screen go where the entry says, the holders have room, and what counts as near
   enough and the right way up is as above.
 - The page passes on the switch when she asks, and the list stays and goes when it should.
